@@ -1,0 +1,38 @@
+// The one service that the servers share. It keeps named objects, and can create one only if its
+// name is unused. It knows nothing about leaders, and doesn't remember what it has deleted.
+
+// A position in the log, counted from 0.
+pub type Slot = Size
+
+// Identifies one life of a server. A server that restarts is a new writer.
+pub type WriterId = Size
+
+pub type Content = takeover | batch(List<Text>)
+pub data Entry { author: WriterId, content: Content }
+
+// `checkpoint(n)` holds the first n entries of the log.
+pub type Name = entry(Slot) | checkpoint(Size)
+pub type Object = entry(Entry) | checkpoint(List<Entry>)
+
+pub type Request = create(Name, Object) | read(Name) | list | delete(Name)
+pub type Reply = created | exists | found(Object) | missing | names(List<Name>) | deleted
+
+pub type Store { pub readonly objects: Map<Name, Object> }
+
+pub fn Store.new() -> Store { Store { objects: Map() } }
+
+pub fn Store.serve(edit self, request: Request) -> Reply {
+  match request {
+    :create(name, object) => {
+      if @objects.has(name) { return :exists }
+      @objects[name] = object
+      :created
+    }
+    :read(name) => if @objects.get(name) is some(object) { :found(object) } else { :missing }
+    :list => :names(@objects.keys())
+    :delete(name) => {
+      _ = @objects.swap_remove(name)
+      :deleted
+    }
+  }
+}
