@@ -1,0 +1,132 @@
+import ./store { Store }
+
+fn takeover(author: WriterId) -> Entry { Entry { author, content: :takeover } }
+
+fn batch(author: WriterId, edit_name: Str) -> Entry {
+  Entry { author, content: :batch([edit_name]) }
+}
+
+fn accepted(slot: Slot, entry: Entry) -> Verdict {
+  Verdict { write: Write { slot, entry }, is_accepted: true }
+}
+
+fn rejected(slot: Slot, entry: Entry) -> Verdict {
+  Verdict { write: Write { slot, entry }, is_accepted: false }
+}
+
+// Carries the current request to the store, and its reply back.
+fn Writer.exchange(edit self, edit shared: Store) -> Verdict? {
+  request = @request() else panic("the writer is idle")
+  @receive(@ticket, shared.serve(request))
+}
+
+// Runs the writer until it's idle, and returns its verdicts.
+fn Writer.finish(edit self, edit shared: Store) -> List<Verdict> {
+  var verdicts = List<Verdict>()
+  while @task is not :idle {
+    if @exchange(edit shared) is some(verdict) { verdicts.push(verdict) }
+  }
+
+  verdicts
+}
+
+fn Writer.carry_out(edit self, order: Order, edit shared: Store) -> List<Verdict> {
+  expect @obey(order)
+  @finish(edit shared)
+}
+
+// The store gets the current request, but the writer never hears back.
+fn Writer.lose_reply(edit self, edit shared: Store) {
+  _ = shared.serve(@request() else panic("the writer is idle"))
+  @time_out()
+}
+
+fn new_leader(id: WriterId, edit shared: Store) -> Writer {
+  var writer = Writer.new(id)
+  _ = writer.carry_out(:take_over, edit shared)
+  expect writer.role == :leader
+  writer
+}
+
+// Returns a candidate that has found the end of the log, and is about to claim the next slot.
+fn new_candidate(id: WriterId, edit shared: Store) -> Writer {
+  var writer = Writer.new(id)
+  expect writer.obey(:take_over)
+  while writer.pending is none { _ = writer.exchange(edit shared) }
+  writer
+}
+
+test "a leader's batches are acknowledged in order, and a standby replays them" {
+  var shared = Store.new(), ann = Writer.new(0), bob = Writer.new(1)
+  expect ann.carry_out(:take_over, edit shared) == [accepted(0, takeover(0))]
+  expect ann.carry_out(:append(["logo"]), edit shared) == [accepted(1, batch(0, "logo"))]
+  expect ann.carry_out(:append(["menu"]), edit shared) == [accepted(2, batch(0, "menu"))]
+  expect bob.carry_out(:follow, edit shared) == []
+  expect bob.log == [takeover(0), batch(0, "logo"), batch(0, "menu")]
+  expect bob.role == :standby
+}
+
+test "only an idle leader takes a batch" {
+  var shared = Store.new(), standby = Writer.new(1)
+  expect not standby.obey(:append(["logo"]))
+  var ann = new_leader(0, edit shared)
+  expect not ann.obey(:take_over)
+  expect ann.obey(:append(["logo"]))
+  expect not ann.obey(:append(["menu"]))
+}
+
+test "a leader that finds a newer takeover stops for good" {
+  var shared = Store.new()
+  var ann = new_leader(0, edit shared)
+  _ = new_leader(1, edit shared)
+  expect ann.carry_out(:append(["logo"]), edit shared) == [rejected(1, batch(0, "logo"))]
+  expect ann.role == :stopped
+  expect not ann.obey(each(:follow, :take_over, :append(["logo"])))
+}
+
+test "of two candidates for one slot, the loser stops" {
+  var shared = Store.new()
+  var ann = new_candidate(0, edit shared), bob = new_candidate(1, edit shared)
+  expect bob.finish(edit shared) == [accepted(0, takeover(1))]
+  expect ann.finish(edit shared) == [rejected(0, takeover(0))]
+  expect ann.role == :stopped and bob.role == :leader
+}
+
+test "a candidate that loses to a batch tries the next slot" {
+  var shared = Store.new()
+  var ann = new_leader(0, edit shared), bob = new_candidate(1, edit shared)
+  _ = ann.carry_out(:append(["logo"]), edit shared)
+  expect bob.finish(edit shared) == [rejected(1, takeover(1)), accepted(2, takeover(1))]
+}
+
+test "after a lost reply, the writer reads the object and finds that it won" {
+  var shared = Store.new()
+  var ann = new_leader(0, edit shared)
+  expect ann.obey(:append(["logo"]))
+  ann.lose_reply(edit shared)
+  expect ann.request() == :read(:entry(1))
+  expect ann.finish(edit shared) == [accepted(1, batch(0, "logo"))]
+}
+
+test "after a lost reply, the writer reads the object and finds that it lost" {
+  var shared = Store.new()
+  var ann = new_leader(0, edit shared)
+  _ = new_leader(1, edit shared)
+  expect ann.obey(:append(["logo"]))
+  ann.lose_reply(edit shared)
+  expect ann.finish(edit shared) == [rejected(1, batch(0, "logo"))]
+}
+
+test "a write that loses to its own late first try is accepted once" {
+  var shared = Store.new()
+  var ann = new_leader(0, edit shared)
+  expect ann.obey(:append(["logo"]))
+  first_ticket = ann.ticket
+  first_try = ann.request() else panic("the writer is idle")
+  ann.time_out()
+  while ann.task is not :creating(_) { expect ann.exchange(edit shared) is none }
+
+  expect ann.receive(first_ticket, shared.serve(first_try)) is none
+  expect ann.finish(edit shared) == [accepted(1, batch(0, "logo"))]
+  expect ann.log == [takeover(0), batch(0, "logo")]
+}
