@@ -1,7 +1,14 @@
 // The rules that every server follows. A writer has at most one request out to the store. Its host
 // sends `request()` whenever `ticket` changes, and calls `receive` or `time_out` with what came of
 // it. It uses no clock and no network, and never hears from another writer.
-import ./store { Entry, Reply, Request, Slot, WriterId }
+//
+// The store forgets what it deletes, so neither a `created` reply nor an entry that was read shows
+// that the entry is the first under its name. A writer therefore trusts neither until a *later*
+// listing has no checkpoint that covers the slot. If one does, only that checkpoint counts.
+import ./store { Content, Entry, Name, Reply, Request, Slot, WriterId }
+
+// How many entries a leader lets the log grow by before it publishes a checkpoint.
+pub type Interval = Size where it >= 1
 
 // A writer moves only forward through these. Once it has stopped, it never sends anything again.
 pub type Role = standby | candidate | leader | stopped
@@ -16,21 +23,29 @@ pub data Verdict { write: Write, is_accepted: Bool }
 pub type Task =
   | idle
   | creating(Write)
-  | reading  // the next slot
+  | reading        // the next slot
+  | checking       // the list of names, for a checkpoint that covers what's unconfirmed
+  | loading(Size)  // that checkpoint
+  | publishing     // a checkpoint of its own
 
 pub type Writer {
   pub readonly id: WriterId,
+  checkpoint_interval: Interval,
   pub readonly role: Role = :standby,
   pub readonly task: Task = :idle,
   // The number of the current request. A reply to any earlier one is ignored.
   pub readonly ticket: Size = 0,
   // The history, as far as this writer has replayed it.
   pub readonly log: List<Entry> = [],
+  // What it has seen in the slots after `log`, and not yet checked.
+  pub readonly unconfirmed: List<Entry> = [],
   // The write that has been sent, and has no verdict yet.
   pub readonly pending: Write? = none,
 }
 
-pub fn Writer.new(id: WriterId) -> Writer { Writer { id } }
+pub fn Writer.new(id: WriterId, checkpoint_interval: Interval) -> Writer {
+  Writer { id, checkpoint_interval }
+}
 
 pub fn Writer.is_idle_as(self, role: Role) -> Bool { @role == role and @task is :idle }
 
@@ -38,7 +53,10 @@ pub fn Writer.request(self) -> Request? {
   match @task {
     :idle => none
     :creating(write) => :create(:entry(write.slot), :entry(write.entry))
-    :reading => :read(:entry(@log.size))
+    :reading => :read(:entry(@next_slot()))
+    :checking => :list
+    :loading(size) => :read(:checkpoint(size))
+    :publishing => :create(:checkpoint(@log.size), :checkpoint(@log))
   }
 }
 
@@ -55,9 +73,9 @@ pub fn Writer.obey(edit self, order: Order) -> Bool {
     :follow => @begin(:reading)
     :take_over => {
       @role = :candidate
-      @begin(:reading)
+      @begin(:checking)  // A standby may be far behind, so it looks for a checkpoint first.
     }
-    :append(edits) => @propose(Entry { author: @id, content: :batch(edits) })
+    :append(edits) => @propose(:batch(edits))
   }
 
   true
@@ -67,7 +85,9 @@ pub fn Writer.obey(edit self, order: Order) -> Bool {
 pub fn Writer.time_out(edit self) {
   match @task {
     :idle => {}
-    :creating(_) | :reading => @begin(:reading)
+    :creating(_) => @begin(:reading)
+    :publishing => @begin(:checking)
+    :reading | :checking | :loading(_) => @begin(@task)
   }
 }
 
@@ -75,52 +95,107 @@ pub fn Writer.time_out(edit self) {
 pub fn Writer.receive(edit self, ticket: Size, reply: Reply) -> Verdict? {
   if ticket != @ticket { return none }
   match (@task, reply) {
-    (:creating(write), :created) => return @replay(write.entry)
+    (:creating(write), :created) => @see(write.entry)
     // The name may have been taken by an earlier try of this same write.
     (:creating(_), :exists) => @begin(:reading)
-    (:reading, :found(:entry(entry))) => return @replay(entry)
+    (:reading, :found(:entry(entry))) => @see(entry)
     (:reading, :missing) => @reach_end()
+    (:checking, :names(names)) => return @check(names)
+    (:loading(_), :found(:checkpoint(entries))) => return @load(entries)
+    (:loading(_), :missing) => @begin(:checking)  // A newer one has replaced it.
+    // Two checkpoints of one size are the same, so it doesn't matter who won.
+    (:publishing, :created | :exists) => @begin(:checking)
     else => panic("the store's reply doesn't answer the request")
   }
 
   none
 }
 
+fn Writer.next_slot(self) -> Slot { @log.size + @unconfirmed.size }
+
 fn Writer.begin(edit self, take task: Task) {
   @task = task
   @ticket += 1
 }
 
-fn Writer.propose(edit self, take entry: Entry) {
-  write = Write { slot: @log.size, entry }
+fn Writer.propose(edit self, take content: Content) {
+  write = Write { slot: @next_slot(), entry: Entry { author: @id, content } }
   @pending = write
   @begin(:creating(write))
 }
 
-fn Writer.reach_end(edit self) {
-  if @pending is some(write) {
-    // An earlier try may still be on its way, so the only safe thing is the same write again.
-    @begin(:creating(write))
-  } else if @role is :candidate {
-    @propose(Entry { author: @id, content: :takeover })
-  } else {
-    @begin(:idle)
-  }
+fn Writer.see(edit self, take entry: Entry) {
+  @unconfirmed.push(entry)
+  has_seen_outcome = @pending is some(write) and write.slot < @next_slot()
+  @begin(if has_seen_outcome { :checking } else { :reading })
 }
 
-fn Writer.replay(edit self, take entry: Entry) -> Verdict? {
-  @log.push(entry)
-  verdict = @settle()
-  @begin(if @role is :standby | :candidate { :reading } else { :idle })
+// A missing entry is either the end of the log, or has been cleared. A candidate claims the slot at
+// once and checks afterward, since a busy leader would beat it to every slot if it checked first.
+fn Writer.reach_end(edit self) {
+  if @role is :candidate and @pending is none { @propose(:takeover) } else { @begin(:checking) }
+}
+
+fn Writer.check(edit self, names: [Name]) -> Verdict? {
+  checkpoint = newest_checkpoint(names)
+  if checkpoint > @log.size {
+    @unconfirmed.clear()
+    @begin(:loading(checkpoint))
+    return none
+  }
+
+  verdict = @replay(replace(edit @unconfirmed, []))
+  @begin(@task_after_check(checkpoint))
   verdict
 }
 
-// Decides the pending write, and the writer's role, by what the log has in the write's slot.
-fn Writer.settle(edit self) -> Verdict? {
-  write = try @pending.take()
-  winner = @log[write.slot]
-  is_accepted = winner == write.entry
-  if is_accepted { @role = :leader } else if winner.content is :takeover { @role = :stopped }
+fn Writer.task_after_check(self, checkpoint: Size) -> Task {
+  if @pending is some(write) {
+    // An earlier try may still be on its way, so the only safe thing is the same write again.
+    return if write.slot == @log.size { :creating(write) } else { :reading }
+  }
+
+  match @role {
+    :standby | :stopped => :idle
+    :candidate => :reading
+    :leader => if @log.size - checkpoint >= @checkpoint_interval { :publishing } else { :idle }
+  }
+}
+
+fn Writer.load(edit self, checkpoint: [Entry]) -> Verdict? {
+  verdict = @replay(checkpoint[@log.size..])
+  @begin(if @role is :stopped { :idle } else { :reading })
+  verdict
+}
+
+// Adds confirmed entries to the log. They alone decide the pending write, and the writer's role.
+fn Writer.replay(edit self, entries: [Entry]) -> Verdict? {
+  if @role is :leader and has_rival_takeover(entries, @id) { @role = :stopped }
+  @log.extend(entries)
+  write = try @pending
+  if write.slot >= @log.size { return none }
+
+  @pending = none
+  is_accepted = @log[write.slot] == write.entry
+  if has_rival_takeover(@log[write.slot..], @id) {
+    @role = :stopped
+  } else if is_accepted and @role is :candidate {
+    @role = :leader
+  }
 
   Verdict { write, is_accepted }
+}
+
+fn has_rival_takeover(entries: [Entry], id: WriterId) -> Bool {
+  entries.any(entry => entry.content is :takeover and entry.author != id)
+}
+
+// Returns how many entries the newest checkpoint covers, which is 0 if there's none.
+fn newest_checkpoint(names: [Name]) -> Size {
+  var newest: Size = 0
+  for name in names {
+    if name is :checkpoint(size) { newest = max(newest, size) }
+  }
+
+  newest
 }

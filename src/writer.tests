@@ -1,5 +1,7 @@
 import ./store { Store }
 
+const interval = 4
+
 fn takeover(author: WriterId) -> Entry { Entry { author, content: :takeover } }
 
 fn batch(author: WriterId, edit_name: Str) -> Entry {
@@ -35,6 +37,12 @@ fn Writer.carry_out(edit self, order: Order, edit shared: Store) -> List<Verdict
   @finish(edit shared)
 }
 
+fn Writer.append_each(edit self, edit_names: [Str], edit shared: Store) {
+  for name in edit_names {
+    expect @carry_out(:append([name]), edit shared)[0].is_accepted
+  }
+}
+
 // The store gets the current request, but the writer never hears back.
 fn Writer.lose_reply(edit self, edit shared: Store) {
   _ = shared.serve(@request() else panic("the writer is idle"))
@@ -42,7 +50,7 @@ fn Writer.lose_reply(edit self, edit shared: Store) {
 }
 
 fn new_leader(id: WriterId, edit shared: Store) -> Writer {
-  var writer = Writer.new(id)
+  var writer = Writer.new(id, interval)
   _ = writer.carry_out(:take_over, edit shared)
   expect writer.role == :leader
   writer
@@ -50,14 +58,14 @@ fn new_leader(id: WriterId, edit shared: Store) -> Writer {
 
 // Returns a candidate that has found the end of the log, and is about to claim the next slot.
 fn new_candidate(id: WriterId, edit shared: Store) -> Writer {
-  var writer = Writer.new(id)
+  var writer = Writer.new(id, interval)
   expect writer.obey(:take_over)
   while writer.pending is none { _ = writer.exchange(edit shared) }
   writer
 }
 
 test "a leader's batches are acknowledged in order, and a standby replays them" {
-  var shared = Store.new(), ann = Writer.new(0), bob = Writer.new(1)
+  var shared = Store.new(), ann = Writer.new(0, interval), bob = Writer.new(1, interval)
   expect ann.carry_out(:take_over, edit shared) == [accepted(0, takeover(0))]
   expect ann.carry_out(:append(["logo"]), edit shared) == [accepted(1, batch(0, "logo"))]
   expect ann.carry_out(:append(["menu"]), edit shared) == [accepted(2, batch(0, "menu"))]
@@ -67,7 +75,7 @@ test "a leader's batches are acknowledged in order, and a standby replays them" 
 }
 
 test "only an idle leader takes a batch" {
-  var shared = Store.new(), standby = Writer.new(1)
+  var shared = Store.new(), standby = Writer.new(1, interval)
   expect not standby.obey(:append(["logo"]))
   var ann = new_leader(0, edit shared)
   expect not ann.obey(:take_over)
@@ -129,4 +137,56 @@ test "a write that loses to its own late first try is accepted once" {
   expect ann.receive(first_ticket, shared.serve(first_try)) is none
   expect ann.finish(edit shared) == [accepted(1, batch(0, "logo"))]
   expect ann.log == [takeover(0), batch(0, "logo")]
+}
+
+test "a leader publishes a checkpoint each time the log has grown by the interval" {
+  var shared = Store.new()
+  var ann = new_leader(0, edit shared)
+  ann.append_each(["a", "b"], edit shared)
+  expect newest_checkpoint(shared.objects.keys()) == 0
+  ann.append_each(["c"], edit shared)
+  expect shared.serve(:read(:checkpoint(4))) == :found(:checkpoint(ann.log))
+  ann.append_each(["d", "e", "f"], edit shared)
+  expect newest_checkpoint(shared.objects.keys()) == 4
+  ann.append_each(["g"], edit shared)
+  expect newest_checkpoint(shared.objects.keys()) == 8
+}
+
+test "a new writer starts from the newest checkpoint" {
+  var shared = Store.new(), bob = Writer.new(1, interval)
+  var ann = new_leader(0, edit shared)
+  ann.append_each(["a", "b", "c", "d"], edit shared)
+  expect bob.obey(:take_over)
+  _ = bob.exchange(edit shared)
+  expect bob.request() == :read(:checkpoint(4))
+  expect bob.finish(edit shared) == [accepted(5, takeover(1))]
+  expect bob.log == ann.log + [takeover(1)]
+}
+
+test "a batch that a successor checkpoints before its check is still acknowledged" {
+  var shared = Store.new()
+  var ann = new_leader(0, edit shared)
+  expect ann.obey(:append(["logo"]))
+  expect ann.exchange(edit shared) is none
+  var bob = new_leader(1, edit shared)
+  bob.append_each(["a", "b"], edit shared)
+  expect ann.finish(edit shared) == [accepted(1, batch(0, "logo"))]
+  expect ann.role == :stopped
+}
+
+test "a leader that finds a takeover in a checkpoint stops, even with no write pending" {
+  var shared = Store.new()
+  var ann = new_leader(0, edit shared)
+  ann.append_each(["a", "b"], edit shared)
+  expect ann.obey(:append(["c"]))
+  while ann.task is not :publishing { _ = ann.exchange(edit shared) }
+  _ = new_leader(1, edit shared)
+  expect ann.finish(edit shared) == []
+  expect ann.role == :stopped
+}
+
+test newest_checkpoint {
+  []          => 0
+  [:entry(9)] => 0
+  [:checkpoint(4), :checkpoint(8), :entry(9), :checkpoint(2)] => 8
 }
