@@ -27,6 +27,7 @@ pub type Task =
   | checking       // the list of names, for a checkpoint that covers what's unconfirmed
   | loading(Size)  // that checkpoint
   | publishing     // a checkpoint of its own
+  | clearing(Name)
 
 pub type Writer {
   pub readonly id: WriterId,
@@ -41,6 +42,8 @@ pub type Writer {
   pub readonly unconfirmed: List<Entry> = [],
   // The write that has been sent, and has no verdict yet.
   pub readonly pending: Write? = none,
+  // The names that it has yet to clear.
+  pub readonly garbage: List<Name> = [],
 }
 
 pub fn Writer.new(id: WriterId, checkpoint_interval: Interval) -> Writer {
@@ -57,6 +60,7 @@ pub fn Writer.request(self) -> Request? {
     :checking => :list
     :loading(size) => :read(:checkpoint(size))
     :publishing => :create(:checkpoint(@log.size), :checkpoint(@log))
+    :clearing(name) => :delete(name)
   }
 }
 
@@ -87,7 +91,7 @@ pub fn Writer.time_out(edit self) {
     :idle => {}
     :creating(_) => @begin(:reading)
     :publishing => @begin(:checking)
-    :reading | :checking | :loading(_) => @begin(@task)
+    :reading | :checking | :loading(_) | :clearing(_) => @begin(@task)
   }
 }
 
@@ -105,6 +109,7 @@ pub fn Writer.receive(edit self, ticket: Size, reply: Reply) -> Verdict? {
     (:loading(_), :missing) => @begin(:checking)  // A newer one has replaced it.
     // Two checkpoints of one size are the same, so it doesn't matter who won.
     (:publishing, :created | :exists) => @begin(:checking)
+    (:clearing(_), :deleted) => @clear_next()
     else => panic("the store's reply doesn't answer the request")
   }
 
@@ -145,21 +150,33 @@ fn Writer.check(edit self, names: [Name]) -> Verdict? {
   }
 
   verdict = @replay(replace(edit @unconfirmed, []))
-  @begin(@task_after_check(checkpoint))
+  if @pending is some(write) {
+    // An earlier try may still be on its way, so the only safe thing is the same write again.
+    @begin(if write.slot == @log.size { :creating(write) } else { :reading })
+  } else {
+    match @role {
+      :standby | :stopped => @begin(:idle)
+      :candidate => @begin(:reading)
+      :leader => @tidy(names, checkpoint)
+    }
+  }
+
   verdict
 }
 
-fn Writer.task_after_check(self, checkpoint: Size) -> Task {
-  if @pending is some(write) {
-    // An earlier try may still be on its way, so the only safe thing is the same write again.
-    return if write.slot == @log.size { :creating(write) } else { :reading }
+// A leader clears only what a listed checkpoint covers, so its own has to be in the store first.
+// That includes whatever has been recreated, or left behind by an earlier leader.
+fn Writer.tidy(edit self, names: [Name], checkpoint: Size) {
+  if @log.size - checkpoint >= @checkpoint_interval {
+    @begin(:publishing)
+  } else {
+    @garbage = names.filter(name => is_covered(name, checkpoint))
+    @clear_next()
   }
+}
 
-  match @role {
-    :standby | :stopped => :idle
-    :candidate => :reading
-    :leader => if @log.size - checkpoint >= @checkpoint_interval { :publishing } else { :idle }
-  }
+fn Writer.clear_next(edit self) {
+  @begin(if @garbage.pop() is some(name) { :clearing(name) } else { :idle })
 }
 
 fn Writer.load(edit self, checkpoint: [Entry]) -> Verdict? {
@@ -198,4 +215,11 @@ fn newest_checkpoint(names: [Name]) -> Size {
   }
 
   newest
+}
+
+fn is_covered(name: Name, checkpoint: Size) -> Bool {
+  match name {
+    :entry(slot) => slot < checkpoint
+    :checkpoint(size) => size < checkpoint
+  }
 }

@@ -185,6 +185,92 @@ test "a leader that finds a takeover in a checkpoint stops, even with no write p
   expect ann.role == :stopped
 }
 
+// Has a new leader take over at slot 1, and write until the first four names have been cleared.
+fn succeed_and_clear(edit shared: Store) -> Writer {
+  var bob = new_leader(1, edit shared)
+  bob.append_each(["a", "b"], edit shared)
+  expect not shared.objects.has(:entry(1))
+  bob
+}
+
+test "a leader clears what its checkpoint covers, and older checkpoints" {
+  var shared = Store.new()
+  var ann = new_leader(0, edit shared)
+  ann.append_each(["a", "b", "c"], edit shared)
+  expect shared.objects.keys() == [:checkpoint(4)]
+  ann.append_each(["d", "e", "f", "g", "h"], edit shared)
+  expect shared.objects.keys() == [:checkpoint(8), :entry(8)]
+}
+
+test "nothing is cleared while the checkpoint is lost on its way" {
+  var shared = Store.new()
+  var ann = new_leader(0, edit shared)
+  ann.append_each(["a", "b"], edit shared)
+  expect ann.obey(:append(["c"]))
+  while ann.task is not :publishing { _ = ann.exchange(edit shared) }
+  ann.time_out()
+  _ = ann.exchange(edit shared)
+  expect ann.task == :publishing and shared.objects.size == 4
+}
+
+test "a batch under a cleared name is rejected, whether or not its reply is lost" {
+  var shared = Store.new()
+  var ann = new_leader(0, edit shared), bob = succeed_and_clear(edit shared)
+  expect ann.obey(:append(["stale"]))
+  if each(false, true) { ann.lose_reply(edit shared) }
+  expect ann.finish(edit shared) == [rejected(1, batch(0, "stale"))]
+  expect ann.role == :stopped and ann.log == bob.log
+  expect shared.serve(:read(:entry(1))) == :found(:entry(batch(0, "stale")))
+
+  bob.append_each(["c"], edit shared)
+  expect not shared.objects.has(:entry(1))
+}
+
+test "a standby that reads a recreated batch doesn't replay it" {
+  var shared = Store.new(), cy = Writer.new(2, interval)
+  var ann = new_leader(0, edit shared)
+  _ = cy.carry_out(:follow, edit shared)
+  bob = succeed_and_clear(edit shared)
+  _ = ann.carry_out(:append(["stale"]), edit shared)
+
+  expect cy.obey(:follow)
+  _ = cy.exchange(edit shared)
+  expect cy.unconfirmed == [batch(0, "stale")]
+  _ = cy.finish(edit shared)
+  expect cy.log == bob.log
+}
+
+test "a takeover under a cleared name doesn't make a leader" {
+  var shared = Store.new()
+  _ = new_leader(0, edit shared)
+  var cy = new_candidate(2, edit shared)
+  _ = succeed_and_clear(edit shared)
+  expect cy.finish(edit shared) == [rejected(1, takeover(2))]
+  expect cy.role == :stopped
+}
+
+test "a batch that won is acknowledged, even if a rival has since recreated its name" {
+  var shared = Store.new()
+  var ann = new_leader(0, edit shared), cy = new_candidate(2, edit shared)
+  expect ann.obey(:append(["logo"]))
+  ann.lose_reply(edit shared)
+  _ = succeed_and_clear(edit shared)
+  expect cy.finish(edit shared) == [rejected(1, takeover(2))]
+  expect shared.serve(:read(:entry(1))) == :found(:entry(takeover(2)))
+  expect ann.finish(edit shared) == [accepted(1, batch(0, "logo"))]
+}
+
+test "a writer whose checkpoint is cleared before it can load it loads the next" {
+  var shared = Store.new(), cy = Writer.new(2, interval)
+  var ann = new_leader(0, edit shared)
+  ann.append_each(["a", "b", "c"], edit shared)
+  expect cy.obey(:follow)
+  while cy.task is not :loading(4) { _ = cy.exchange(edit shared) }
+  ann.append_each(["d", "e", "f", "g"], edit shared)
+  _ = cy.finish(edit shared)
+  expect cy.log == ann.log
+}
+
 test newest_checkpoint {
   []          => 0
   [:entry(9)] => 0
