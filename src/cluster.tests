@@ -1,0 +1,150 @@
+// Several writers act at once, in any order, while a model of the rules watches the network. The
+// model is written from the spec, and uses neither the witness nor the writers' own helpers.
+import random { Rng }
+import ./store { Slot }
+
+type Model {
+  first_created: Map<Slot, Entry> = Map(),
+  // The writers that have been handed a takeover entry that's newer than their own.
+  deposed: Set<WriterId> = Set(),
+  recreated: Size = 0,
+}
+
+fn Model.history(self) -> List<Entry> {
+  List.filled_by(@first_created.size, slot => copy @first_created[slot])
+}
+
+// Looks at a packet that's about to be delivered.
+fn Model.watch(edit self, cluster: Cluster, packet: Packet) {
+  objects = cluster.witness.store.objects
+  match packet.message {
+    :request(:create(:entry(slot), :entry(entry))) if not objects.has(:entry(slot)) => {
+      if @first_created.has(slot) { @recreated += 1 } else { @first_created[slot] = entry }
+    }
+    :request(:delete(:entry(slot))) => {
+      expect objects.any((name, _) => name is :checkpoint(size) and size > slot)
+    }
+    :reply(:found(object)) => {
+      receiver = cluster.writers.get(packet.writer) else return
+      if receiver.role is not :leader or receiver.ticket != packet.ticket { return }
+      is_takeover = match object {
+        :entry(entry) => entry.content is :takeover
+        :checkpoint(entries) => entries[receiver.log.size..].any(e => e.content is :takeover)
+      }
+
+      if is_takeover { @deposed.add(packet.writer) }
+    }
+    else => {}
+  }
+}
+
+fn Model.check(self, cluster: Cluster) {
+  history = @history()
+  expect cluster.recover() == history
+  expect cluster.witness.history == history
+
+  var leader: WriterId? = none
+  for entry in history {
+    if entry.content is :takeover { leader = entry.author }
+    expect leader == entry.author
+  }
+
+  for verdict in cluster.verdicts {
+    expect verdict.is_accepted == (history[verdict.write.slot] == verdict.write.entry)
+  }
+
+  for id, each_writer in cluster.writers {
+    expect each_writer.log == history[..each_writer.log.size]
+    if @deposed.has(id) {
+      expect each_writer.request() is not some(:create(_, _) | :delete(_))
+    }
+  }
+}
+
+// Takes one step at random. Only `awake` writers act, but now and then anyone's packet arrives.
+fn take_any_step(edit cluster: Cluster, edit model: Model, edit rng: Rng, awake: [WriterId]) {
+  id = rng.choice(awake) else panic("nobody is awake")
+  roll = rng.below(100)
+  if roll < 25 {
+    // Batches repeat their edits, so nothing can depend on telling them apart by those.
+    order: Order = if roll < 2 { :take_over } else if roll < 4 { :follow } else { :append(["a"]) }
+    _ = cluster.order(id, order)
+  } else if roll < 28 {
+    cluster.time_out(id)
+  } else {
+    movable = cluster.packets.filter((_, packet) => roll == 99 or awake.has(packet.writer))
+    packet_id = rng.choice(movable.keys()) else return
+    if roll == 28 {
+      cluster.lose(packet_id)
+    } else {
+      if roll < 32 { cluster.duplicate(packet_id) }
+      cluster.deliver_watched(packet_id, edit model)
+    }
+  }
+}
+
+fn Cluster.deliver_watched(edit self, id: PacketId, edit model: Model) {
+  model.watch(self, @packets[id])
+  _ = @deliver(id)
+}
+
+fn Cluster.drain(edit self, edit model: Model) {
+  while @packets.keys().min() is some(id) { @deliver_watched(id, edit model) }
+}
+
+// Runs rounds of random steps, with other writers awake in each, and then lets the faults end.
+fn run_at_random(seed: u64, interval: Interval, rounds: Size) -> Model {
+  var rng = random.new(seed), cluster = Cluster.new(interval), model = Model {}
+  for _ in 0..rounds {
+    for id in cluster.writers.keys() {
+      if cluster.writers[id].role is :stopped or rng.below(20) == 0 { cluster.remove(id) }
+    }
+
+    while cluster.writers.size < 4 { _ = cluster.start() }
+    awake = rng.sample(cluster.writers.keys(), 1 + rng.below(2))
+    for _ in 0..rng.below(200) {
+      take_any_step(edit cluster, edit model, edit rng, awake)
+      model.check(cluster)
+    }
+  }
+
+  for id in cluster.writers.keys() { cluster.time_out(id) }
+  cluster.drain(edit model)
+  expect cluster.writers.all((_, each_writer) => each_writer.pending is none)
+
+  last = cluster.start()
+  for order in [Order.take_over, :append(["last"])] {
+    expect cluster.order(last, order)
+    cluster.drain(edit model)
+  }
+
+  model.check(cluster)
+  expect model.history().last() == Entry { author: last, content: :batch(["last"]) }
+  model
+}
+
+type SmallInterval = Int where 1 <= it <= 4
+
+test "the rules hold in any order, and a new leader can always write afterward" (
+  seed: u64,
+  interval: SmallInterval,
+) {
+  _ = run_at_random(seed, interval, 12)
+}
+
+test "a long random run does recreate names and depose leaders" {
+  model = run_at_random(1, 2, 100)
+  expect model.recreated >= 3 and model.deposed.size >= 3
+}
+
+test "a request still arrives after its writer has gone" {
+  var cluster = Cluster.new(4), model = Model {}
+  ann = cluster.start()
+  expect cluster.order(ann, :take_over)
+  cluster.drain(edit model)
+  expect cluster.order(ann, :append(["logo"]))
+  cluster.remove(ann)
+  cluster.drain(edit model)
+  expect cluster.recover().last() == Entry { author: ann, content: :batch(["logo"]) }
+  expect cluster.verdicts.size == 1
+}
