@@ -116,7 +116,7 @@ pub fn Writer.receive(edit self, ticket: Size, reply: Reply) -> Verdict? {
   none
 }
 
-fn Writer.next_slot(self) -> Slot { @log.size + @unconfirmed.size }
+pub fn Writer.next_slot(self) -> Slot { @log.size + @unconfirmed.size }
 
 fn Writer.begin(edit self, take task: Task) {
   @task = task

@@ -1,0 +1,60 @@
+fn Journal.oldest_packet(self) -> PacketId {
+  @cluster.packets.keys().min() else panic("the network is empty")
+}
+
+fn Journal.drain(edit self) {
+  while not @cluster.packets.is_empty() { @deliver(@oldest_packet()) }
+}
+
+fn Journal.start_leader(edit self, name: Str) -> WriterId {
+  id = @start(name)
+  expect @order(id, :take_over)
+  @drain()
+  id
+}
+
+test "a write that meets no fault isn't uncertain, even if it loses" {
+  var journal = Journal.new(8)
+  ann = journal.start_leader("ann")
+  _ = journal.start_leader("bob")
+  expect journal.order(ann, :append(["logo"]))
+  journal.drain()
+  expect journal.stories[(1, ann)].notes == [:read_rival, :rejected]
+  expect journal.stories.all((_, story) => not story.is_uncertain())
+}
+
+test "a write's story has each loss, and what its writer did about it" {
+  var journal = Journal.new(8)
+  ann = journal.start_leader("ann")
+  expect journal.order(ann, :append(["logo"]))
+  journal.lose(journal.oldest_packet())
+  journal.time_out(ann)
+  while journal.cluster.writers[ann].task is not :creating(_) {
+    journal.deliver(journal.oldest_packet())
+  }
+
+  journal.deliver(journal.oldest_packet())
+  journal.lose(journal.oldest_packet())
+  journal.time_out(ann)
+  journal.drain()
+  expect journal.stories[(1, ann)].notes
+    == [:request_lost, :read_nothing, :reply_lost, :read_own, :acknowledged]
+}
+
+test "a write under a cleared name is uncertain" {
+  var journal = Journal.new(2)
+  ann = journal.start_leader("ann")
+  _ = journal.start_leader("bob")
+  expect journal.order(ann, :append(["stale"]))
+  journal.drain()
+  expect journal.stories[(1, ann)].notes == [:recreated, :used_checkpoint, :rejected]
+}
+
+test "a write whose writer crashes is uncertain" {
+  var journal = Journal.new(8)
+  ann = journal.start_leader("ann")
+  expect journal.order(ann, :append(["logo"]))
+  journal.remove(ann)
+  journal.drain()
+  expect journal.stories[(1, ann)].notes == [:crashed]
+}
