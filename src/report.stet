@@ -1,0 +1,80 @@
+// What the simulator prints when a run is over.
+import ./journal { Journal, Story }
+import ./store { Entry, Name }
+
+// Call this once the network is empty, since until then a write's fate can change.
+pub fn render(record: Journal) -> Text {
+  require record.cluster.packets.is_empty()
+
+  // The history that's printed comes from the store alone, as it would after a real failover.
+  history = record.cluster.recover()
+  if history != record.cluster.witness.history { panic("the store has lost the history") }
+  uncertain = record.stories
+    .filter((_, story) => story.is_uncertain())
+    .values()
+    .sorted_by(story => (story.write.slot, story.write.entry.author))
+
+  var lines = List<Text>()
+  for slot, entry in history { lines.push("log/{slot}  {describe(entry, record.names)}") }
+  section("Accepted history", lines)
+    + section("Uncertain writes", uncertain.flat_map(story => tell(story, history, record.names)))
+    + section("At the end", summary(record))
+}
+
+fn section(title: Str, lines: [Text]) -> Text {
+  var text = "{title}\n"
+  for line in lines { text.add("  {line}\n") }
+  if lines.is_empty() { text.add("  none\n") }
+  text
+}
+
+pub fn describe(entry: Entry, names: [Text]) -> Text {
+  match entry.content {
+    :takeover => "{names[entry.author]}'s takeover"
+    :batch(edits) => "{names[entry.author]}'s batch [{edits.join(" ")}]"
+  }
+}
+
+pub fn object_name(name: Name) -> Text {
+  match name {
+    :entry(slot) => "log/{slot}"
+    :checkpoint(size) => "checkpoint/{size}"
+  }
+}
+
+// Lists the checkpoints and then the entries, each in order.
+pub fn object_names(names: [Name]) -> Text {
+  if names.is_empty() { return "nothing" }
+  in_order = names.sorted_by(name => match name {
+    :checkpoint(size) => (0, size)
+    :entry(slot) => (1, slot)
+  })
+
+  in_order.map(object_name).join(" ")
+}
+
+fn tell(story: Story, history: [Entry], names: [Text]) -> List<Text> {
+  write = story.write
+  fate = match history.get(write.slot) {
+    none => "never stored"
+    some(winner) if winner == write.entry => "in the history"
+    some(winner) => "lost to {describe(winner, names)}"
+  }
+
+  [
+    "log/{write.slot}  {describe(write.entry, names)}: {fate}",
+    "  {story.notes.map(note => note.text).join("; ")}",
+  ]
+}
+
+fn summary(record: Journal) -> List<Text> {
+  writers = record.cluster.writers
+  roles = writers.keys().sorted().map(id => "{record.names[id]} ({writers[id].role.name})")
+  batches = record.cluster.verdicts.filter(verdict => verdict.write.entry.content is :batch(_))
+  acknowledged = batches.count(verdict => verdict.is_accepted)
+  [
+    "batches: {acknowledged} acknowledged, {batches.size - acknowledged} rejected",
+    "writers: {if roles.is_empty() { "none" } else { roles.join(", ") }}",
+    "store: {object_names(record.cluster.witness.store.objects.keys())}",
+  ]
+}
