@@ -9,6 +9,7 @@ import ./store { Content, Entry, Name, Reply, Request, Slot, WriterId }
 
 // How many entries a leader lets the log grow by before it publishes a checkpoint.
 pub type Interval = Size where it >= 1
+pub const default_interval: Interval = 8
 
 // A writer moves only forward through these. Once it has stopped, it never sends anything again.
 pub type Role = standby | candidate | leader | stopped

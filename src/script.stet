@@ -1,0 +1,101 @@
+// Reads a script, which says line by line what each server is asked to do and what goes wrong.
+import ./store { Request }
+import ./writer { Interval, Order, default_interval }
+
+pub type Operation = create | read | list | delete
+
+pub fn operation_of(request: Request) -> Operation {
+  match request {
+    :create(_, _) => :create
+    :read(_) => :read
+    :list => :list
+    :delete(_) => :delete
+  }
+}
+
+// What the network does to a server's next create.
+pub type Fault = lose_request | lose_reply | delay_request
+
+// Where a server will pause: just before or just after its next request of some kind is served.
+pub type Breakpoint = before(Operation) | after(Operation)
+
+pub type Action =
+  | order(Order)
+  | fault(Fault)
+  | release  // its delayed requests arrive
+  | pause
+  | pause_at(Breakpoint)
+  | wake
+  | crash
+
+pub data Step { line_number: Size, server: Text, action: Action }
+pub data Script { checkpoint_interval: Interval = default_interval, steps: List<Step> = [] }
+
+pub table Problem | message: Str {
+  unknown_step    | "this isn't a step that a script can have"
+  bad_interval    | "checkpoint-every needs a whole number, of 1 or more"
+  late_interval   | "checkpoint-every has to come before the first step"
+  bad_name        | "a server's name can have only letters, digits, - and _"
+  bad_edit        | "an edit can't have a control character"
+  bad_operation   | "expected create, read, list or delete"
+}
+
+pub data Mistake { line_number: Size, problem: Problem }
+
+pub fn parse(text: Str) -> Script {
+  var script = Script {}
+  for index, line in text.lines() {
+    words = line.cut('#').0.words().list()
+    add_line(edit script, index + 1, words) catch problem {
+      fail Mistake { line_number: index + 1, problem }
+    }
+  }
+
+  script
+}
+
+fn add_line(edit script: Script, line_number: Size, words: [Str]) {
+  match words {
+    [] => {}
+    ["checkpoint-every", number] => {
+      if not script.steps.is_empty() { fail Problem.late_interval }
+      count = number.to_int() else fail Problem.bad_interval
+      script.checkpoint_interval = Interval.of(count) else fail Problem.bad_interval
+    }
+    [verb, server, ..] => {
+      action = parse_action(verb, words[2..])
+      if not server.bytes.all(is_name_byte) { fail Problem.bad_name }
+      script.steps.push(Step { line_number, server, action })
+    }
+    else => fail Problem.unknown_step
+  }
+}
+
+fn is_name_byte(byte: u8) -> Bool { byte.is_letter() or byte.is_digit() or byte is '-' | '_' }
+
+fn parse_action(verb: Str, rest: [Str]) -> Action {
+  match (verb, rest) {
+    ("take-over", []) => :order(:take_over)
+    ("follow", []) => :order(:follow)
+    ("write", [_, ..]) => :order(:append(rest.map(parse_edit)))
+    ("lose-request", []) => :fault(:lose_request)
+    ("lose-reply", []) => :fault(:lose_reply)
+    ("delay-request", []) => :fault(:delay_request)
+    ("release", []) => :release
+    ("pause", []) => :pause
+    ("pause-before", [word]) => :pause_at(:before(parse_operation(word)))
+    ("pause-after", [word]) => :pause_at(:after(parse_operation(word)))
+    ("wake", []) => :wake
+    ("crash", []) => :crash
+    else => fail Problem.unknown_step
+  }
+}
+
+fn parse_edit(word: Str) -> Text {
+  if word.chars.any(char => char.is_unsafe_to_print()) { fail Problem.bad_edit }
+  word
+}
+
+fn parse_operation(word: Str) -> Operation {
+  Operation.from_name(word) else fail Problem.bad_operation
+}

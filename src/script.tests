@@ -1,0 +1,44 @@
+fn action_in(line: Str) -> Action { parse(line).steps[0].action }
+
+test action_in {
+  "take-over ann"           => :order(:take_over)
+  "follow ann"              => :order(:follow)
+  "write ann logo  menü"    => :order(:append(["logo", "menü"]))
+  "lose-request ann"        => :fault(:lose_request)
+  "lose-reply ann"          => :fault(:lose_reply)
+  "delay-request ann"       => :fault(:delay_request)
+  "release ann"             => :release
+  "pause ann"               => :pause
+  "pause-before ann delete" => :pause_at(:before(:delete))
+  "pause-after ann list"    => :pause_at(:after(:list))
+  "wake ann"                => :wake
+  "crash ann"               => :crash
+}
+
+test "comments and blank lines are skipped, but counted" {
+  expect parse("") == Script { checkpoint_interval: 8, steps: [] }
+  expect parse("# A story\r\ncheckpoint-every 2\r\n\r\n\twake ann  # at last") == Script {
+    checkpoint_interval: 2,
+    steps: [Step { line_number: 4, server: "ann", action: :wake }],
+  }
+}
+
+fn problem_in(text: Str) -> Problem? {
+  _ = parse(text) catch mistake { return mistake.problem }
+  none
+}
+
+test problem_in {
+  "dance ann"                             => :unknown_step
+  "wake"                                  => :unknown_step
+  "wake ann bob"                          => :unknown_step
+  "write ann"                             => :unknown_step
+  "write ann a\u{1b}b"                    => :bad_edit
+  "wake ann!"                             => :bad_name
+  "pause-after ann lunch"                 => :bad_operation
+  "checkpoint-every 0"                    => :bad_interval
+  "checkpoint-every 99999999999999999999" => :bad_interval
+  "wake ann\ncheckpoint-every 2"          => :late_interval
+}
+
+expect parse("\n\ndance ann") fails Mistake { line_number: 3, problem: :unknown_step }
