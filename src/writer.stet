@@ -11,6 +11,9 @@ import ./store { Content, Entry, Name, Reply, Request, Slot, WriterId }
 pub type Interval = Size where it >= 1
 pub const default_interval: Interval = 8
 
+// A leader writes nothing while it clears, so it clears only this many names between two batches.
+const clears_per_batch = 8
+
 // A writer moves only forward through these. Once it has stopped, it never sends anything again.
 pub type Role = standby | candidate | leader | stopped
 
@@ -172,6 +175,7 @@ fn Writer.tidy(edit self, names: [Name], checkpoint: Size) {
     @begin(:publishing)
   } else {
     @garbage = names.filter(name => is_covered(name, checkpoint))
+    @garbage.truncate(clears_per_batch)
     @clear_next()
   }
 }

@@ -202,6 +202,15 @@ test "a leader clears what its checkpoint covers, and older checkpoints" {
   expect shared.objects.keys() == [:checkpoint(8), :entry(8)]
 }
 
+test "a long log is cleared a little after each batch" {
+  var shared = Store.new(), ann = Writer.new(0, 20)
+  _ = ann.carry_out(:take_over, edit shared)
+  for _ in 1..20 { ann.append_each(["a"], edit shared) }
+  expect shared.objects.size == 1 + 20 - 8
+  ann.append_each(["b", "c"], edit shared)
+  expect Set.of(shared.objects.keys()) == Set.of([Name.checkpoint(20), :entry(20), :entry(21)])
+}
+
 test "nothing is cleared while the checkpoint is lost on its way" {
   var shared = Store.new()
   var ann = new_leader(0, edit shared)
