@@ -38,6 +38,11 @@ pub fn Journal.new(checkpoint_interval: Interval) -> Journal {
   Journal { cluster: Cluster.new(checkpoint_interval) }
 }
 
+// A server's first writer has the server's own name, and the next is as in "ann#2".
+pub fn writer_name(server: Str, life: Size) -> Text {
+  if life == 1 { server } else { "{server}#{life}" }
+}
+
 pub fn Journal.start(edit self, name: Str) -> WriterId {
   @names.push(name)
   @cluster.start()

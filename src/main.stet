@@ -5,12 +5,14 @@ import system
 import ./play
 import ./report
 import ./script
+import ./simulation
 
 // Simulates servers that share a log through nothing but an object store.
 data Options { command: Command }
 
 type Command =
-  | play(script: cli.FileOrDash)  // play a script of orders and faults
+  | simulate(simulation.Settings)  // run with faults that a seed chooses
+  | play(script: cli.FileOrDash)   // play a script of orders and faults
 
 Options is cli.Cli { command as "COMMAND" }
 
@@ -35,6 +37,7 @@ fn play_file(file: cli.FileOrDash) -> Text {
 
 fn run(options: Options) {
   output = match options.command {
+    :simulate(settings) => report.render(simulation.simulate(settings))
     :play(file) => play_file(file)
   }
 

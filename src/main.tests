@@ -88,6 +88,17 @@ test "a script that can't be read, parsed or played" with scenarios {
   })
 }
 
+test "simulate runs with the settings that it's given" with scenarios {
+  settings = simulation.Settings { seed: 5, servers: 9, ticks: 200, checkpoint_every: 2, loss: 9 }
+  with_tool(() => {
+    expect run_command("simulate --seed 5 --servers 9 --ticks 200 --checkpoint-every 2 --loss 9")
+      == CommandResult { stdout: report.render(simulation.simulate(settings)) }
+    for option in ["--servers 0", "--checkpoint-every 0", "--loss 101", "--ticks -1"] {
+      expect run_command("simulate {option}").exit_code == 2
+    }
+  })
+}
+
 test "a reader that goes away ends the tool with 141" with scenarios {
   with_tool(() => {
     scenarios.write_file("story", long_pause)

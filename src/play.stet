@@ -65,7 +65,8 @@ fn Server.act(edit self, action: Action, edit record: Journal) {
       while @next_packet(record) is some(packet) { record.lose(packet) }
       record.remove(@id)
       life = @life + 1
-      self = Server { name: @name, id: record.start("{@name}#{life}"), life, delayed: @delayed }
+      id = record.start(journal.writer_name(@name, life))
+      self = Server { name: @name, id, life, delayed: @delayed }
     }
   }
 }

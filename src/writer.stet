@@ -8,7 +8,7 @@
 import ./store { Content, Entry, Name, Reply, Request, Slot, WriterId }
 
 // How many entries a leader lets the log grow by before it publishes a checkpoint.
-pub type Interval = Size where it >= 1
+pub type Interval = Int where it >= 1
 pub const default_interval: Interval = 8
 
 // A leader writes nothing while it clears, so it clears only this many names between two batches.
