@@ -16,6 +16,7 @@ pub table Note    | raises_doubt: Bool | text: Str {
   read_nothing    | false              | "read nothing there"
   read_own        | false              | "read its own entry"
   read_rival      | false              | "read a rival's entry"
+  sent_again      | false              | "sent again"
   acknowledged    | false              | "acknowledged"
   rejected        | false              | "rejected"
 }
@@ -80,7 +81,14 @@ pub fn Journal.deliver(edit self, id: PacketId) {
   packet = @cluster.packets[id]
   is_checkpoint = packet.message is :reply(:found(:checkpoint(_)))
   if @note_for(packet) is some((write, note)) { @note(write, note) }
-  verdict = @cluster.deliver(id) else return
+  sender = packet.writer
+  was_checking = @cluster.writers.get(sender)?.task is some(:checking)
+  outcome = @cluster.deliver(id)
+  if was_checking and @cluster.writers[sender].task is :creating(write) {
+    @note(write, :sent_again)
+  }
+
+  verdict = outcome else return
   if is_checkpoint { @note(verdict.write, :used_checkpoint) }
   @note(verdict.write, if verdict.is_accepted { :acknowledged } else { :rejected })
 }

@@ -38,7 +38,7 @@ test "a write's story has each loss, and what its writer did about it" {
   journal.time_out(ann)
   journal.drain()
   expect journal.stories[(1, ann)].notes
-    == [:request_lost, :read_nothing, :reply_lost, :read_own, :acknowledged]
+    == [:request_lost, :read_nothing, :sent_again, :reply_lost, :read_own, :acknowledged]
 }
 
 test "a write under a cleared name is uncertain" {

@@ -7,12 +7,12 @@ fn notes_on(slot: Size, id: WriterId, text: Str) -> List<Note> {
 
 test "each fault strikes one create, in order" {
   expect notes_on(1, 0, "take-over a\nlose-request a\nlose-reply a\nwrite a x")
-    == [:request_lost, :read_nothing, :reply_lost, :read_own, :acknowledged]
+    == [:request_lost, :read_nothing, :sent_again, :reply_lost, :read_own, :acknowledged]
 }
 
 test "a late copy of an acknowledged batch recreates its name, and isn't acknowledged again" {
   expect notes_on(1, 0, "checkpoint-every 2\ntake-over a\ndelay-request a\nwrite a x\nrelease a")
-    == [:timed_out, :read_nothing, :acknowledged, :recreated]
+    == [:timed_out, :read_nothing, :sent_again, :acknowledged, :recreated]
 }
 
 test "a crash takes an unsent request with it, but not one that was served" {
