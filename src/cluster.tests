@@ -29,7 +29,7 @@ fn Model.watch(edit self, cluster: Cluster, packet: Packet) {
       if receiver.role is not :leader or receiver.ticket != packet.ticket { return }
       is_takeover = match object {
         :entry(entry) => entry.content is :takeover
-        :checkpoint(entries) => entries[receiver.log.size..].any(e => e.content is :takeover)
+        :checkpoint(entries) => entries.value[receiver.log.size..].any(e => e.content is :takeover)
       }
 
       if is_takeover { @deposed.add(packet.writer) }
@@ -119,7 +119,7 @@ fn run_at_random(seed: u64, interval: Interval, rounds: Size) -> Model {
   }
 
   model.check(cluster)
-  expect model.history().last() == Entry { author: last, content: :batch(["last"]) }
+  expect model.history().last() == Entry { author: last, content: :batch(Frozen.of(["last"])) }
   model
 }
 
@@ -145,6 +145,6 @@ test "a request still arrives after its writer has gone" {
   expect cluster.order(ann, :append(["logo"]))
   cluster.remove(ann)
   cluster.drain(edit model)
-  expect cluster.recover().last() == Entry { author: ann, content: :batch(["logo"]) }
+  expect cluster.recover().last() == Entry { author: ann, content: :batch(Frozen.of(["logo"])) }
   expect cluster.verdicts.size == 1
 }

@@ -31,7 +31,7 @@ fn section(title: Str, lines: [Text]) -> Text {
 pub fn describe(entry: Entry, names: [Text]) -> Text {
   match entry.content {
     :takeover => "{names[entry.author]}'s takeover"
-    :batch(edits) => "{names[entry.author]}'s batch [{edits.join(" ")}]"
+    :batch(edits) => "{names[entry.author]}'s batch [{edits.value.join(" ")}]"
   }
 }
 

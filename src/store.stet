@@ -7,12 +7,13 @@ pub type Slot = Size
 // Identifies one life of a server. A server that restarts is a new writer.
 pub type WriterId = Size
 
-pub type Content = takeover | batch(List<Text>)
+// Edits and checkpoints are Frozen, so that the many copies of each share their memory.
+pub type Content = takeover | batch(Frozen<List<Text>>)
 pub data Entry { author: WriterId, content: Content }
 
 // `checkpoint(n)` holds the first n entries of the log.
 pub type Name = entry(Slot) | checkpoint(Size)
-pub type Object = entry(Entry) | checkpoint(List<Entry>)
+pub type Object = entry(Entry) | checkpoint(Frozen<List<Entry>>)
 
 pub type Request = create(Name, Object) | read(Name) | list | delete(Name)
 pub type Reply = created | exists | found(Object) | missing | names(List<Name>) | deleted

@@ -21,7 +21,7 @@ test "a listing has the names that are in use" {
   var store = Store.new()
   expect store.serve(:list) == :names([])
   _ = store.serve(:create(:entry(0), takeover_by(1)))
-  _ = store.serve(:create(:checkpoint(0), :checkpoint([])))
+  _ = store.serve(:create(:checkpoint(0), :checkpoint(Frozen.of([]))))
   expect store.serve(:list) == :names([:entry(0), :checkpoint(0)])
   _ = store.serve(:delete(:entry(0)))
   expect store.serve(:list) == :names([:checkpoint(0)])

@@ -63,7 +63,7 @@ pub fn Writer.request(self) -> Request? {
     :reading => :read(:entry(@next_slot()))
     :checking => :list
     :loading(size) => :read(:checkpoint(size))
-    :publishing => :create(:checkpoint(@log.size), :checkpoint(@log))
+    :publishing => :create(:checkpoint(@log.size), :checkpoint(Frozen.of(@log)))
     :clearing(name) => :delete(name)
   }
 }
@@ -83,7 +83,7 @@ pub fn Writer.obey(edit self, order: Order) -> Bool {
       @role = :candidate
       @begin(:checking)  // A standby may be far behind, so it looks for a checkpoint first.
     }
-    :append(edits) => @propose(:batch(edits))
+    :append(edits) => @propose(:batch(Frozen.of(edits)))
   }
 
   true
@@ -109,7 +109,7 @@ pub fn Writer.receive(edit self, ticket: Size, reply: Reply) -> Verdict? {
     (:reading, :found(:entry(entry))) => @see(entry)
     (:reading, :missing) => @reach_end()
     (:checking, :names(names)) => return @check(names)
-    (:loading(_), :found(:checkpoint(entries))) => return @load(entries)
+    (:loading(_), :found(:checkpoint(entries))) => return @load(entries.value)
     (:loading(_), :missing) => @begin(:checking)  // A newer one has replaced it.
     // Two checkpoints of one size are the same, so it doesn't matter who won.
     (:publishing, :created | :exists) => @begin(:checking)

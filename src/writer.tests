@@ -5,7 +5,7 @@ const interval = 4
 fn takeover(author: WriterId) -> Entry { Entry { author, content: :takeover } }
 
 fn batch(author: WriterId, edit_name: Str) -> Entry {
-  Entry { author, content: :batch([edit_name]) }
+  Entry { author, content: :batch(Frozen.of([edit_name])) }
 }
 
 fn accepted(slot: Slot, entry: Entry) -> Verdict {
@@ -145,7 +145,7 @@ test "a leader publishes a checkpoint each time the log has grown by the interva
   ann.append_each(["a", "b"], edit shared)
   expect newest_checkpoint(shared.objects.keys()) == 0
   ann.append_each(["c"], edit shared)
-  expect shared.serve(:read(:checkpoint(4))) == :found(:checkpoint(ann.log))
+  expect shared.serve(:read(:checkpoint(4))) == :found(:checkpoint(Frozen.of(ann.log)))
   ann.append_each(["d", "e", "f"], edit shared)
   expect newest_checkpoint(shared.objects.keys()) == 4
   ann.append_each(["g"], edit shared)
