@@ -1,6 +1,7 @@
 // Writers, the store, and the network between them. Nothing here happens by itself: the caller
 // chooses every step, so a packet can be lost, copied or held for any time. To pause a writer, give
 // it no steps.
+import ./safety { asks, is_harmless, is_sound, is_true, may_believe }
 import ./store { Entry, Reply, Request, WriterId }
 import ./witness { Witness }
 import ./writer { Interval, Order, Verdict, Writer }
@@ -20,6 +21,25 @@ pub type Cluster {
   next_packet: PacketId = 0,
   // All that any writer has told its clients.
   pub readonly verdicts: List<Verdict> = [],
+}
+  claim every verdict in @verdicts { is_true(verdict, @witness.history) }
+  claim every id, node in @writers {
+    id < @next_writer and is_sound(node, @witness.history, @witness.covered)
+  }
+  claim every _, packet in @packets { @may_carry(packet) }
+
+spec fn Cluster.may_carry(self, packet: Packet) -> Bool {
+  history = @witness.history
+  covered = @witness.covered
+  packet.writer < @next_writer
+    and (if packet.message is :request(request) { is_harmless(request, history, covered) })
+    and if @writers.get(packet.writer) is some(node) {
+      packet.ticket < node.ticket
+        or (packet.ticket == node.ticket and match packet.message {
+          :request(request) => asks(node, request)
+          :reply(reply) => may_believe(node, reply, history, covered)
+        })
+    }
 }
 
 pub fn Cluster.new(checkpoint_interval: Interval) -> Cluster {
@@ -100,6 +120,8 @@ fn Cluster.send_request(edit self, id: WriterId) {
 }
 
 fn Cluster.send(edit self, take packet: Packet) {
+  proved require @may_carry(packet)
+
   @packets[@next_packet] = packet
   @next_packet += 1
 }

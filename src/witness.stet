@@ -1,19 +1,47 @@
 // The store, with a record of what has really happened in it. No writer can see this record. It's
 // what their beliefs are judged against.
-import ./store { Entry, Reply, Request, Store }
+import ./safety { is_fenced, is_fresh, is_harmless, may_be_stored }
+import ./store { Entry, Reply, Request, Slot, Store }
 
 pub type Witness {
   pub readonly store: Store,
   // The first entry that was ever created in each slot. This is the accepted history.
   pub readonly history: List<Entry> = [],
+  // The size of the newest checkpoint that was ever published.
+  pub readonly covered: ProofOnly<Size> = proof_only(0),
 }
+  // No batch of a replaced leader comes after its successor's takeover.
+  claim is_fenced(@history)
+  // The store alone has the whole history: a checkpoint of its beginning, and each entry after
+  // that.
+  claim @covered <= @history.size
+  claim @covered == 0 or @store.objects.has(:checkpoint(@covered))
+  claim every slot: Slot {
+    if @covered <= slot < @history.size { @store.objects.has(:entry(slot)) }
+  }
+  claim every name, object in @store.objects { may_be_stored(name, object, @history, @covered) }
 
 pub fn Witness.new() -> Witness { Witness { store: Store.new() } }
 
 pub fn Witness.serve(edit self, request: Request) -> Reply {
+  proved require is_harmless(request, @history, @covered)
+  claim (old @history).is_prefix_of(@history) and old @covered <= @covered
+  claim is_fresh(request, result, @history, @covered)
+
+  // Only a slot's first create adds to the history. One that recreates a name never does.
+  claim if request is :create(:entry(slot), :entry(entry)) and slot == old @history.size {
+    result is :created and @history == old @history + [entry]
+  } else {
+    @history == old @history
+  }
+
   reply = @store.serve(request)
   if reply is :created and request is :create(:entry(slot), :entry(entry)) {
     if slot == @history.size { @history.push(entry) }
+  }
+
+  if reply is :created and request is :create(:checkpoint(size), _) {
+    @covered = proof_only(max(@covered, size))
   }
 
   reply

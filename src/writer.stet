@@ -5,6 +5,7 @@
 // The store forgets what it deletes, so neither a `created` reply nor an entry that was read shows
 // that the entry is the first under its name. A writer therefore trusts neither until a *later*
 // listing has no checkpoint that covers the slot. If one does, only that checkpoint counts.
+import ./safety { asks, fits_role, is_fenced, is_harmless, is_sound, is_true, may_believe }
 import ./store { Content, Entry, Name, Reply, Request, Slot, WriterId }
 
 // How many entries a leader lets the log grow by before it publishes a checkpoint.
@@ -57,6 +58,13 @@ pub fn Writer.new(id: WriterId, checkpoint_interval: Interval) -> Writer {
 pub fn Writer.is_idle_as(self, role: Role) -> Bool { @role == role and @task is :idle }
 
 pub fn Writer.request(self) -> Request? {
+  claim if result is some(request) { asks(self, request) } else { @task is :idle }
+  claim every history: List<Entry>, covered: Size {
+    if result is some(request) and is_sound(self, history, covered) {
+      is_harmless(request, history, covered)
+    }
+  }
+
   match @task {
     :idle => none
     :creating(write) => :create(:entry(write.slot), :entry(write.entry))
@@ -76,6 +84,11 @@ pub type Order =
 
 // Returns false, and does nothing, if the writer is busy or doesn't have the role for this order.
 pub fn Writer.obey(edit self, order: Order) -> Bool {
+  claim if result { @ticket > old @ticket } else { self == old self }
+  claim every history: List<Entry>, covered: Size {
+    if is_sound(old self, history, covered) { is_sound(self, history, covered) }
+  }
+
   if not @is_idle_as(if order is :append(_) { :leader } else { :standby }) { return false }
   match order {
     :follow => @begin(:reading)
@@ -91,6 +104,11 @@ pub fn Writer.obey(edit self, order: Order) -> Bool {
 
 // Gives up waiting for the current reply. The request may have taken effect, or may yet.
 pub fn Writer.time_out(edit self) {
+  claim if old @task is :idle { self == old self } else { @ticket > old @ticket }
+  claim every history: List<Entry>, covered: Size {
+    if is_sound(old self, history, covered) { is_sound(self, history, covered) }
+  }
+
   match @task {
     :idle => {}
     :creating(_) => @begin(:reading)
@@ -101,6 +119,15 @@ pub fn Writer.time_out(edit self) {
 
 // Takes the store's reply, and returns the verdict on the pending write if that's now known.
 pub fn Writer.receive(edit self, ticket: Size, reply: Reply) -> Verdict? {
+  claim if ticket == old @ticket { @ticket > ticket } else { self == old self and result is none }
+  claim every history: List<Entry>, covered: Size {
+    if is_fenced(history)
+        and is_sound(old self, history, covered)
+        and may_believe(old self, reply, history, covered) {
+      is_sound(self, history, covered) and if result is some(verdict) { is_true(verdict, history) }
+    }
+  }
+
   if ticket != @ticket { return none }
   match (@task, reply) {
     (:creating(write), :created) => @see(write.entry)
@@ -146,6 +173,15 @@ fn Writer.reach_end(edit self) {
 }
 
 fn Writer.check(edit self, names: [Name]) -> Verdict? {
+  claim every history: List<Entry>, covered: Size {
+    if is_fenced(history)
+        and is_sound(old self, history, covered)
+        and old @task is :checking
+        and safety.may_believe_listing(old self, names, history, covered) {
+      is_sound(self, history, covered) and if result is some(verdict) { is_true(verdict, history) }
+    }
+  }
+
   checkpoint = newest_checkpoint(names)
   if checkpoint > @log.size {
     @unconfirmed.clear()
@@ -192,8 +228,28 @@ fn Writer.load(edit self, checkpoint: [Entry]) -> Verdict? {
 
 // Adds confirmed entries to the log. They alone decide the pending write, and the writer's role.
 fn Writer.replay(edit self, entries: [Entry]) -> Verdict? {
+  claim @log == old @log + entries
+  claim self == Writer { ..old self, log: @log, role: @role, pending: @pending }
+  claim if old @pending is some(write) and write.slot < @log.size {
+    @pending is none
+      and result is some(verdict)
+      and verdict.write == write
+      and is_true(verdict, @log)
+  } else {
+    @pending == old @pending and result is none
+  }
+
+  claim if fits_role(old self) and is_fenced(@log) { fits_role(self) }
+  claim @role == old @role or @role is :stopped or (old @role is :candidate and @role is :leader)
+
   if @role is :leader and has_rival_takeover(entries, @id) { @role = :stopped }
   @log.extend(entries)
+  prove if @role is :leader and fits_role(old self) and is_fenced(@log) {
+    @log[@log.size - 1].author == @id
+  } by {
+    safety.only_a_takeover_changes_the_author(@log, old @log.size - 1, @log.size - 1)
+  }
+
   write = try @pending
   if write.slot >= @log.size { return none }
 
@@ -202,6 +258,10 @@ fn Writer.replay(edit self, entries: [Entry]) -> Verdict? {
   if has_rival_takeover(@log[write.slot..], @id) {
     @role = :stopped
   } else if is_accepted and @role is :candidate {
+    prove if fits_role(old self) and is_fenced(@log) { @log[@log.size - 1].author == @id } by {
+      safety.only_a_takeover_changes_the_author(@log, write.slot, @log.size - 1)
+    }
+
     @role = :leader
   }
 
@@ -214,6 +274,9 @@ fn has_rival_takeover(entries: [Entry], id: WriterId) -> Bool {
 
 // Returns how many entries the newest checkpoint covers, which is 0 if there's none.
 fn newest_checkpoint(names: [Name]) -> Size {
+  claim safety.has_no_checkpoint_past(names, result)
+  claim result == 0 or names.has(:checkpoint(result))
+
   var newest: Size = 0
   for name in names {
     if name is :checkpoint(size) { newest = max(newest, size) }

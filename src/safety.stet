@@ -1,0 +1,177 @@
+// The terms in which the log is proved safe. None of this runs.
+//
+// `history` is the first entry that was ever created in each slot, and `covered` is the size of the
+// newest checkpoint. Both only grow, and whatever is said here stays true as they do. That's why no
+// delay or pause can do harm.
+import ./store { Entry, Name, Object, Reply, Request }
+import ./writer { Verdict, Writer }
+
+// A batch may only follow an entry of its own author's, and no slot may be skipped.
+pub spec fn may_occupy(entry: Entry, slot: Int, history: [Entry]) -> Bool {
+  0 <= slot <= history.size
+    and (entry.content is :takeover or (slot > 0 and history[slot - 1].author == entry.author))
+}
+
+// So every batch is by the author of the latest takeover before it.
+pub spec fn is_fenced(history: [Entry]) -> Bool {
+  every slot, entry in history { may_occupy(entry, slot, history) }
+}
+
+pub spec fn is_obsolete(name: Name, covered: Int) -> Bool {
+  match name {
+    :entry(slot) => slot < covered
+    :checkpoint(size) => size < covered
+  }
+}
+
+pub spec fn is_checkpoint_of(entries: [Entry], size: Int, history: [Entry]) -> Bool {
+  entries.size == size and entries.is_prefix_of(history)
+}
+
+// A request that may reach the store, now or at any later time.
+pub spec fn is_harmless(request: Request, history: [Entry], covered: Int) -> Bool {
+  match request {
+    :create(:entry(slot), :entry(entry)) => may_occupy(entry, slot, history)
+    :create(:checkpoint(size), :checkpoint(entries)) =>
+      is_checkpoint_of(entries.value, size, history)
+    :create(_, _) => false
+    :delete(name) => is_obsolete(name, covered)
+    :read(_) | :list => true
+  }
+}
+
+// An entry that's found in a slot is the true one, unless a checkpoint covers the slot.
+pub spec fn may_be_seen(entry: Entry, slot: Int, history: [Entry], covered: Int) -> Bool {
+  0 <= slot < history.size and (slot < covered or history[slot] == entry)
+}
+
+pub spec fn may_be_stored(name: Name, object: Object, history: [Entry], covered: Int) -> Bool {
+  match (name, object) {
+    (:entry(slot), :entry(entry)) => may_be_seen(entry, slot, history, covered)
+    (:checkpoint(size), :checkpoint(entries)) => {
+      size <= covered and is_checkpoint_of(entries.value, size, history)
+    }
+    else => false
+  }
+}
+
+pub spec fn has_no_checkpoint_past(names: [Name], limit: Int) -> Bool {
+  every name in names {
+    if name is :checkpoint(size) { size <= limit }
+  }
+}
+
+// What a reply shows at the moment when the store gives it.
+pub spec fn is_fresh(request: Request, reply: Reply, history: [Entry], covered: Int) -> Bool {
+  match (request, reply) {
+    (:create(name, object), :created) => may_be_stored(name, object, history, covered)
+    (:read(name), :found(object)) => may_be_stored(name, object, history, covered)
+    (:list, :names(names)) => {
+      has_no_checkpoint_past(names, covered) and (covered == 0 or names.has(:checkpoint(covered)))
+    }
+    (:create(_, _), :exists) | (:read(_), :missing) | (:delete(_), :deleted) => true
+    else => false
+  }
+}
+
+pub spec fn has_seen_truly(node: Writer, history: [Entry]) -> Bool {
+  every offset, entry in node.unconfirmed { history.get(node.log.size + offset) == entry }
+}
+
+// A leader wrote the last entry that it has replayed, and writes only in the slot after that.
+pub spec fn fits_role(node: Writer) -> Bool {
+  fits_pending = if node.pending is some(write) {
+    write.entry.author == node.id
+      and write.slot >= node.log.size
+      and (node.role is :candidate or (node.role is :leader and write.slot == node.log.size))
+  }
+
+  fits_pending
+    and if node.role is :leader {
+      node.log.size > 0 and node.log[node.log.size - 1].author == node.id
+    }
+}
+
+pub spec fn fits_task(node: Writer) -> Bool {
+  is_settled = node.pending is none and node.unconfirmed.size == 0
+  match node.task {
+    :idle => is_settled
+    :publishing | :clearing(_) => is_settled and node.role is :leader
+    :creating(write) =>
+      node.pending == write and write.slot == node.log.size + node.unconfirmed.size
+    :loading(size) =>
+      size > node.log.size and node.unconfirmed.size == 0 and node.role is not :stopped
+    :reading | :checking => node.role is not :stopped
+  }
+}
+
+// All that a writer believes is true, and what it has left to do is harmless. What's unconfirmed
+// may be false, but only if a checkpoint covers it, which the writer's next listing will show.
+pub spec fn is_sound(node: Writer, history: [Entry], covered: Int) -> Bool {
+  fits_role(node)
+    and fits_task(node)
+    and node.log.is_prefix_of(history)
+    and node.log.size + node.unconfirmed.size <= history.size
+    and (node.log.size < covered or has_seen_truly(node, history))
+    and (if node.pending is some(write) { may_occupy(write.entry, write.slot, history) })
+    and (if node.task is :clearing(name) { is_obsolete(name, covered) })
+    and every name in node.garbage { is_obsolete(name, covered) }
+}
+
+pub spec fn asks(node: Writer, request: Request) -> Bool {
+  next = node.log.size + node.unconfirmed.size
+  match (node.task, request) {
+    (:creating(write), :create(:entry(slot), :entry(entry))) => {
+      slot == write.slot and entry == write.entry
+    }
+    (:reading, :read(:entry(slot))) => slot == next
+    (:checking, :list) => true
+    (:loading(wanted), :read(:checkpoint(size))) => size == wanted
+    (:publishing, :create(:checkpoint(size), :checkpoint(entries))) => {
+      size == node.log.size and entries.value == node.log
+    }
+    (:clearing(wanted), :delete(name)) => name == wanted
+    else => false
+  }
+}
+
+pub spec fn may_believe_listing(
+  node: Writer,
+  names: [Name],
+  history: [Entry],
+  covered: Int,
+) -> Bool {
+  has_no_checkpoint_past(names, covered)
+    and if has_no_checkpoint_past(names, node.log.size) { has_seen_truly(node, history) }
+}
+
+// What the reply to a writer's current request still shows, however late it arrives.
+pub spec fn may_believe(node: Writer, reply: Reply, history: [Entry], covered: Int) -> Bool {
+  next = node.log.size + node.unconfirmed.size
+  match (node.task, reply) {
+    (:creating(write), :created) => may_be_seen(write.entry, next, history, covered)
+    (:reading, :found(:entry(entry))) => may_be_seen(entry, next, history, covered)
+    (:checking, :names(names)) => may_believe_listing(node, names, history, covered)
+    (:loading(size), :found(:checkpoint(entries))) => is_checkpoint_of(entries.value, size, history)
+    (:creating(_), :exists) | (:reading, :missing) | (:loading(_), :missing) => true
+    (:publishing, :created | :exists) | (:clearing(_), :deleted) => true
+    else => false
+  }
+}
+
+pub spec fn is_true(verdict: Verdict, history: [Entry]) -> Bool {
+  verdict.write.slot < history.size
+    and verdict.is_accepted == (history[verdict.write.slot] == verdict.write.entry)
+}
+
+// From any entry until a rival's takeover, every entry is by the same author.
+pub proof fn only_a_takeover_changes_the_author(history: [Entry], from: Int, to: Int) {
+  require is_fenced(history), 0 <= from <= to < history.size
+  require every slot in from..=to {
+    history[slot].content is not :takeover or history[slot].author == history[from].author
+  }
+
+  claim history[to].author == history[from].author
+
+  if from < to { only_a_takeover_changes_the_author(history, from, to - 1) }
+}
