@@ -22,10 +22,20 @@ pub type Cluster {
   // All that any writer has told its clients.
   pub readonly verdicts: List<Verdict> = [],
 }
+  // What's in the history stays there, in its place.
+  claim every method { (old @witness.history).is_prefix_of(@witness.history) }
+  // An acknowledged write is in the history. A rejected one has lost its slot to another entry.
   claim every verdict in @verdicts { is_true(verdict, @witness.history) }
-  claim every id, node in @writers {
-    id < @next_writer and is_sound(node, @witness.history, @witness.covered)
+  // Whatever a writer has replayed is a beginning of the history.
+  claim every _, node in @writers { node.log.is_prefix_of(@witness.history) }
+  // A writer that has stopped has nothing to send.
+  claim every _, node in @writers {
+    if node.role is :stopped { node.task is :idle }
   }
+  // No two writers share an id, so none can mistake another's entry for its own.
+  claim every id, node in @writers { node.id == id and id < @next_writer }
+  // These two are what keeps the others true.
+  claim every _, node in @writers { is_sound(node, @witness.history, @witness.covered) }
   claim every _, packet in @packets { @may_carry(packet) }
 
 spec fn Cluster.may_carry(self, packet: Packet) -> Bool {
@@ -82,6 +92,8 @@ pub fn Cluster.duplicate(edit self, id: PacketId) {
 
 // Returns the verdict that the packet led a writer to, if any.
 pub fn Cluster.deliver(edit self, id: PacketId) -> Verdict? {
+  claim @verdicts == if result is some(verdict) { old @verdicts + [verdict] } else { old @verdicts }
+
   packet = @packets.swap_remove(id) else panic("the packet isn't in the network")
   match packet.message {
     :request(request) => {
@@ -103,9 +115,22 @@ pub fn Cluster.deliver(edit self, id: PacketId) -> Verdict? {
 
 // Returns the history that a new server would replay from the store as it is now.
 pub fn Cluster.recover(self) -> List<Entry> {
+  // Whatever has been cleared or recreated, the store alone gives back exactly the history.
+  claim result == @witness.history
+
   var reader = Writer.new(@next_writer, @checkpoint_interval), snapshot = copy @witness.store
   _ = reader.obey(:follow)
   while reader.request() is some(request) {
+    invariant identical(snapshot, @witness.store) and reader.role is :standby
+    invariant is_sound(reader, @witness.history, @witness.covered)
+    invariant if reader.task is :idle { reader.log.size == @witness.history.size }
+    invariant if reader.task is :loading(size) { size <= @witness.covered }
+    invariant if reader.task is :checking {
+      reader.log.size < @witness.covered or reader.next_slot() == @witness.history.size
+    }
+
+    spec next = reader.next_slot()
+    prove if @witness.covered <= next < @witness.history.size { snapshot.objects.has(:entry(next)) }
     _ = reader.receive(reader.ticket, snapshot.serve(request))
   }
 

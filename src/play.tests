@@ -45,7 +45,6 @@ test reason_for {
 
 type Name = a | b | c
 
-// `render` checks the store against the true history.
 test "any script that's accepted leaves no write pending" (moves: List<(Name, Action)>) {
   var story = script.parse("checkpoint-every 2\ntake-over a")
   for (name, action) in moves {
@@ -56,6 +55,7 @@ test "any script that's accepted leaves no write pending" (moves: List<(Name, Ac
     }
 
     expect record.cluster.writers.all((_, each_writer) => each_writer.pending is none)
+    expect record.cluster.recover() == record.cluster.witness.history
     expect report.render(record).starts_with("Accepted history\n  log/0  a's takeover\n")
   }
 }

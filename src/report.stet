@@ -8,7 +8,6 @@ pub fn render(record: Journal) -> Text {
 
   // The history that's printed comes from the store alone, as it would after a real failover.
   history = record.cluster.recover()
-  if history != record.cluster.witness.history { panic("the store has lost the history") }
   uncertain = record.stories
     .filter((_, story) => story.is_uncertain())
     .values()

@@ -159,6 +159,13 @@ pub spec fn may_believe(node: Writer, reply: Reply, history: [Entry], covered: I
   }
 }
 
+// Whether a writer has replayed another's takeover, in slot `from` or a later one.
+pub spec fn is_overtaken(node: Writer, from: Int) -> Bool {
+  any slot, entry in node.log {
+    slot >= from and entry.content is :takeover and entry.author != node.id
+  }
+}
+
 pub spec fn is_true(verdict: Verdict, history: [Entry]) -> Bool {
   verdict.write.slot < history.size
     and verdict.is_accepted == (history[verdict.write.slot] == verdict.write.entry)

@@ -5,7 +5,9 @@
 // The store forgets what it deletes, so neither a `created` reply nor an entry that was read shows
 // that the entry is the first under its name. A writer therefore trusts neither until a *later*
 // listing has no checkpoint that covers the slot. If one does, only that checkpoint counts.
-import ./safety { asks, fits_role, is_fenced, is_harmless, is_sound, is_true, may_believe }
+import ./safety {
+  asks, fits_role, is_fenced, is_harmless, is_overtaken, is_sound, is_true, may_believe,
+}
 import ./store { Content, Entry, Name, Reply, Request, Slot, WriterId }
 
 // How many entries a leader lets the log grow by before it publishes a checkpoint.
@@ -50,6 +52,10 @@ pub type Writer {
   // The names that it has yet to clear.
   pub readonly garbage: List<Name> = [],
 }
+  // A writer that has stopped never starts again.
+  claim every method {
+    if old @role is :stopped { @role is :stopped }
+  }
 
 pub fn Writer.new(id: WriterId, checkpoint_interval: Interval) -> Writer {
   Writer { id, checkpoint_interval }
@@ -104,6 +110,12 @@ pub fn Writer.obey(edit self, order: Order) -> Bool {
 
 // Gives up waiting for the current reply. The request may have taken effect, or may yet.
 pub fn Writer.time_out(edit self) {
+  // After a lost reply to its write, a writer decides nothing, and reads that very object.
+  claim @pending == old @pending and @log == old @log
+  claim if old @task is :creating(write) and safety.fits_task(old self) {
+    asks(self, :read(:entry(write.slot)))
+  }
+
   claim if old @task is :idle { self == old self } else { @ticket > old @ticket }
   claim every history: List<Entry>, covered: Size {
     if is_sound(old self, history, covered) { is_sound(self, history, covered) }
@@ -119,6 +131,21 @@ pub fn Writer.time_out(edit self) {
 
 // Takes the store's reply, and returns the verdict on the pending write if that's now known.
 pub fn Writer.receive(edit self, ticket: Size, reply: Reply) -> Verdict? {
+  // A leader stops when it replays a rival's takeover. So does a candidate, if that's in the slot
+  // that it tried for, or a later one.
+  claim (old @log).is_prefix_of(@log)
+  claim if old @role is :leader and is_overtaken(self, old @log.size) { @role is :stopped }
+  claim if result is some(verdict) and is_overtaken(self, verdict.write.slot) { @role is :stopped }
+
+  // A write stays pending until it gets its verdict, which is as soon as its slot is replayed.
+  claim if old @pending is some(write) and fits_role(old self) {
+    if write.slot < @log.size {
+      result?.write == write and @pending is none
+    } else {
+      result is none and @pending == write
+    }
+  }
+
   claim if ticket == old @ticket { @ticket > ticket } else { self == old self and result is none }
   claim every history: List<Entry>, covered: Size {
     if is_fenced(history)
@@ -240,6 +267,8 @@ fn Writer.replay(edit self, entries: [Entry]) -> Verdict? {
   }
 
   claim if fits_role(old self) and is_fenced(@log) { fits_role(self) }
+  claim if old @role is :leader and is_overtaken(self, old @log.size) { @role is :stopped }
+  claim if result is some(verdict) and is_overtaken(self, verdict.write.slot) { @role is :stopped }
   claim @role == old @role or @role is :stopped or (old @role is :candidate and @role is :leader)
 
   if @role is :leader and has_rival_takeover(entries, @id) { @role = :stopped }
