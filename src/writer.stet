@@ -273,6 +273,8 @@ fn Writer.replay(edit self, entries: [Entry]) -> Verdict? {
 
   if @role is :leader and has_rival_takeover(entries, @id) { @role = :stopped }
   @log.extend(entries)
+
+  // A leader that has met no rival's takeover still has the last entry.
   prove if @role is :leader and fits_role(old self) and is_fenced(@log) {
     @log[@log.size - 1].author == @id
   } by {
@@ -287,6 +289,7 @@ fn Writer.replay(edit self, entries: [Entry]) -> Verdict? {
   if has_rival_takeover(@log[write.slot..], @id) {
     @role = :stopped
   } else if is_accepted and @role is :candidate {
+    // For the same reason, so does a new one.
     prove if fits_role(old self) and is_fenced(@log) { @log[@log.size - 1].author == @id } by {
       safety.only_a_takeover_changes_the_author(@log, write.slot, @log.size - 1)
     }
