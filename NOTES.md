@@ -6,6 +6,8 @@
   listing is a true snapshot. On a store whose listings lag, rule 3 wouldn't hold.
 - **What does a checkpoint hold?** The data is a design *history*, so we keep all of it: a
   checkpoint is every entry so far, in one object. Clearing saves objects, and not bytes.
+- **What if a batch won, and a late copy of it then recreates its cleared name?** We acknowledge the
+  batch, once, because the checkpoint has the original. The copy counts for nothing.
 
 ## Rules that must always hold
 1. An acknowledged batch is never lost, changed or moved, whatever is cleared.
@@ -16,3 +18,23 @@
 5. A writer is never wrong about its own write. After a lost reply it reads the object first, and a
    write that it calls rejected never turns up in the history.
 6. Nothing is cleared until a published checkpoint covers it.
+
+## Other rules
+- A candidate that loses its slot to a batch tries again. It stops if it finds a rival's takeover in
+  that slot or a later one. Takeovers in earlier slots don't stop it.
+- A writer that has stopped never writes again. Its server has to restart, as a new writer.
+- A checkpoint whose reply is lost is looked for in a listing, and isn't read. Two checkpoints with
+  one name are the same, so it doesn't matter whose won.
+- A leader clears at most 8 names after each batch or takeover, so some may be left when a run ends.
+- A write is uncertain if its create got no reply in time, it recreated a cleared name, a checkpoint
+  had to decide it, or its writer crashed first. One that simply lost a race isn't.
+- When a run ends, the faults stop, paused servers wake and delayed requests arrive. So every fate
+  that's printed is final.
+- In `simulate`, the first server takes over at once, and a leader always has edits to write. A
+  standby takes over when it finds that the log has been quiet for 50 to 60 ticks. A server that
+  stops or crashes restarts at once. The edits of a rejected batch aren't offered again.
+- In a script, several faults for one server strike its next creates in order, and a checkpoint's
+  create counts. A crash drops the faults and the pause that were waiting, and a request that was
+  paused before it was sent, but not a delayed one.
+- A step that a server can't take, such as a write by one that has stopped, is a mistake in the
+  script, and no report is printed.
