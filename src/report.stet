@@ -1,6 +1,7 @@
 // What the simulator prints when a run is over.
 import ./journal { Journal, Story }
 import ./store { Entry, Name }
+import ./writer { Writer }
 
 // Call this once the network is empty, since until then a write's fate can change.
 pub fn render(record: Journal) -> Text {
@@ -17,7 +18,7 @@ pub fn render(record: Journal) -> Text {
   for slot, entry in history { lines.push("log/{slot}  {describe(entry, record.names)}") }
   section("Accepted history", lines)
     + section("Uncertain writes", uncertain.flat_map(story => tell(story, history, record.names)))
-    + section("At the end", summary(record))
+    + section("At the end", summary(record, history))
 }
 
 fn section(title: Str, lines: [Text]) -> Text {
@@ -27,14 +28,14 @@ fn section(title: Str, lines: [Text]) -> Text {
   text
 }
 
-pub fn describe(entry: Entry, names: [Text]) -> Text {
+fn describe(entry: Entry, names: [Text]) -> Text {
   match entry.content {
     :takeover => "{names[entry.author]}'s takeover"
     :batch(edits) => "{names[entry.author]}'s batch [{edits.value.join(" ")}]"
   }
 }
 
-pub fn object_name(name: Name) -> Text {
+fn object_name(name: Name) -> Text {
   match name {
     :entry(slot) => "log/{slot}"
     :checkpoint(size) => "checkpoint/{size}"
@@ -42,7 +43,7 @@ pub fn object_name(name: Name) -> Text {
 }
 
 // Lists the checkpoints and then the entries, each in order.
-pub fn object_names(names: [Name]) -> Text {
+fn object_names(names: [Name]) -> Text {
   if names.is_empty() { return "nothing" }
   in_order = names.sorted_by(name => match name {
     :checkpoint(size) => (0, size)
@@ -66,9 +67,9 @@ fn tell(story: Story, history: [Entry], names: [Text]) -> List<Text> {
   ]
 }
 
-fn summary(record: Journal) -> List<Text> {
+fn summary(record: Journal, history: [Entry]) -> List<Text> {
   writers = record.cluster.writers
-  roles = writers.keys().sorted().map(id => "{record.names[id]} ({writers[id].role.name})")
+  roles = writers.keys().sorted().map(id => "{record.names[id]} ({standing(writers[id], history)})")
   batches = record.cluster.verdicts.filter(verdict => verdict.write.entry.content is :batch(_))
   acknowledged = batches.count(verdict => verdict.is_accepted)
   [
@@ -76,4 +77,10 @@ fn summary(record: Journal) -> List<Text> {
     "writers: {if roles.is_empty() { "none" } else { roles.join(", ") }}",
     "store: {object_names(record.cluster.witness.store.objects.keys())}",
   ]
+}
+
+// A leader learns that it has been replaced only when it next writes.
+fn standing(node: Writer, history: [Entry]) -> Str {
+  is_replaced = node.role is :leader and history.last()?.author != node.id
+  if is_replaced { "replaced, and unaware" } else { node.role.name }
 }

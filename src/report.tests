@@ -52,3 +52,13 @@ test "each fate that an uncertain write can have" {
 
     """
 }
+
+test "a leader that has been replaced isn't shown as a second leader" {
+  var record = Journal.new(8)
+  for name in ["ann", "bob"] {
+    id = record.start(name)
+    carry_out(edit record, id, :take_over)
+  }
+
+  expect render(record).contains("writers: ann (replaced, and unaware), bob (leader)\n")
+}
