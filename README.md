@@ -64,7 +64,8 @@ time out or crash:
   to another entry. So recreating a cleared name never gets a batch acknowledged.
 - What any writer has replayed is a beginning of the history, so it's never a recreated batch.
 - Whatever has been cleared or recreated, a new server that replays the store while nobody writes
-  gets exactly the history. That's the one that is printed.
+  gets exactly the history.
+- No name is deleted unless a checkpoint that's in the store covers it.
 - Every batch in the history is by the author of the latest takeover before it.
 - A leader that replays a rival's takeover stops, and never makes another request.
 - When a write gets no reply, its writer decides nothing, and its next request reads that object.
@@ -76,7 +77,7 @@ They're claims on `Cluster`, `Witness` and `Writer`, in terms that src/safety.st
 - Progress: that a standby does take over, that batches get written and old names cleared, and that
   every write gets its verdict once the faults end.
 - That a leader writes nothing between reading a rival's takeover and replaying it.
-- Reading scripts, choosing faults, finding the uncertain writes, and the wording of the report.
+- Reading scripts, choosing faults, finding the uncertain writes, and printing the report.
 
 A million ticks take about a second, and five million take 40, since each checkpoint copies the
 whole history.

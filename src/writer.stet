@@ -90,6 +90,14 @@ pub type Order =
 
 // Returns false, and does nothing, if the writer is busy or doesn't have the role for this order.
 pub fn Writer.obey(edit self, order: Order) -> Bool {
+  // An idle leader takes any batch, and proposes exactly those edits. Nobody else takes one.
+  claim if order is :append(edits) {
+    result == (old @role is :leader and old @task is :idle)
+      and if result {
+        @pending is some(write) and write.entry.content is :batch(sent) and sent.value == edits
+      }
+  }
+
   claim if result { @ticket > old @ticket } else { self == old self }
   claim every history: List<Entry>, covered: Size {
     if is_sound(old self, history, covered) { is_sound(self, history, covered) }
