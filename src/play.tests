@@ -23,6 +23,57 @@ test "a crash takes an unsent request with it, but not one that was served" {
   }
 }
 
+// Plays a script whose steps are between semicolons.
+fn played(steps: Str) -> Journal { play(script.parse(steps.replace(";", "\n"))) }
+
+// The request for x is still in the network when its writer crashes.
+const crash_in_flight = "take-over a; delay-request a; pause-before a read; write a x; crash a"
+
+test "a delayed request outlives a crash, and arrives when it's released or the script ends" {
+  ending = each("", "crash a", "release a", "crash a; release a")
+  expect report.render(played("{crash_in_flight}; {ending}"))
+    .contains("log/1  a's batch [x]: in the history\n    no reply in time; writer crashed\n")
+}
+
+test "a delayed request doesn't arrive before then" {
+  expect report.render(played("{crash_in_flight}; take-over b; {each("", "release a")}"))
+    .contains("log/1  a's batch [x]: lost to b's takeover\n")
+  expect report.render(played("{crash_in_flight}; release a; take-over b"))
+    .contains("log/1  a's batch [x]\n  log/2  b's takeover\n")
+}
+
+test "every delayed request arrives when the script ends, though its writer has moved on" {
+  record = played(
+    "checkpoint-every 3; take-over a; delay-request a; write a x; " + "delay-request a; write a y"
+  )
+  for slot in [1, 2] { expect record.stories[(slot, 0)].notes.last() == :recreated }
+}
+
+test "a crash drops the faults and the pause that were waiting" {
+  waiting = each(
+    "lose-request a",
+    "lose-reply a",
+    "delay-request a",
+    "pause a",
+    "pause-before a create",
+    "pause-after a list",
+  )
+  record = played("{waiting}; crash a; take-over a; write a x")
+  expect record.stories[(0, 1)].notes == [:acknowledged]
+}
+
+test "the faults that are still waiting when the script ends never strike" {
+  record = played("take-over a; pause-before a create; write a x; lose-reply a; pause-after a list")
+  expect record.stories[(1, 0)].notes == [:acknowledged]
+}
+
+test "a fault strikes a checkpoint's create too" {
+  record = played(
+    "checkpoint-every 1; pause-after a create; take-over a; lose-reply a; wake a; " + "write a x"
+  )
+  expect record.stories[(1, 0)].notes == [:acknowledged]
+}
+
 test "whoever is still paused at the end is woken" {
   expect notes_on(0, 0, "pause-before a create\ntake-over a\ntake-over b")
     == [:read_rival, :rejected]
