@@ -60,6 +60,13 @@ type Simulation {
 }
 
 pub fn simulate(settings: Settings) -> Journal {
+  var simulation = Simulation.new(settings)
+  for _ in 0..settings.ticks { simulation.tick() }
+  simulation.finish()
+  simulation.record
+}
+
+fn Simulation.new(settings: Settings) -> Simulation {
   record = Journal.new(settings.checkpoint_every)
   var simulation = Simulation { settings, rng: random.new(settings.seed), record }
   for index in 0..settings.servers {
@@ -69,15 +76,14 @@ pub fn simulate(settings: Settings) -> Journal {
   }
 
   _ = simulation.record.order(simulation.servers[0].id, :take_over)
-  for now in 0..settings.ticks {
-    simulation.now = now
-    simulation.deliver_arrivals()
-    for index in 0..settings.servers { simulation.run_server(index) }
-    simulation.launch_packets()
-  }
+  simulation
+}
 
-  simulation.finish()
-  simulation.record
+fn Simulation.tick(edit self) {
+  @deliver_arrivals()
+  for index in 0..@servers.size { @run_server(index) }
+  @launch_packets()
+  @now += 1
 }
 
 fn Simulation.boot(edit self, name: Str, life: Size) -> Server {
