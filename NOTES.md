@@ -8,6 +8,9 @@
   checkpoint is every entry so far, in one object. Clearing saves objects, and not bytes.
 - **What if a batch won, and a late copy of it then recreates its cleared name?** We acknowledge the
   batch, once, because the checkpoint has the original. The copy counts for nothing.
+- **What makes a takeover "newer", and does a recreated one count?** We take it to be a rival's, in
+  the slot of the writer's latest write or a later one. A recreated one counts, though it isn't in
+  the history: the writer can't tell when it reads it, and stopping is the safer mistake.
 
 ## Rules that must always hold
 1. An acknowledged batch is never lost, changed or moved, whatever is cleared.
@@ -21,7 +24,9 @@
 
 ## Other rules
 - A candidate that loses its slot to a batch tries again. It stops if it finds a rival's takeover in
-  that slot or a later one. Takeovers in earlier slots don't stop it.
+  that slot or a later one, even on its way to the next try. Takeovers in slots before its latest
+  try don't stop it.
+- A writer that has found a newer takeover goes on reading until it knows the fate of its write.
 - A writer that has stopped never writes again. Its server has to restart, as a new writer.
 - A checkpoint whose reply is lost is looked for in a listing, and isn't read. Two checkpoints with
   one name are the same, so it doesn't matter whose won.

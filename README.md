@@ -67,7 +67,9 @@ time out or crash:
   gets exactly the history.
 - No name is deleted unless a checkpoint that's in the store covers it.
 - Every batch in the history is by the author of the latest takeover before it.
-- A leader that replays a rival's takeover stops, and never makes another request.
+- From the moment that a leader or a candidate reads a rival's takeover, in the slot of its latest
+  write or a later one, it never sends another create or delete. Nothing else makes it stand down.
+  Once it has stopped, it makes no request at all.
 - When a write gets no reply, its writer decides nothing, and its next request reads that object.
 
 The proofs are about the store in src/store.stet, where each request takes effect at one instant.
@@ -76,7 +78,6 @@ They're claims on `Cluster`, `Witness` and `Writer`, in terms that src/safety.st
 ## What's only tested
 - Progress: that a standby does take over, that batches get written and old names cleared, and that
   every write gets its verdict once the faults end.
-- That a leader writes nothing between reading a rival's takeover and replaying it.
 - Reading scripts, choosing faults, finding the uncertain writes, and printing the report.
 
 A million ticks take about a second, and five million take 40, since each checkpoint copies the

@@ -1,7 +1,9 @@
 // Writers, the store, and the network between them. Nothing here happens by itself: the caller
 // chooses every step, so a packet can be lost, copied or held for any time. To pause a writer, give
 // it no steps.
-import ./safety { asks, is_harmless, is_sound, is_true, may_believe }
+import ./safety {
+  asks, has_stood_down, is_harmless, is_sound, is_true, may_believe, shows_newer_takeover,
+}
 import ./store { Entry, Reply, Request, WriterId }
 import ./witness { Witness }
 import ./writer { Interval, Order, Verdict, Writer }
@@ -28,9 +30,24 @@ pub type Cluster {
   claim every verdict in @verdicts { is_true(verdict, @witness.history) }
   // Whatever a writer has replayed is a beginning of the history.
   claim every _, node in @writers { node.log.is_prefix_of(@witness.history) }
-  // A writer that has stopped has nothing to send.
+  // A writer that has stopped has nothing to send, and a deposed one stops when it has nothing
+  // left.
   claim every _, node in @writers {
-    if node.role is :stopped { node.task is :idle }
+    if has_stood_down(node) { (node.role is :stopped) == (node.task is :idle) }
+  }
+  // A writer that has stood down has done so for good.
+  claim every method {
+    every id, node in @writers {
+      if (old @writers).get(id) is some(was) and has_stood_down(was) { has_stood_down(node) }
+    }
+  }
+  // It sends no more creates or deletes, though the network may copy those that it sent before.
+  claim every pub method except [duplicate] {
+    every id, packet in @packets {
+      if @is_from_stood_down(packet) and packet.message is :request(:create(_, _) | :delete(_)) {
+        (old @packets).get(id) == packet
+      }
+    }
   }
   // No two writers share an id, so none can mistake another's entry for its own.
   claim every id, node in @writers { node.id == id and id < @next_writer }
@@ -50,6 +67,10 @@ spec fn Cluster.may_carry(self, packet: Packet) -> Bool {
           :reply(reply) => may_believe(node, reply, history, covered)
         })
     }
+}
+
+spec fn Cluster.is_from_stood_down(self, packet: Packet) -> Bool {
+  @writers.get(packet.writer) is some(node) and has_stood_down(node)
 }
 
 pub fn Cluster.new(checkpoint_interval: Interval) -> Cluster {
@@ -93,6 +114,15 @@ pub fn Cluster.duplicate(edit self, id: PacketId) {
 // Returns the verdict that the packet led a writer to, if any.
 pub fn Cluster.deliver(edit self, id: PacketId) -> Verdict? {
   claim @verdicts == if result is some(verdict) { old @verdicts + [verdict] } else { old @verdicts }
+
+  // A writer stands down in the very step in which a newer takeover reaches it.
+  claim if (old @packets).get(id) is some(packet)
+      and packet.message is :reply(reply)
+      and (old @writers).get(packet.writer) is some(was)
+      and packet.ticket == was.ticket
+      and shows_newer_takeover(was, reply) {
+    @writers.get(packet.writer) is some(node) and has_stood_down(node)
+  }
 
   packet = @packets.swap_remove(id) else panic("the packet isn't in the network")
   match packet.message {

@@ -2,11 +2,15 @@
 // model is written from the spec, and uses neither the witness nor the writers' own helpers.
 import random { Rng }
 import ./store { Slot }
+import ./writer { Role }
 
 type Model {
   first_created: Map<Slot, Entry> = Map(),
-  // The writers that have been handed a takeover entry that's newer than their own.
-  deposed: Set<WriterId> = Set(),
+  // The slot that each writer last asked the store for.
+  tried: Map<WriterId, Slot> = Map(),
+  // The writers that have been handed a rival's takeover from that slot or a later one, each with
+  // the role that it had then.
+  deposed: Map<WriterId, Role> = Map(),
   recreated: Size = 0,
 }
 
@@ -26,16 +30,30 @@ fn Model.watch(edit self, cluster: Cluster, packet: Packet) {
     }
     :reply(:found(object)) => {
       receiver = cluster.writers.get(packet.writer) else return
-      if receiver.role is not :leader or receiver.ticket != packet.ticket { return }
-      is_takeover = match object {
-        :entry(entry) => entry.content is :takeover
-        :checkpoint(entries) => entries.value[receiver.log.size..].any(e => e.content is :takeover)
+      if receiver.ticket != packet.ticket or @deposed.has(packet.writer) { return }
+      tried = @tried.get(packet.writer) else return
+      found: List<(Slot, Entry)> = match (receiver.request(), object) {
+        (some(:read(:entry(slot))), :entry(entry)) => [(slot, entry)]
+        (_, :checkpoint(entries)) =>
+          List.filled_by(entries.value.size, at => (at, entries.value[at]))
+        else => panic("the reply doesn't answer the request")
       }
 
-      if is_takeover { @deposed.add(packet.writer) }
+      is_newer = found.any(((slot, entry)) => {
+        slot >= tried and entry.content is :takeover and entry.author != packet.writer
+      })
+
+      if is_newer { @deposed[packet.writer] = receiver.role }
     }
     else => {}
   }
+}
+
+// Looks at what a writer is asking of the store, after each step that could change that.
+fn Model.watch_request(edit self, cluster: Cluster, id: WriterId) {
+  request = cluster.writers.get(id)?.request()
+  if request is some(:create(:entry(slot), _)) { @tried[id] = slot }
+  if @deposed.has(id) { expect request is not some(:create(_, _) | :delete(_)) }
 }
 
 fn Model.check(self, cluster: Cluster) {
@@ -55,10 +73,13 @@ fn Model.check(self, cluster: Cluster) {
 
   for id, each_writer in cluster.writers {
     expect each_writer.log == history[..each_writer.log.size]
-    if @deposed.has(id) {
-      expect each_writer.request() is not some(:create(_, _) | :delete(_))
-    }
+
+    // Nothing else stops a writer, and a deposed one stops as soon as it has nothing left to learn.
+    expect (each_writer.role is :stopped) == (@deposed.has(id) and each_writer.task is :idle)
   }
+
+  // The true leader never gives up its place.
+  if leader is some(id) { expect not @deposed.has(id) }
 }
 
 // Takes one step at random. Only `awake` writers act, but now and then anyone's packet arrives.
@@ -69,8 +90,10 @@ fn take_any_step(edit cluster: Cluster, edit model: Model, edit rng: Rng, awake:
     // Batches repeat their edits, so nothing can depend on telling them apart by those.
     order: Order = if roll < 2 { :take_over } else if roll < 4 { :follow } else { :append(["a"]) }
     _ = cluster.order(id, order)
+    model.watch_request(cluster, id)
   } else if roll < 28 {
     cluster.time_out(id)
+    model.watch_request(cluster, id)
   } else {
     movable = cluster.packets.filter((_, packet) => roll == 99 or awake.has(packet.writer))
     packet_id = rng.choice(movable.keys()) else return
@@ -84,8 +107,10 @@ fn take_any_step(edit cluster: Cluster, edit model: Model, edit rng: Rng, awake:
 }
 
 fn Cluster.deliver_watched(edit self, id: PacketId, edit model: Model) {
-  model.watch(self, @packets[id])
+  packet = @packets[id]
+  model.watch(self, packet)
   _ = @deliver(id)
+  model.watch_request(self, packet.writer)
 }
 
 fn Cluster.drain(edit self, edit model: Model) {
@@ -132,9 +157,10 @@ test "the rules hold in any order, and a new leader can always write afterward" 
   _ = run_at_random(seed, interval, 12)
 }
 
-test "a long random run does recreate names and depose leaders" {
-  model = run_at_random(1, 2, 100)
-  expect model.recreated >= 3 and model.deposed.size >= 3
+test "a long random run does recreate names and depose both leaders and candidates" {
+  model = run_at_random(1, 2, 200)
+  expect model.recreated >= 3
+  for role in [Role.leader, :candidate] { expect model.deposed.values().count(r => r == role) >= 3 }
 }
 
 test "a request still arrives after its writer has gone" {

@@ -75,7 +75,7 @@ fn Server.reason_to_refuse(self, record: Journal) -> Reason {
   match record.cluster.writers[@id].role {
     :standby | :candidate => :not_leader
     :leader => :leader
-    :stopped => :stopped
+    :deposed | :stopped => :stopped
   }
 }
 

@@ -83,22 +83,59 @@ pub spec fn fits_role(node: Writer) -> Bool {
   fits_pending = if node.pending is some(write) {
     write.entry.author == node.id
       and write.slot >= node.log.size
-      and (node.role is :candidate or (node.role is :leader and write.slot == node.log.size))
+      and node.tried == write.slot
+      and (node.role is :candidate | :deposed
+        or (node.role is :leader and write.slot == node.log.size))
   }
 
   fits_pending
+    and (if node.role is :standby { node.tried is none })
     and if node.role is :leader {
-      node.log.size > 0 and node.log[node.log.size - 1].author == node.id
+      node.log.size > 0
+        and node.log[node.log.size - 1].author == node.id
+        and node.tried is some(tried)
+        and tried <= node.log.size
     }
+}
+
+pub spec fn has_stood_down(node: Writer) -> Bool { node.role is :deposed | :stopped }
+
+// A rival's takeover, in the slot of the writer's latest write or a later one.
+pub spec fn is_newer_takeover(entry: Entry, slot: Int, node: Writer) -> Bool {
+  entry.content is :takeover
+    and entry.author != node.id
+    and node.tried is some(tried)
+    and slot >= tried
+}
+
+// Whether the reply to a writer's current request has one, by itself or in a checkpoint.
+pub spec fn shows_newer_takeover(node: Writer, reply: Reply) -> Bool {
+  match reply {
+    :found(:entry(entry)) => is_newer_takeover(entry, node.log.size + node.unconfirmed.size, node)
+    :found(:checkpoint(entries)) => {
+      any slot, entry in entries.value { is_newer_takeover(entry, slot, node) }
+    }
+    else => false
+  }
+}
+
+// A writer that hasn't stood down knows of no newer takeover.
+pub spec fn has_heeded(node: Writer) -> Bool {
+  has_stood_down(node)
+    or ((every slot, entry in node.log { not is_newer_takeover(entry, slot, node) })
+      and every offset, entry in node.unconfirmed {
+        not is_newer_takeover(entry, node.log.size + offset, node)
+      })
 }
 
 pub spec fn fits_task(node: Writer) -> Bool {
   is_settled = node.pending is none and node.unconfirmed.size == 0
   match node.task {
-    :idle => is_settled
+    :idle => is_settled and node.role is not :candidate | :deposed
     :publishing | :clearing(_) => is_settled and node.role is :leader
-    :creating(write) =>
-      node.pending == write and write.slot == node.log.size + node.unconfirmed.size
+    :creating(write) => node.pending == write
+      and write.slot == node.log.size + node.unconfirmed.size
+      and not has_stood_down(node)
     :loading(size) =>
       size > node.log.size and node.unconfirmed.size == 0 and node.role is not :stopped
     :reading | :checking => node.role is not :stopped
@@ -110,6 +147,7 @@ pub spec fn fits_task(node: Writer) -> Bool {
 pub spec fn is_sound(node: Writer, history: [Entry], covered: Int) -> Bool {
   fits_role(node)
     and fits_task(node)
+    and has_heeded(node)
     and node.log.is_prefix_of(history)
     and node.log.size + node.unconfirmed.size <= history.size
     and (node.log.size < covered or has_seen_truly(node, history))

@@ -6,7 +6,8 @@
 // that the entry is the first under its name. A writer therefore trusts neither until a *later*
 // listing has no checkpoint that covers the slot. If one does, only that checkpoint counts.
 import ./safety {
-  asks, fits_role, is_fenced, is_harmless, is_overtaken, is_sound, is_true, may_believe,
+  asks, fits_role, has_heeded, has_stood_down, is_fenced, is_harmless, is_overtaken, is_sound,
+  is_true, may_believe, shows_newer_takeover,
 }
 import ./store { Content, Entry, Name, Reply, Request, Slot, WriterId }
 
@@ -17,8 +18,13 @@ pub const default_interval: Interval = 8
 // A leader writes nothing while it clears, so it clears only this many names between two batches.
 const clears_per_batch = 8
 
-// A writer moves only forward through these. Once it has stopped, it never sends anything again.
-pub type Role = standby | candidate | leader | stopped
+// A writer moves only forward through these.
+pub type Role =
+  | standby
+  | candidate
+  | leader
+  | deposed  // It has read a newer takeover, and now only reads, to learn the fate of its write.
+  | stopped  // It never sends anything again.
 
 // An attempt to put an entry in a slot.
 pub data Write { slot: Slot, entry: Entry }
@@ -49,12 +55,22 @@ pub type Writer {
   pub readonly unconfirmed: List<Entry> = [],
   // The write that has been sent, and has no verdict yet.
   pub readonly pending: Write? = none,
+  // The slot of its latest write. A rival's takeover is newer if it's in that slot or a later one.
+  pub readonly tried: Slot? = none,
   // The names that it has yet to clear.
   pub readonly garbage: List<Name> = [],
 }
   // A writer that has stopped never starts again.
   claim every method {
     if old @role is :stopped { @role is :stopped }
+  }
+  // Only a reply can make it stand down.
+  claim every pub method except [receive] { has_stood_down(self) == has_stood_down(old self) }
+  // `tried` is the slot of its latest write.
+  claim every pub method {
+    if fits_role(old self) {
+      @tried == if @pending is some(write) { write.slot } else { old @tried }
+    }
   }
 
 pub fn Writer.new(id: WriterId, checkpoint_interval: Interval) -> Writer {
@@ -139,11 +155,19 @@ pub fn Writer.time_out(edit self) {
 
 // Takes the store's reply, and returns the verdict on the pending write if that's now known.
 pub fn Writer.receive(edit self, ticket: Size, reply: Reply) -> Verdict? {
-  // A leader stops when it replays a rival's takeover. So does a candidate, if that's in the slot
-  // that it tried for, or a later one.
+  // A leader or a candidate stands down as soon as it reads a newer takeover, and only then.
+  claim if ticket == old @ticket and fits_role(old self) and safety.fits_task(old self) {
+    has_stood_down(self) == (has_stood_down(old self) or shows_newer_takeover(old self, reply))
+  }
+
+  // By the time that it has replayed that takeover, it has stopped.
   claim (old @log).is_prefix_of(@log)
-  claim if old @role is :leader and is_overtaken(self, old @log.size) { @role is :stopped }
-  claim if result is some(verdict) and is_overtaken(self, verdict.write.slot) { @role is :stopped }
+  claim if fits_role(old self) and has_heeded(old self) {
+    (if old @role is :leader and is_overtaken(self, old @log.size) { @role is :stopped })
+      and if result is some(verdict) and is_overtaken(self, verdict.write.slot) {
+        @role is :stopped
+      }
+  }
 
   // A write stays pending until it gets its verdict, which is as soon as its slot is replayed.
   claim if old @pending is some(write) and fits_role(old self) {
@@ -192,10 +216,20 @@ fn Writer.begin(edit self, take task: Task) {
 fn Writer.propose(edit self, take content: Content) {
   write = Write { slot: @next_slot(), entry: Entry { author: @id, content } }
   @pending = write
+  @tried = write.slot
   @begin(:creating(write))
 }
 
+// Stands down at a newer takeover. This can come before the check for a checkpoint, since it's
+// always safe to stop writing.
+fn Writer.heed(edit self, entries: [Entry], first_slot: Slot) {
+  tried = @tried else return
+  newer = entries[(tried - first_slot).clamp(0, entries.size)..]
+  if @role is :candidate | :leader and has_rival_takeover(newer, @id) { @role = :deposed }
+}
+
 fn Writer.see(edit self, take entry: Entry) {
+  @heed([entry], @next_slot())
   @unconfirmed.push(entry)
   has_seen_outcome = @pending is some(write) and write.slot < @next_slot()
   @begin(if has_seen_outcome { :checking } else { :reading })
@@ -227,10 +261,11 @@ fn Writer.check(edit self, names: [Name]) -> Verdict? {
   verdict = @replay(replace(edit @unconfirmed, []))
   if @pending is some(write) {
     // An earlier try may still be on its way, so the only safe thing is the same write again.
-    @begin(if write.slot == @log.size { :creating(write) } else { :reading })
+    may_send_again = write.slot == @log.size and @role is not :deposed
+    @begin(if may_send_again { :creating(write) } else { :reading })
   } else {
     match @role {
-      :standby | :stopped => @begin(:idle)
+      :standby | :deposed | :stopped => @begin(:idle)
       :candidate => @begin(:reading)
       :leader => @tidy(names, checkpoint)
     }
@@ -256,12 +291,13 @@ fn Writer.clear_next(edit self) {
 }
 
 fn Writer.load(edit self, checkpoint: [Entry]) -> Verdict? {
+  @heed(checkpoint, 0)
   verdict = @replay(checkpoint[@log.size..])
   @begin(if @role is :stopped { :idle } else { :reading })
   verdict
 }
 
-// Adds confirmed entries to the log. They alone decide the pending write, and the writer's role.
+// Adds confirmed entries to the log. They alone decide the pending write, and make a leader.
 fn Writer.replay(edit self, entries: [Entry]) -> Verdict? {
   claim @log == old @log + entries
   claim self == Writer { ..old self, log: @log, role: @role, pending: @pending }
@@ -274,37 +310,35 @@ fn Writer.replay(edit self, entries: [Entry]) -> Verdict? {
     @pending == old @pending and result is none
   }
 
-  claim if fits_role(old self) and is_fenced(@log) { fits_role(self) }
-  claim if old @role is :leader and is_overtaken(self, old @log.size) { @role is :stopped }
-  claim if result is some(verdict) and is_overtaken(self, verdict.write.slot) { @role is :stopped }
-  claim @role == old @role or @role is :stopped or (old @role is :candidate and @role is :leader)
-
-  if @role is :leader and has_rival_takeover(entries, @id) { @role = :stopped }
-  @log.extend(entries)
-
-  // A leader that has met no rival's takeover still has the last entry.
-  prove if @role is :leader and fits_role(old self) and is_fenced(@log) {
-    @log[@log.size - 1].author == @id
-  } by {
-    safety.only_a_takeover_changes_the_author(@log, old @log.size - 1, @log.size - 1)
+  claim if fits_role(old self) and is_fenced(@log) and has_heeded(self) { fits_role(self) }
+  claim if old @role is :deposed {
+    @role == if @pending is none { :stopped } else { :deposed }
+  } else {
+    @role == old @role or (old @role is :candidate and @role is :leader)
   }
 
+  @log.extend(entries)
+  verdict = @decide()
+
+  // A leader that has met no rival's takeover still has the last entry.
+  prove if @role is :leader and fits_role(old self) and is_fenced(@log) and has_heeded(self) {
+    @log[@log.size - 1].author == @id
+  } by {
+    own_slot = if old @role is :leader { old @log.size - 1 } else { @tried else 0 }
+    safety.only_a_takeover_changes_the_author(@log, own_slot, @log.size - 1)
+  }
+
+  if @role is :deposed and @pending is none { @role = :stopped }
+  verdict
+}
+
+fn Writer.decide(edit self) -> Verdict? {
   write = try @pending
   if write.slot >= @log.size { return none }
 
   @pending = none
   is_accepted = @log[write.slot] == write.entry
-  if has_rival_takeover(@log[write.slot..], @id) {
-    @role = :stopped
-  } else if is_accepted and @role is :candidate {
-    // For the same reason, so does a new one.
-    prove if fits_role(old self) and is_fenced(@log) { @log[@log.size - 1].author == @id } by {
-      safety.only_a_takeover_changes_the_author(@log, write.slot, @log.size - 1)
-    }
-
-    @role = :leader
-  }
-
+  if is_accepted and @role is :candidate { @role = :leader }
   Verdict { write, is_accepted }
 }
 

@@ -107,6 +107,15 @@ test "a candidate that loses to a batch tries the next slot" {
   expect bob.finish(edit shared) == [rejected(1, takeover(1)), accepted(2, takeover(1))]
 }
 
+test "a candidate that loses to a batch stops at a rival's takeover after it" {
+  var shared = Store.new()
+  var ann = new_leader(0, edit shared), cy = new_candidate(2, edit shared)
+  _ = ann.carry_out(:append(["logo"]), edit shared)
+  _ = new_leader(1, edit shared)
+  expect cy.finish(edit shared) == [rejected(1, takeover(2))]
+  expect cy.role == :stopped and not shared.objects.has(:entry(3))
+}
+
 test "after a lost reply, the writer reads the object and finds that it won" {
   var shared = Store.new()
   var ann = new_leader(0, edit shared)
@@ -256,6 +265,16 @@ test "a takeover under a cleared name doesn't make a leader" {
   _ = succeed_and_clear(edit shared)
   expect cy.finish(edit shared) == [rejected(1, takeover(2))]
   expect cy.role == :stopped
+}
+
+test "a candidate that reads a rival's takeover in its slot stops, even if that was recreated" {
+  var shared = Store.new()
+  var ann = new_leader(0, edit shared)
+  var cy = new_candidate(2, edit shared), dee = new_candidate(3, edit shared)
+  ann.append_each(["a", "b", "c"], edit shared)
+  _ = dee.exchange(edit shared)
+  expect cy.finish(edit shared) == [rejected(1, takeover(2))]
+  expect cy.role == :stopped and cy.log == ann.log
 }
 
 test "a batch that won is acknowledged, even if a rival has since recreated its name" {
