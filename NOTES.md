@@ -21,6 +21,7 @@
 5. A writer is never wrong about its own write. After a lost reply it reads the object first, and a
    write that it calls rejected never turns up in the history.
 6. Nothing is cleared until a published checkpoint covers it.
+7. Every entry in the history was ordered, and one order gives at most one batch.
 
 ## Other rules
 - A candidate that loses its slot to a batch tries again. It stops if it finds a rival's takeover in

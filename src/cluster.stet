@@ -2,7 +2,8 @@
 // chooses every step, so a packet can be lost, copied or held for any time. To pause a writer, give
 // it no steps.
 import ./safety {
-  asks, has_stood_down, is_harmless, is_sound, is_true, may_believe, shows_newer_takeover,
+  Obeyed, asks, follows_orders, has_stood_down, is_harmless, is_ordered, is_sound, is_true,
+  may_believe, shows_newer_takeover,
 }
 import ./store { Entry, Reply, Request, WriterId }
 import ./witness { Witness }
@@ -23,7 +24,12 @@ pub type Cluster {
   next_packet: PacketId = 0,
   // All that any writer has told its clients.
   pub readonly verdicts: List<Verdict> = [],
+  // Each order that a writer has taken.
+  pub readonly orders: ProofOnly<List<Obeyed>> = proof_only([]),
 }
+  // Every entry in the history was ordered, and one order gives at most one batch.
+  claim every slot, entry in @witness.history { is_ordered(entry, slot, @orders) }
+  claim every method except [order] { @orders == old @orders }
   // What's in the history stays there, in its place.
   claim every method { (old @witness.history).is_prefix_of(@witness.history) }
   // An acknowledged write is in the history. A rejected one has lost its slot to another entry.
@@ -51,7 +57,8 @@ pub type Cluster {
   }
   // No two writers share an id, so none can mistake another's entry for its own.
   claim every id, node in @writers { node.id == id and id < @next_writer }
-  // These two are what keeps the others true.
+  // These are what keeps the others true.
+  claim every _, node in @writers { follows_orders(node, @orders) }
   claim every _, node in @writers { is_sound(node, @witness.history, @witness.covered) }
   claim every _, packet in @packets { @may_carry(packet) }
 
@@ -60,6 +67,9 @@ spec fn Cluster.may_carry(self, packet: Packet) -> Bool {
   covered = @witness.covered
   packet.writer < @next_writer
     and (if packet.message is :request(request) { is_harmless(request, history, covered) })
+    and (if packet.message is :request(:create(:entry(slot), :entry(entry))) {
+      is_ordered(entry, slot, @orders)
+    })
     and if @writers.get(packet.writer) is some(node) {
       packet.ticket < node.ticket
         or (packet.ticket == node.ticket and match packet.message {
@@ -90,10 +100,16 @@ pub fn Cluster.remove(edit self, id: WriterId) { @writers.swap_remove(id) }
 
 pub fn Cluster.order(edit self, id: WriterId, order: Order) -> Bool {
   require @writers.has(id)
+  claim if result {
+    @orders == old @orders + [Obeyed { writer: id, order, slot: (old @writers)[id].log.size }]
+  } else {
+    @orders == old @orders
+  }
 
-  is_obeyed = @writers[id].obey(order)
-  if is_obeyed { @send_request(id) }
-  is_obeyed
+  if not @writers[id].obey(order) { return false }
+  @orders = proof_only(@orders + [Obeyed { writer: id, order, slot: @writers[id].log.size }])
+  @send_request(id)
+  true
 }
 
 pub fn Cluster.time_out(edit self, id: WriterId) {

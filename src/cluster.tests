@@ -11,6 +11,8 @@ type Model {
   // The writers that have been handed a rival's takeover from that slot or a later one, each with
   // the role that it had then.
   deposed: Map<WriterId, Role> = Map(),
+  // The edits of each batch that a writer has been told to write, in order.
+  ordered: Map<WriterId, List<List<Text>>> = Map(),
   recreated: Size = 0,
 }
 
@@ -71,6 +73,14 @@ fn Model.check(self, cluster: Cluster) {
     expect verdict.is_accepted == (history[verdict.write.slot] == verdict.write.entry)
   }
 
+  // A writer's batches are the ones that it was told to write. Only its last can be missing.
+  for id, entries in history.group_by(entry => entry.author) {
+    expect entries[0].content is :takeover
+    ordered = @ordered.get(id) else []
+    expect entries.size - 1 <= ordered.size <= entries.size
+    for at, entry in entries[1..] { expect entry.content == :batch(Frozen.of(ordered[at])) }
+  }
+
   for id, each_writer in cluster.writers {
     expect each_writer.log == history[..each_writer.log.size]
 
@@ -89,8 +99,7 @@ fn take_any_step(edit cluster: Cluster, edit model: Model, edit rng: Rng, awake:
   if roll < 25 {
     // Batches repeat their edits, so nothing can depend on telling them apart by those.
     order: Order = if roll < 2 { :take_over } else if roll < 4 { :follow } else { :append(["a"]) }
-    _ = cluster.order(id, order)
-    model.watch_request(cluster, id)
+    _ = cluster.order_watched(id, order, edit model)
   } else if roll < 28 {
     cluster.time_out(id)
     model.watch_request(cluster, id)
@@ -104,6 +113,13 @@ fn take_any_step(edit cluster: Cluster, edit model: Model, edit rng: Rng, awake:
       cluster.deliver_watched(packet_id, edit model)
     }
   }
+}
+
+fn Cluster.order_watched(edit self, id: WriterId, order: Order, edit model: Model) -> Bool {
+  is_obeyed = @order(id, order)
+  if is_obeyed and order is :append(edits) { model.ordered.get_or_insert(id, []).push(edits) }
+  model.watch_request(self, id)
+  is_obeyed
 }
 
 fn Cluster.deliver_watched(edit self, id: PacketId, edit model: Model) {
@@ -139,7 +155,7 @@ fn run_at_random(seed: u64, interval: Interval, rounds: Size) -> Model {
 
   last = cluster.start()
   for order in [Order.take_over, :append(["last"])] {
-    expect cluster.order(last, order)
+    expect cluster.order_watched(last, order, edit model)
     cluster.drain(edit model)
   }
 

@@ -74,6 +74,25 @@ test "a fault strikes a checkpoint's create too" {
   expect record.stories[(1, 0)].notes == [:acknowledged]
 }
 
+test "a leader whose checkpoint loses to its own late first try writes nothing more" {
+  record = played(
+    "checkpoint-every 2; take-over a; pause-after a create; write a x; "
+      + "delay-request a; pause-after a list; wake a; pause-after a list; wake a; release a; wake a"
+  )
+  expect report.render(record) == """
+    Accepted history
+      log/0  a's takeover
+      log/1  a's batch [x]
+    Uncertain writes
+      none
+    At the end
+      batches: 1 acknowledged, 0 rejected
+      writers: a (leader)
+      store: checkpoint/2
+
+    """
+}
+
 test "whoever is still paused at the end is woken" {
   expect notes_on(0, 0, "pause-before a create\ntake-over a\ntake-over b")
     == [:read_rival, :rejected]

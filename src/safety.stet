@@ -3,8 +3,8 @@
 // `history` is the first entry that was ever created in each slot, and `covered` is the size of the
 // newest checkpoint. Both only grow, and whatever is said here stays true as they do. That's why no
 // delay or pause can do harm.
-import ./store { Entry, Name, Object, Reply, Request }
-import ./writer { Verdict, Writer }
+import ./store { Entry, Name, Object, Reply, Request, Slot, WriterId }
+import ./writer { Order, Verdict, Writer }
 
 // A batch may only follow an entry of its own author's, and no slot may be skipped.
 pub spec fn may_occupy(entry: Entry, slot: Int, history: [Entry]) -> Bool {
@@ -207,6 +207,32 @@ pub spec fn is_overtaken(node: Writer, from: Int) -> Bool {
 pub spec fn is_true(verdict: Verdict, history: [Entry]) -> Bool {
   verdict.write.slot < history.size
     and verdict.is_accepted == (history[verdict.write.slot] == verdict.write.entry)
+}
+
+// An order that a writer took, and the slot that was next for it then.
+pub data Obeyed { writer: WriterId, order: Order, slot: Slot }
+
+// A takeover needs an order to take over. A batch needs an order to its author with exactly its
+// edits, for exactly its slot. An order has one slot, so it can't account for two batches.
+pub spec fn is_ordered(entry: Entry, slot: Int, orders: [Obeyed]) -> Bool {
+  match entry.content {
+    :takeover => was_told_to_take_over(entry.author, orders)
+    :batch(edits) => any obeyed in orders {
+      obeyed.writer == entry.author
+        and obeyed.slot == slot
+        and obeyed.order is :append(given)
+        and given == edits.value
+    }
+  }
+}
+
+pub spec fn was_told_to_take_over(id: WriterId, orders: [Obeyed]) -> Bool {
+  any obeyed in orders { obeyed.writer == id and obeyed.order is :take_over }
+}
+
+pub spec fn follows_orders(node: Writer, orders: [Obeyed]) -> Bool {
+  (node.role is :standby or was_told_to_take_over(node.id, orders))
+    and if node.pending is some(write) { is_ordered(write.entry, write.slot, orders) }
 }
 
 // From any entry until a rival's takeover, every entry is by the same author.

@@ -64,6 +64,13 @@ pub type Writer {
   claim every method {
     if old @role is :stopped { @role is :stopped }
   }
+  // Only an order ends a standby's waiting, or starts a write other than a candidate's takeover.
+  claim every pub method except [obey] {
+    (if fits_role(old self) { (@role is :standby) == (old @role is :standby) })
+      and if @pending is some(write) and @pending != old @pending {
+        old @role is :candidate and write.entry.content is :takeover
+      }
+  }
   // Only a reply can make it stand down.
   claim every pub method except [receive] { has_stood_down(self) == has_stood_down(old self) }
   // `tried` is the slot of its latest write.
