@@ -62,6 +62,7 @@ writers, however their messages are lost, copied, delayed or reordered, and when
 time out or crash:
 - An acknowledged write is in the history, in its slot, for good. A rejected one has lost its slot
   to another entry. So recreating a cleared name never gets a batch acknowledged.
+- No write is acknowledged or rejected twice, and none that wasn't ordered.
 - Every batch in the history is one that its author was told to write, with exactly those edits,
   and one order gives at most one batch. Every takeover is by a server that was told to take over.
 - What any writer has replayed is a beginning of the history, so it's never a recreated batch.

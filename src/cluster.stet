@@ -2,12 +2,12 @@
 // chooses every step, so a packet can be lost, copied or held for any time. To pause a writer, give
 // it no steps.
 import ./safety {
-  Obeyed, asks, follows_orders, has_stood_down, is_harmless, is_ordered, is_sound, is_true,
-  may_believe, shows_newer_takeover,
+  Obeyed, asks, follows_orders, has_stood_down, is_harmless, is_ordered, is_same_try, is_sound,
+  is_true, may_believe, shows_newer_takeover,
 }
 import ./store { Entry, Reply, Request, WriterId }
 import ./witness { Witness }
-import ./writer { Interval, Order, Verdict, Writer }
+import ./writer { Interval, Order, Verdict, Write, Writer }
 
 pub type PacketId = Size
 pub type Message = request(Request) | reply(Reply)
@@ -34,6 +34,12 @@ pub type Cluster {
   claim every method { (old @witness.history).is_prefix_of(@witness.history) }
   // An acknowledged write is in the history. A rejected one has lost its slot to another entry.
   claim every verdict in @verdicts { is_true(verdict, @witness.history) }
+  // A verdict is on a write that was ordered, and no write gets a second one.
+  claim every verdict in @verdicts { is_ordered(verdict.write.entry, verdict.write.slot, @orders) }
+  claim every later, verdict in @verdicts {
+    every earlier in 0..later { not is_same_try(@verdicts[earlier].write, verdict.write) }
+  }
+  claim every method { (old @verdicts).is_prefix_of(@verdicts) }
   // Whatever a writer has replayed is a beginning of the history.
   claim every _, node in @writers { node.log.is_prefix_of(@witness.history) }
   // A writer that has stopped has nothing to send, and a deposed one stops when it has nothing
@@ -60,6 +66,7 @@ pub type Cluster {
   // These are what keeps the others true.
   claim every _, node in @writers { follows_orders(node, @orders) }
   claim every _, node in @writers { is_sound(node, @witness.history, @witness.covered) }
+  claim every verdict in @verdicts { @is_settled(verdict.write) }
   claim every _, packet in @packets { @may_carry(packet) }
 
 spec fn Cluster.may_carry(self, packet: Packet) -> Bool {
@@ -77,6 +84,12 @@ spec fn Cluster.may_carry(self, packet: Packet) -> Bool {
           :reply(reply) => may_believe(node, reply, history, covered)
         })
     }
+}
+
+// Its writer has replayed the write's slot, or is gone for good.
+spec fn Cluster.is_settled(self, write: Write) -> Bool {
+  write.entry.author < @next_writer
+    and if @writers.get(write.entry.author) is some(node) { write.slot < node.log.size }
 }
 
 spec fn Cluster.is_from_stood_down(self, packet: Packet) -> Bool {

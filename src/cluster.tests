@@ -58,6 +58,10 @@ fn Model.watch_request(edit self, cluster: Cluster, id: WriterId) {
   if @deposed.has(id) { expect request is not some(:create(_, _) | :delete(_)) }
 }
 
+fn edits_by(id: WriterId, entry: Entry) -> List<Text>? {
+  if entry.author == id and entry.content is :batch(edits) { edits.value } else { none }
+}
+
 fn Model.check(self, cluster: Cluster) {
   history = @history()
   expect cluster.recover() == history
@@ -83,6 +87,12 @@ fn Model.check(self, cluster: Cluster) {
 
   for id, each_writer in cluster.writers {
     expect each_writer.log == history[..each_writer.log.size]
+
+    // Each batch gets one verdict, in order, before its writer is idle again.
+    ordered = @ordered.get(id) else []
+    judged = cluster.verdicts.filter_map(verdict => edits_by(id, verdict.write.entry))
+    expect judged == ordered
+      or (each_writer.task is not :idle and judged == ordered[..ordered.size - 1])
 
     // Nothing else stops a writer, and a deposed one stops as soon as it has nothing left to learn.
     expect (each_writer.role is :stopped) == (@deposed.has(id) and each_writer.task is :idle)

@@ -4,7 +4,7 @@
 // newest checkpoint. Both only grow, and whatever is said here stays true as they do. That's why no
 // delay or pause can do harm.
 import ./store { Entry, Name, Object, Reply, Request, Slot, WriterId }
-import ./writer { Order, Verdict, Writer }
+import ./writer { Order, Verdict, Write, Writer }
 
 // A batch may only follow an entry of its own author's, and no slot may be skipped.
 pub spec fn may_occupy(entry: Entry, slot: Int, history: [Entry]) -> Bool {
@@ -207,6 +207,10 @@ pub spec fn is_overtaken(node: Writer, from: Int) -> Bool {
 pub spec fn is_true(verdict: Verdict, history: [Entry]) -> Bool {
   verdict.write.slot < history.size
     and verdict.is_accepted == (history[verdict.write.slot] == verdict.write.entry)
+}
+
+pub spec fn is_same_try(a: Write, b: Write) -> Bool {
+  a.slot == b.slot and a.entry.author == b.entry.author
 }
 
 // An order that a writer took, and the slot that was next for it then.
