@@ -67,13 +67,14 @@ time out or crash:
   and one order gives at most one batch. Every takeover is by a server that was told to take over.
 - What any writer has replayed is a beginning of the history, so it's never a recreated batch.
 - Whatever has been cleared or recreated, a new server that replays the store while nobody writes
-  gets exactly the history.
+  comes to an end, with exactly the history.
 - No name is deleted unless a checkpoint that's in the store covers it.
 - Every batch in the history is by the author of the latest takeover before it.
 - From the moment that a leader or a candidate reads a rival's takeover, in the slot of its latest
   write or a later one, it never sends another create or delete. Nothing else makes it stand down.
   Once it has stopped, it makes no request at all.
 - When a write gets no reply, its writer decides nothing, and its next request reads that object.
+- No reply, however late, makes a writer panic.
 
 The proofs are about the store in src/store.stet, where each request takes effect at one instant.
 They're claims on `Cluster`, `Witness` and `Writer`, in terms that src/safety.stet defines.

@@ -1,6 +1,8 @@
 // Writers, the store, and the network between them. Nothing here happens by itself: the caller
 // chooses every step, so a packet can be lost, copied or held for any time. To pause a writer, give
 // it no steps.
+must only panic explicitly
+
 import ./safety {
   Obeyed, asks, follows_orders, has_stood_down, is_harmless, is_ordered, is_same_try, is_sound,
   is_true, may_believe, shows_newer_takeover,
@@ -142,6 +144,7 @@ pub fn Cluster.duplicate(edit self, id: PacketId) {
 
 // Returns the verdict that the packet led a writer to, if any.
 pub fn Cluster.deliver(edit self, id: PacketId) -> Verdict? {
+  require @packets.has(id)
   claim @verdicts == if result is some(verdict) { old @verdicts + [verdict] } else { old @verdicts }
 
   // A writer stands down in the very step in which a newer takeover reaches it.
@@ -153,7 +156,7 @@ pub fn Cluster.deliver(edit self, id: PacketId) -> Verdict? {
     @writers.get(packet.writer) is some(node) and has_stood_down(node)
   }
 
-  packet = @packets.swap_remove(id) else panic("the packet isn't in the network")
+  packet = @packets.swap_remove(id) else never
   match packet.message {
     :request(request) => {
       reply = @witness.serve(request)
@@ -176,6 +179,7 @@ pub fn Cluster.deliver(edit self, id: PacketId) -> Verdict? {
 pub fn Cluster.recover(self) -> List<Entry> {
   // Whatever has been cleared or recreated, the store alone gives back exactly the history.
   claim result == @witness.history
+  claim terminates
 
   var reader = Writer.new(@next_writer, @checkpoint_interval), snapshot = copy @witness.store
   _ = reader.obey(:follow)
@@ -183,10 +187,22 @@ pub fn Cluster.recover(self) -> List<Entry> {
     invariant identical(snapshot, @witness.store) and reader.role is :standby
     invariant is_sound(reader, @witness.history, @witness.covered)
     invariant if reader.task is :idle { reader.log.size == @witness.history.size }
-    invariant if reader.task is :loading(size) { size <= @witness.covered }
+    invariant if reader.task is :loading(size) { size == @witness.covered }
     invariant if reader.task is :checking {
       reader.log.size < @witness.covered or reader.next_slot() == @witness.history.size
     }
+
+    // It reads, checks and loads in that order, and only starts again once its log has grown.
+    decreases (
+      @witness.history.size - reader.log.size,
+      match reader.task {
+        :reading => 3
+        :checking => 2
+        :loading(_) => 1
+        else => 0
+      },
+      @witness.history.size - reader.next_slot(),
+    )
 
     spec next = reader.next_slot()
     prove if @witness.covered <= next < @witness.history.size { snapshot.objects.has(:entry(next)) }
@@ -197,6 +213,8 @@ pub fn Cluster.recover(self) -> List<Entry> {
 }
 
 fn Cluster.send_request(edit self, id: WriterId) {
+  require @writers.has(id)
+
   sender = @writers[id]
   if sender.request() is some(request) {
     @send(Packet { writer: id, ticket: sender.ticket, message: :request(request) })

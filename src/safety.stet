@@ -173,6 +173,17 @@ pub spec fn asks(node: Writer, request: Request) -> Bool {
   }
 }
 
+// The reply is of a kind that the writer's current request can get.
+pub spec fn answers(node: Writer, reply: Reply) -> Bool {
+  match (node.task, reply) {
+    (:creating(_) | :publishing, :created | :exists) => true
+    (:reading, :found(:entry(_))) | (:reading | :loading(_), :missing) => true
+    (:loading(_), :found(:checkpoint(entries))) => entries.value.size > node.log.size
+    (:checking, :names(_)) | (:clearing(_), :deleted) => true
+    else => false
+  }
+}
+
 pub spec fn may_believe_listing(
   node: Writer,
   names: [Name],

@@ -1,6 +1,8 @@
 // The one service that the servers share. It keeps named objects, and can create one only if its
 // name is unused. It knows nothing about leaders, and doesn't remember what it has deleted.
 
+must only panic explicitly
+
 // A position in the log, counted from 0.
 pub type Slot = Size
 

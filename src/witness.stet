@@ -1,5 +1,7 @@
 // The store, with a record of what has really happened in it. No writer can see this record. It's
 // what their beliefs are judged against.
+must only panic explicitly
+
 import ./safety { is_fenced, is_fresh, is_harmless, may_be_stored }
 import ./store { Entry, Reply, Request, Slot, Store }
 

@@ -5,6 +5,8 @@
 // The store forgets what it deletes, so neither a `created` reply nor an entry that was read shows
 // that the entry is the first under its name. A writer therefore trusts neither until a *later*
 // listing has no checkpoint that covers the slot. If one does, only that checkpoint counts.
+must only panic explicitly
+
 import ./safety {
   asks, fits_role, has_heeded, has_stood_down, is_fenced, is_harmless, is_overtaken, is_sound,
   is_true, may_believe, shows_newer_takeover,
@@ -162,6 +164,8 @@ pub fn Writer.time_out(edit self) {
 
 // Takes the store's reply, and returns the verdict on the pending write if that's now known.
 pub fn Writer.receive(edit self, ticket: Size, reply: Reply) -> Verdict? {
+  proved require ticket != @ticket or safety.answers(self, reply)
+
   // A leader or a candidate stands down as soon as it reads a newer takeover, and only then.
   claim if ticket == old @ticket and fits_role(old self) and safety.fits_task(old self) {
     has_stood_down(self) == (has_stood_down(old self) or shows_newer_takeover(old self, reply))
@@ -207,7 +211,7 @@ pub fn Writer.receive(edit self, ticket: Size, reply: Reply) -> Verdict? {
     // Two checkpoints of one size are the same, so it doesn't matter who won.
     (:publishing, :created | :exists) => @begin(:checking)
     (:clearing(_), :deleted) => @clear_next()
-    else => panic("the store's reply doesn't answer the request")
+    else => never
   }
 
   none
@@ -298,6 +302,8 @@ fn Writer.clear_next(edit self) {
 }
 
 fn Writer.load(edit self, checkpoint: [Entry]) -> Verdict? {
+  proved require @log.size <= checkpoint.size
+
   @heed(checkpoint, 0)
   verdict = @replay(checkpoint[@log.size..])
   @begin(if @role is :stopped { :idle } else { :reading })
