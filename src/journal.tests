@@ -58,3 +58,26 @@ test "a write whose writer crashes is uncertain" {
   journal.drain()
   expect journal.stories[(1, ann)].notes == [:crashed]
 }
+
+test "a copy of a create makes its write uncertain only if it recreates the name" {
+  var journal = Journal.new(2)
+  ann = journal.start_leader("ann")
+  expect journal.order(ann, :append(["logo"]))
+  request = journal.oldest_packet()
+  for _ in 0..2 { journal.duplicate(request) }
+  [_, early_copy, late_copy] =
+    journal.cluster.packets.keys().sorted() else panic("a copy is missing")
+
+  // The reply to the copy, which says that the name exists, overtakes the one to the original.
+  journal.deliver(request)
+  journal.deliver(early_copy)
+  while journal.cluster.packets.keys().max() is some(newest) and newest != late_copy {
+    journal.deliver(newest)
+  }
+
+  expect journal.stories[(1, ann)].notes == [:read_own, :acknowledged]
+  expect not journal.stories[(1, ann)].is_uncertain()
+  journal.drain()
+  expect journal.stories[(1, ann)].notes == [:read_own, :acknowledged, :recreated]
+  expect journal.stories[(1, ann)].is_uncertain()
+}

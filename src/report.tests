@@ -1,3 +1,5 @@
+import ./play
+import ./script
 import ./writer { Order }
 
 fn carry_out(edit record: Journal, id: Size, order: Order) {
@@ -61,4 +63,51 @@ test "a leader that has been replaced isn't shown as a second leader" {
   }
 
   expect render(record).contains("writers: ann (replaced, and unaware), bob (leader)\n")
+}
+
+// Plays a script whose steps are between semicolons.
+fn report_on(steps: Str) -> Text { render(play.play(script.parse(steps.replace(";", "\n")))) }
+
+fn uncertain_in(steps: Str) -> Text {
+  rest = report_on(steps).cut_text("Uncertain writes\n").1 else panic("the section is missing")
+  rest.cut_text("At the end").0.lines().map(line => line.trim()).join(" / ")
+}
+
+const resent = "read nothing there; sent again; acknowledged"
+
+test "each cause of doubt makes a write uncertain by itself" {
+  won = "log/0  a's takeover: in the history"
+  expect uncertain_in("lose-request a; take-over a") == "{won} / request lost; {resent}"
+  expect uncertain_in("delay-request a; take-over a") == "{won} / no reply in time; {resent}"
+  expect uncertain_in("lose-reply a; take-over a")
+    == "{won} / reply lost; read its own entry; acknowledged"
+  expect uncertain_in("checkpoint-every 2; pause-after a create; take-over a; take-over b")
+    == "{won} / judged by a checkpoint; acknowledged"
+  expect uncertain_in("pause-before a create; take-over a; crash a")
+    == "log/0  a's takeover: never stored / writer crashed"
+}
+
+test "a takeover that lost to another takeover isn't in the history" {
+  expect uncertain_in("pause-before a create; take-over a; take-over b; lose-reply a; wake a")
+    == "log/0  a's takeover: lost to b's takeover / reply lost; read a rival's entry; rejected"
+}
+
+test "an earlier takeover that a candidate reads again neither stops it nor joins its story" {
+  // b reads past a checkpoint that it hasn't heard of, and so has to read log/2 and log/3 twice.
+  steps = "checkpoint-every 2; take-over a; pause-before b read; take-over b; "
+    + "pause-before a delete; write a x; pause-after c create; take-over c; lose-reply b; wake b"
+  expect report_on(steps).contains("b (leader)")
+  expect uncertain_in(steps).contains(
+    "log/3  b's takeover: in the history / "
+      + "reply lost; read its own entry; read its own entry; acknowledged"
+  )
+}
+
+test "a leader that crashes before it's acknowledged has still replaced the last one" {
+  expect report_on("take-over a; pause-after b create; take-over b; crash b; crash b")
+    .contains("writers: a (replaced, and unaware), b#3 (standby)\n")
+}
+
+test object_names {
+  [:entry(10), :checkpoint(8), :entry(9), :checkpoint(4)] => "checkpoint/4 checkpoint/8 log/9 log/10"
 }
