@@ -88,6 +88,24 @@ test "a script that can't be read, parsed or played" with scenarios {
   })
 }
 
+test "a step that a server can't take is reported with its line, and nothing else is"
+    with scenarios {
+  with_tool(() => {
+    for (last_step, message) in [
+      ("write a y", "a has stopped, and can only crash and start again"),
+      ("follow b", "b is a leader"),
+      ("wake b", "b isn't paused"),
+      ("follow c", "c is paused"),
+      ("release a", "a has no delayed request"),
+    ] {
+      expect run_command(
+        "play -",
+        input: "take-over a\ntake-over b\nwrite a x\npause c\n{last_step}",
+      ) == failure(1, "line 5: {message}")
+    }
+  })
+}
+
 test "simulate runs with the settings that it's given" with scenarios {
   settings = simulation.Settings { seed: 5, servers: 9, ticks: 200, checkpoint_every: 2, loss: 9 }
   with_tool(() => {

@@ -93,6 +93,21 @@ test "a leader whose checkpoint loses to its own late first try writes nothing m
     """
 }
 
+test "a server pauses at the operation that was named, just before it or just after" {
+  // A crash shows how far the leader had got.
+  for (pause, left) in [
+    ("pause-before a create", "log/0"),
+    ("pause-after a create", "log/0 log/1"),
+    ("pause-after a list", "log/0 log/1"),
+    ("pause-before a delete", "checkpoint/2 log/0 log/1"),
+    ("pause-after a delete", "checkpoint/2 log/0"),
+    ("pause-before a read", "checkpoint/2"),
+  ] {
+    record = played("checkpoint-every 2; take-over a; {pause}; write a x; crash a")
+    expect report.render(record).ends_with("store: {left}\n")
+  }
+}
+
 test "whoever is still paused at the end is woken" {
   expect notes_on(0, 0, "pause-before a create\ntake-over a\ntake-over b")
     == [:read_rival, :rejected]
@@ -109,6 +124,7 @@ test reason_for {
   "take-over a\nfollow a"                          => :leader
   "take-over a\ntake-over b\nwrite a x\nwrite a y" => :stopped
   "pause a\ntake-over a"                           => :paused
+  "pause a\npause a\ntake-over a"                  => :paused
   "wake a"                                         => :awake
   "release a"                                      => :nothing_to_release
 }

@@ -165,6 +165,11 @@ test "the first server takes over at once, and a standby does when the log has g
   expect 50 <= quiet_ticks <= 60 + 10 + 8
 }
 
+test "standbys wait for anything from 50 to 60 ticks" {
+  servers = Simulation.new(Settings { servers: 200 }).servers
+  expect Set.of(servers.map(server => server.patience)) == Set.of(List.filled_by(11, at => 50 + at))
+}
+
 test "a standby doesn't take its own pause for a quiet log" {
   var simulation = Simulation.new(Settings { ..calm, servers: 2 })
   for _ in 0..100 { simulation.tick() }
@@ -189,4 +194,17 @@ test "a request that's still on its way arrives when the run ends, though its wr
   simulation.finish()
   expect report.render(simulation.record)
     .contains("log/0  ann's takeover: in the history\n    writer crashed\n")
+}
+
+test "a run lasts as many ticks as it was asked to, and names each life of a server" {
+  expect simulate(Settings { ..calm, servers: 1, crashes: 1000, ticks: 2 }).names
+    == ["ann", "ann#2", "ann#3"]
+}
+
+test "a leader publishes checkpoints as often as it was asked to" {
+  for interval in [7, 30] {
+    record = simulate(Settings { ..calm, servers: 1, checkpoint_every: interval })
+    size = record.cluster.recover().size
+    expect record.cluster.witness.store.objects.has(:checkpoint(size - size % interval))
+  }
 }

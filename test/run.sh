@@ -25,5 +25,10 @@ expect_text out "log/1  ann's batch [logo]: in the history"
 expect_exit 2 "$PROGRAM" play missing
 expect_text err 'no such file or folder'
 
+if [ -w /dev/full ]; then
+  expect_exit 3 sh -c '"$PROGRAM" play story > /dev/full'
+  expect_text err 'the output is incomplete'
+fi
+
 expect_exit 0 "$PROGRAM" --help
 expect_text out usage
