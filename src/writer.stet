@@ -165,6 +165,7 @@ pub fn Writer.time_out(edit self) {
 // Takes the store's reply, and returns the verdict on the pending write if that's now known.
 pub fn Writer.receive(edit self, ticket: Size, reply: Reply) -> Verdict? {
   proved require ticket != @ticket or safety.answers(self, reply)
+  claim never panics except [Writer.begin]  // That one counts the requests.
 
   // A leader or a candidate stands down as soon as it reads a newer takeover, and only then.
   claim if ticket == old @ticket and fits_role(old self) and safety.fits_task(old self) {
