@@ -32,7 +32,8 @@ The exit code is 1 for a mistake in a script, 2 for a wrong option or a file tha
 The rules are in src/writer.stet.
 - **Order.** Each entry is an object, `log/0`, `log/1` and so on. The first to create one wins it.
 - **Leadership.** A server leads once it wins a slot with a takeover entry. The old leader's next
-  batch needs that very slot, so it finds the takeover and stops.
+  batch needs that very slot, so it finds the takeover. From then on it only reads, until it knows
+  the fate of its batch, and then it stops.
 - **Lost replies.** The writer reads the object. If nothing is there, it sends the same write again.
 - **Clearing.** A leader publishes `checkpoint/N`, which holds the first N entries, and only then
   deletes those entries and older checkpoints.
@@ -62,9 +63,9 @@ writers, however their messages are lost, copied, delayed or reordered, and when
 time out or crash:
 - An acknowledged write is in the history, in its slot, for good. A rejected one has lost its slot
   to another entry. So recreating a cleared name never gets a batch acknowledged.
-- No write is acknowledged or rejected twice, and none that wasn't ordered.
 - Every batch in the history is one that its author was told to write, with exactly those edits,
-  and one order gives at most one batch. Every takeover is by a server that was told to take over.
+  and one order gives at most one batch. Every takeover is by a writer that was told to take over.
+- No write gets two verdicts, and none gets one unless it was ordered.
 - What any writer has replayed is a beginning of the history, so it's never a recreated batch.
 - Whatever has been cleared or recreated, a new server that replays the store while nobody writes
   comes to an end, with exactly the history.
@@ -73,16 +74,31 @@ time out or crash:
 - From the moment that a leader or a candidate reads a rival's takeover, in the slot of its latest
   write or a later one, it never sends another create or delete. Nothing else makes it stand down.
   Once it has stopped, it makes no request at all.
-- When a write gets no reply, its writer decides nothing, and its next request reads that object.
-- No reply, however late, makes a writer panic.
+- When a batch or a takeover gets no reply, its writer decides nothing, and its next request reads
+  that object.
+- No reply, however late, makes a writer panic, short of overflowing its count of requests.
 
-The proofs are about the store in src/store.stet, where each request takes effect at one instant.
 They're claims on `Cluster`, `Witness` and `Writer`, in terms that src/safety.stet defines.
 
-## What's only tested
-- Progress: that a standby does take over, that batches get written and old names cleared, and that
-  every write gets its verdict once the faults end.
-- Reading scripts, choosing faults, finding the uncertain writes, and printing the report.
+### Where the proofs stop
+- They're about the store in src/store.stet, where each request takes effect at one instant.
+- They begin at the orders that `Cluster` is given, and end at its history and its verdicts. No
+  claim is about turning a script into orders, or the history into text.
+- A writer doesn't read a reply that it has given up on, so a takeover in one doesn't stop it. What
+  it sent before it stood down can still arrive, and the other rules cover that.
+- They don't say that anything gets written.
 
-A million ticks take about a second, and five million take 40, since each checkpoint copies the
-whole history.
+## What's only tested
+- Progress: that a standby does take over, that batches get written and old names cleared, that a
+  writer that has stood down does stop, and that every write gets its verdict once the faults end.
+- That an order to take over gives at most one takeover, and that the latest leader never stands
+  down. A model checks these, and most of the rules above, on random runs of four writers.
+- Reading and playing scripts, with what a crash and the end of a script do to delayed requests.
+- The faults of `simulate`, their rates and its timers.
+- Finding the uncertain writes, and printing the report.
+
+It's checked at run time that `play` and `simulate` name only writers and packets that exist, and
+that the network is empty when the report is made.
+
+A million ticks take about a second, and five million take 40 to 50, since each checkpoint copies
+the whole history.
