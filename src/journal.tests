@@ -81,3 +81,14 @@ test "a copy of a create makes its write uncertain only if it recreates the name
   expect journal.stories[(1, ann)].notes == [:read_own, :acknowledged, :recreated]
   expect journal.stories[(1, ann)].is_uncertain()
 }
+
+test "a request isn't called lost if only a copy of it was" {
+  var journal = Journal.new(8)
+  ann = journal.start_leader("ann")
+  expect journal.order(ann, :append(["logo"]))
+  journal.duplicate(journal.oldest_packet())
+  journal.lose(journal.oldest_packet())
+  journal.time_out(ann)
+  journal.drain()
+  expect journal.stories[(1, ann)].notes == [:timed_out, :read_own, :acknowledged]
+}
