@@ -92,3 +92,35 @@ test "a request isn't called lost if only a copy of it was" {
   journal.drain()
   expect journal.stories[(1, ann)].notes == [:timed_out, :read_own, :acknowledged]
 }
+
+type Mishap = lose | duplicate | serve
+
+test "the cause that's given for a missing reply is true, whatever became of the copies" (
+  mishaps: List<(Mishap, u8)>,
+) {
+  var journal = Journal.new(8)
+  ann = journal.start_leader("ann")
+  expect journal.order(ann, :append(["logo"]))
+  for (mishap, choice) in mishaps {
+    ids = journal.cluster.packets.keys()
+    if ids.is_empty() { break }
+    id = ids[Int(choice) % ids.size]
+    match mishap {
+      :lose => journal.lose(id)
+      :duplicate => journal.duplicate(id)
+      :serve => if journal.cluster.packets[id].message is :request(_) { journal.deliver(id) }
+    }
+  }
+
+  // What's lost never arrives, so the network and the store show what the cause has to be.
+  cause: Note = if not journal.cluster.packets.is_empty() {
+    :timed_out
+  } else if journal.cluster.witness.store.objects.has(:entry(1)) {
+    :reply_lost
+  } else {
+    :request_lost
+  }
+
+  journal.time_out(ann)
+  expect journal.stories[(1, ann)].notes == [cause]
+}
