@@ -34,6 +34,8 @@
 - A leader clears at most 8 names after each batch or takeover, so some may be left when a run ends.
 - A write is uncertain if its create got no reply in time, it recreated a cleared name, a checkpoint
   had to decide it, or its writer crashed first. One that simply lost a race isn't.
+- The report says "request lost" only if no copy of the request arrives, and "reply lost" only if
+  one arrived and nothing is still on its way. Otherwise it says "no reply in time".
 - When a run ends, the faults stop, paused servers wake and delayed requests arrive. So every fate
   that's printed is final.
 - In `simulate`, the first server takes over at once, and a leader always has edits to write. A

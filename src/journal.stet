@@ -25,14 +25,25 @@ pub data Story { write: Write, notes: List<Note> = [] }
 
 pub fn Story.is_uncertain(self) -> Bool { @notes.any(note => note.raises_doubt) }
 
+// What the network has done so far with one sending of a write.
+data Trip {
+  underway: Size = 1,  // how many copies of the request or its reply are still in the network
+  is_served: Bool = false,
+}
+
+// Says why no reply has come. Nothing counts as lost while a copy may yet arrive.
+fn Trip.cause(self) -> Note {
+  if @underway > 0 { :timed_out } else if @is_served { :reply_lost } else { :request_lost }
+}
+
 pub type Journal {
   pub readonly cluster: Cluster,
   // Each writer's name, by its id.
   pub readonly names: List<Text> = [],
   // A writer makes at most one write for a slot, however often it sends it.
   pub readonly stories: Map<(Slot, WriterId), Story> = Map(),
-  // What the network did to a create, by writer and ticket, until the writer notices.
-  losses: Map<(WriterId, Size), Note> = Map(),
+  // The trip of the write that each writer is waiting on, once something has happened to it.
+  trips: Map<WriterId, Trip> = Map(),
 }
 
 pub fn Journal.new(checkpoint_interval: Interval) -> Journal {
@@ -51,34 +62,40 @@ pub fn Journal.start(edit self, name: Str) -> WriterId {
 
 pub fn Journal.remove(edit self, id: WriterId) {
   if @cluster.writers[id].pending is some(write) { @note(write, :crashed) }
+  @trips.swap_remove(id)
   @cluster.remove(id)
 }
 
 pub fn Journal.order(edit self, id: WriterId, order: Order) -> Bool { @cluster.order(id, order) }
 
 pub fn Journal.time_out(edit self, id: WriterId) {
-  waiting = @cluster.writers[id]
-  if waiting.task is :creating(write) {
-    @note(write, @losses.swap_remove((id, waiting.ticket)) else :timed_out)
+  if @cluster.writers[id].task is :creating(write) {
+    trip = @trips.swap_remove(id) else Trip {}
+    @note(write, trip.cause())
   }
 
   @cluster.time_out(id)
 }
 
 pub fn Journal.lose(edit self, id: PacketId) {
-  packet = @cluster.packets[id]
-  if @is_awaited(packet) and @cluster.writers[packet.writer].task is :creating(_) {
-    loss: Note = if packet.message is :request(_) { :request_lost } else { :reply_lost }
-    @losses[(packet.writer, packet.ticket)] = loss
-  }
-
+  if @writer_waiting_on(id) is some(sender) { @trips.get_or_insert(sender, Trip {}).underway -= 1 }
   @cluster.lose(id)
 }
 
-pub fn Journal.duplicate(edit self, id: PacketId) { @cluster.duplicate(id) }
+pub fn Journal.duplicate(edit self, id: PacketId) {
+  if @writer_waiting_on(id) is some(sender) { @trips.get_or_insert(sender, Trip {}).underway += 1 }
+  @cluster.duplicate(id)
+}
 
 pub fn Journal.deliver(edit self, id: PacketId) {
   packet = @cluster.packets[id]
+  if @writer_waiting_on(id) is some(waiting) {
+    match packet.message {
+      :request(_) => @trips.get_or_insert(waiting, Trip {}).is_served = true
+      :reply(_) => _ = @trips.swap_remove(waiting)
+    }
+  }
+
   is_checkpoint = packet.message is :reply(:found(:checkpoint(_)))
   if @note_for(packet) is some((write, note)) { @note(write, note) }
   sender = packet.writer
@@ -95,6 +112,13 @@ pub fn Journal.deliver(edit self, id: PacketId) {
 
 fn Journal.is_awaited(self, packet: Packet) -> Bool {
   @cluster.writers.get(packet.writer)?.ticket == packet.ticket
+}
+
+// Returns the packet's writer, if the packet is a write or its reply, and hasn't been given up on.
+fn Journal.writer_waiting_on(self, id: PacketId) -> WriterId? {
+  packet = @cluster.packets[id]
+  is_waiting = @is_awaited(packet) and @cluster.writers[packet.writer].task is :creating(_)
+  if is_waiting { packet.writer } else { none }
 }
 
 // Returns what delivering this packet is about to do to a write, apart from deciding it.
