@@ -108,6 +108,17 @@ test "a server pauses at the operation that was named, just before it or just af
   }
 }
 
+test "a server pauses after its next create, even one that's lost or delayed" {
+  fault = each("lose-request a", "delay-request a")
+  record = played("take-over a; {fault}; pause-after a create; write a x; take-over b; wake a")
+  expect report.render(record).contains("log/1  a's batch [x]: lost to b's takeover\n")
+}
+
+test "a second pause doesn't cancel the first" {
+  steps = "take-over a; pause-before a create; pause-before a delete; write a x; take-over b"
+  expect played(steps).stories[(1, 0)].notes == [:read_rival, :rejected]
+}
+
 test "whoever is still paused at the end is woken" {
   expect notes_on(0, 0, "pause-before a create\ntake-over a\ntake-over b")
     == [:read_rival, :rejected]
