@@ -119,6 +119,43 @@ test "a second pause doesn't cancel the first" {
   expect played(steps).stories[(1, 0)].notes == [:read_rival, :rejected]
 }
 
+test "each pause strikes the next request of its kind, whatever else is waiting" (
+  points: List<Breakpoint>,
+  faults: List<Fault>,
+) {
+  var record = played("checkpoint-every 1; take-over a"), server = Server { name: "a", id: 0 }
+  for point in points { server.act(:pause_at(point), edit record) }
+  for fault in faults { server.act(:fault(fault), edit record) }
+
+  // The requests that it pauses at, counted from the batch's create.
+  first_ticket = record.cluster.writers[0].ticket + 1
+  var paused_at = List<Int>()
+  server.act(:order(:append(["x"])), edit record)
+  server.run(edit record)
+  while server.is_paused {
+    paused_at.push(record.cluster.writers[0].ticket - first_ticket)
+    server.act(:wake, edit record)
+    server.run(edit record)
+  }
+
+  // It creates, reads if that met a fault, and lists. It ends by clearing two names.
+  request_count = record.cluster.writers[0].ticket - first_ticket
+  expected = Set.of(points).keys().filter_map(point => {
+    operation = match point {
+      :before(named) | :after(named) => named
+    }
+
+    match operation {
+      :create => some(0)
+      :read => if faults.is_empty() { none } else { 1 }
+      :list => if faults.is_empty() { 1 } else { 2 }
+      :delete => request_count - 2
+    }
+  })
+
+  expect paused_at == expected.sorted()
+}
+
 test "whoever is still paused at the end is woken" {
   expect notes_on(0, 0, "pause-before a create\ntake-over a\ntake-over b")
     == [:read_rival, :rejected]
