@@ -42,7 +42,10 @@
   standby takes over when it finds that the log has been quiet for 50 to 60 ticks. A server that
   stops or crashes restarts at once. The edits of a rejected batch aren't offered again.
 - In a script, several faults for one server strike its next creates in order, and a checkpoint's
-  create counts. A crash drops the faults and the pause that were waiting, and a request that was
+  create counts. A crash drops the faults and the pauses that were waiting, and a request that was
   paused before it was sent, but not a delayed one.
+- Several pauses can wait at once. Each strikes the next request of its kind, even one that's lost
+  or delayed, so asking for the same pause twice gives one. If a delayed request is released while
+  its writer is still paused just after sending it, the writer gets the reply when it wakes.
 - A step that a server can't take, such as a write by one that has stopped, is a mistake in the
   script, and no report is printed.

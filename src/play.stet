@@ -22,7 +22,7 @@ type Server {
   id: WriterId,
   life: Size = 1,
   is_paused: Bool = false,
-  breakpoint: Breakpoint? = none,
+  breakpoints: Set<Breakpoint> = Set(),
   faults: Deque<Fault> = Deque(),
   delayed: List<PacketId> = [],
 }
@@ -56,7 +56,7 @@ fn Server.act(edit self, action: Action, edit record: Journal) {
       @release(edit record)
     }
     :pause => @is_paused = true
-    :pause_at(breakpoint) => @breakpoint = breakpoint
+    :pause_at(breakpoint) => @breakpoints.add(breakpoint)
     :wake => {
       if not @is_paused { fail Reason.awake }
       @is_paused = false
@@ -81,17 +81,19 @@ fn Server.reason_to_refuse(self, record: Journal) -> Reason {
 
 fn Server.finish(edit self, edit record: Journal) {
   @is_paused = false
-  @breakpoint = none
+  @breakpoints.clear()
   @faults.clear()
   @run(edit record)
   @release(edit record)
 }
 
-// The writer gave up on these requests long ago, so nothing comes of their replies.
+// A writer that paused as it sent one of these gets the reply when it wakes. Nothing comes of the
+// other replies, since their writer gave up on them long ago.
 fn Server.release(edit self, edit record: Journal) {
   for packet in replace(edit @delayed, []) {
     record.deliver(packet)
-    record.deliver(newest_packet(record))
+    reply = newest_packet(record)
+    if @next_packet(record) != reply { record.deliver(reply) }
   }
 }
 
@@ -118,14 +120,14 @@ fn Server.send(edit self, id: PacketId, request: Request, edit record: Journal) 
     some(:lose_reply) | none => {
       record.deliver(id)
       if fault is not none { record.lose(newest_packet(record)) }
-      _ = @pauses_at(:after(operation))
     }
   }
+
+  _ = @pauses_at(:after(operation))
 }
 
 fn Server.pauses_at(edit self, point: Breakpoint) -> Bool {
-  if @breakpoint != point { return false }
-  @breakpoint = none
+  if not @breakpoints.swap_remove(point) { return false }
   @is_paused = true
   true
 }

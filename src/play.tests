@@ -114,6 +114,19 @@ test "a server pauses after its next create, even one that's lost or delayed" {
   expect report.render(record).contains("log/1  a's batch [x]: lost to b's takeover\n")
 }
 
+test "a paused server does nothing when its request is released, and gets the reply as it wakes" {
+  var record = played("take-over a"), server = Server { name: "a", id: 0 }
+  for step in script.parse("delay-request a\npause-after a create\nwrite a x\nrelease a").steps {
+    server.act(step.action, edit record)
+    server.run(edit record)
+  }
+
+  expect record.cluster.recover().size == 2 and record.cluster.writers[0].task is :creating(_)
+  server.act(:wake, edit record)
+  server.run(edit record)
+  expect record.stories[(1, 0)].notes == [:acknowledged]
+}
+
 test "a second pause doesn't cancel the first" {
   steps = "take-over a; pause-before a create; pause-before a delete; write a x; take-over b"
   expect played(steps).stories[(1, 0)].notes == [:read_rival, :rejected]

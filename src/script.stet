@@ -16,7 +16,8 @@ pub fn operation_of(request: Request) -> Operation {
 // What the network does to a server's next create.
 pub type Fault = lose_request | lose_reply | delay_request
 
-// Where a server will pause: just before or just after its next request of some kind is served.
+// Where a server will pause: just before or just after it sends its next request of some kind. That
+// request is served at once, unless a fault strikes it.
 pub type Breakpoint = before(Operation) | after(Operation)
 
 pub type Action =
