@@ -18,4 +18,8 @@ play_repeated() {
   grep -qF "$2" played || { echo "$1: expected '$2'"; exit 1; }
 }
 
+play_repeated 'pause-before sN list; follow sN' 's200000 (standby)'
+play_repeated 'pause-after sN read; follow sN' 's200000 (standby)'
 play_repeated 'delay-request ann; write ann edit-N' 'batches: 200000 acknowledged, 0 rejected'
+play_repeated 'delay-request bob; pause-after bob create; take-over bob; crash bob' 'bob#200001'
+play_repeated 'lose-request bob' 'bob (standby)'
