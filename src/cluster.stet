@@ -23,7 +23,7 @@ pub type Cluster {
   pub readonly writers: Map<WriterId, Writer> = Map(),
   next_writer: WriterId = 0,
   pub readonly packets: Map<PacketId, Packet> = Map(),
-  next_packet: PacketId = 0,
+  pub readonly next_packet: PacketId = 0,
   // All that any writer has told its clients.
   pub readonly verdicts: List<Verdict> = [],
   // Each order that a writer has taken.

@@ -110,7 +110,7 @@ pub fn Journal.deliver(edit self, id: PacketId) {
   @note(verdict.write, if verdict.is_accepted { :acknowledged } else { :rejected })
 }
 
-fn Journal.is_awaited(self, packet: Packet) -> Bool {
+pub fn Journal.is_awaited(self, packet: Packet) -> Bool {
   @cluster.writers.get(packet.writer)?.ticket == packet.ticket
 }
 

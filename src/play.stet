@@ -24,6 +24,8 @@ type Server {
   is_paused: Bool = false,
   breakpoints: Set<Breakpoint> = Set(),
   faults: Deque<Fault> = Deque(),
+  // The request or the reply that it's waiting on, unless that's lost or delayed.
+  packet: PacketId? = none,
   delayed: List<PacketId> = [],
 }
 
@@ -49,6 +51,7 @@ fn Server.act(edit self, action: Action, edit record: Journal) {
     :order(order) => {
       if @is_paused { fail Reason.paused }
       if not record.order(@id, order) { fail @reason_to_refuse(record) }
+      @pick_up_request(record)
     }
     :fault(fault) => @faults.push_back(fault)
     :release => {
@@ -62,7 +65,7 @@ fn Server.act(edit self, action: Action, edit record: Journal) {
       @is_paused = false
     }
     :crash => {
-      while @next_packet(record) is some(packet) { record.lose(packet) }
+      if @packet is some(packet) { record.lose(packet) }
       record.remove(@id)
       life = @life + 1
       id = record.start(journal.writer_name(@name, life))
@@ -93,19 +96,21 @@ fn Server.release(edit self, edit record: Journal) {
   for packet in replace(edit @delayed, []) {
     record.deliver(packet)
     reply = newest_packet(record)
-    if @next_packet(record) != reply { record.deliver(reply) }
+    if record.is_awaited(record.cluster.packets[reply]) {
+      @packet = reply
+    } else {
+      record.deliver(reply)
+    }
   }
 }
 
 fn Server.run(edit self, edit record: Journal) {
   while not @is_paused and record.cluster.writers[@id].task is not :idle {
-    if @next_packet(record) is some(id) {
-      match record.cluster.packets[id].message {
-        :request(request) => @send(id, request, edit record)
-        :reply(_) => record.deliver(id)
-      }
+    if @packet is some(id) and record.cluster.packets[id].message is :request(request) {
+      @send(id, request, edit record)
     } else {
-      record.time_out(@id)
+      if @packet is some(reply) { record.deliver(reply) } else { record.time_out(@id) }
+      @pick_up_request(record)
     }
   }
 }
@@ -114,12 +119,14 @@ fn Server.send(edit self, id: PacketId, request: Request, edit record: Journal) 
   operation = operation_of(request)
   if @pauses_at(:before(operation)) { return }
   fault = if operation is :create { @faults.pop_front() } else { none }
+  @packet = none
   match fault {
     some(:lose_request) => record.lose(id)
     some(:delay_request) => @delayed.push(id)
     some(:lose_reply) | none => {
       record.deliver(id)
-      if fault is not none { record.lose(newest_packet(record)) }
+      reply = newest_packet(record)
+      if fault is none { @packet = reply } else { record.lose(reply) }
     }
   }
 
@@ -132,17 +139,10 @@ fn Server.pauses_at(edit self, point: Breakpoint) -> Bool {
   true
 }
 
-// Returns the request or the reply that this server is waiting on, unless it's lost or delayed.
-fn Server.next_packet(self, record: Journal) -> PacketId? {
-  ticket = record.cluster.writers[@id].ticket
-  for id, packet in record.cluster.packets {
-    if packet.writer == @id and packet.ticket == ticket and not @delayed.has(id) { return id }
-  }
-
-  none
+// Call this when the writer has taken a step. Unless it's now idle, it has just made a request.
+fn Server.pick_up_request(edit self, record: Journal) {
+  @packet = if record.cluster.writers[@id].task is :idle { none } else { newest_packet(record) }
 }
 
-// Returns the reply to the request that has just been delivered.
-fn newest_packet(record: Journal) -> PacketId {
-  record.cluster.packets.keys().max() else panic("the store answers every request")
-}
+// Returns the request that has just been made, or the reply to the one that has just been served.
+fn newest_packet(record: Journal) -> PacketId { record.cluster.next_packet - 1 }
