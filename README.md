@@ -74,8 +74,8 @@ time out or crash:
 - From the moment that a leader or a candidate reads a rival's takeover, in the slot of its latest
   write or a later one, it never sends another create or delete. Nothing else makes it stand down.
   Once it has stopped, it makes no request at all.
-- When a batch or a takeover gets no reply, its writer decides nothing, and its next request reads
-  that object.
+- When a batch or a takeover gets no reply, its writer decides nothing. It asks to read that
+  object, and asks again each time that the read gets no reply.
 - No reply, however late, makes a writer panic, short of overflowing its count of requests.
 
 They're claims on `Cluster`, `Witness` and `Writer`, in terms that src/safety.stet defines.

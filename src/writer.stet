@@ -149,6 +149,9 @@ pub fn Writer.time_out(edit self) {
     asks(self, :read(:entry(write.slot)))
   }
 
+  // If that read gets no reply either, it asks for the same object again.
+  claim if old @task is :reading { asks(self, :read(:entry((old self).next_slot()))) }
+
   claim if old @task is :idle { self == old self } else { @ticket > old @ticket }
   claim every history: List<Entry>, covered: Size {
     if is_sound(old self, history, covered) { is_sound(self, history, covered) }

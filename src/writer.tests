@@ -134,6 +134,18 @@ test "after a lost reply, the writer reads the object and finds that it lost" {
   expect ann.finish(edit shared) == [rejected(1, batch(0, "logo"))]
 }
 
+test "after a lost reply, the writer goes on asking for the object until it gets an answer" {
+  var shared = Store.new()
+  var ann = new_leader(0, edit shared)
+  expect ann.obey(:append(["logo"]))
+  for _ in 0..3 {
+    ann.lose_reply(edit shared)
+    expect ann.request() == :read(:entry(1))
+  }
+
+  expect ann.finish(edit shared) == [accepted(1, batch(0, "logo"))]
+}
+
 test "a write that loses to its own late first try is accepted once" {
   var shared = Store.new()
   var ann = new_leader(0, edit shared)
