@@ -26,7 +26,7 @@ from a script, or from standard input for `-`. The last command above prints thi
       store: checkpoint/4 log/2
 
 The exit code is 1 for a mistake in a script, 2 for a wrong option or a file that can't be read, and
-3 if output was lost.
+3 if output was lost, or 141 if that was to a closed pipe.
 
 ## How it works
 The rules are in src/writer.stet.
@@ -82,6 +82,8 @@ They're claims on `Cluster`, `Witness` and `Writer`, in terms that src/safety.st
 
 ### Where the proofs stop
 - They're about the store in src/store.stet, where each request takes effect at one instant.
+- They need each life of a server to have an id that was never used before. `Cluster` counts those
+  out, and real servers would have to get them some other way.
 - They begin at the orders that `Cluster` is given, and end at its history and its verdicts. No
   claim is about turning a script into orders, or the history into text.
 - A writer doesn't read a reply that it has given up on, so a takeover in one doesn't stop it. What
@@ -93,9 +95,10 @@ They're claims on `Cluster`, `Witness` and `Writer`, in terms that src/safety.st
   writer that has stood down does stop, and that every write gets its verdict once the faults end.
 - That an order to take over gives at most one takeover, and that the latest leader never stands
   down. A model checks these, and most of the rules above, on random runs of four writers.
-- Reading and playing scripts, with what a crash and the end of a script do to delayed requests.
+- Reading and playing scripts, with their pauses, and with what a crash and the end of a script do
+  to delayed requests.
 - The faults of `simulate`, their rates and its timers.
-- Finding the uncertain writes, and printing the report.
+- Finding the uncertain writes and their causes, and printing the report.
 
 It's checked at run time that `play` and `simulate` name only writers and packets that exist, and
 that the network is empty when the report is made.

@@ -13,12 +13,12 @@ pub type PerThousand = Int where 0 <= it <= 1000
 pub data Settings {
   seed: u64 = 1,  // chooses the faults
   servers: ServerCount = 3,
-  ticks: Size = 600,                              // how long to run. A message takes 1 or 2
+  ticks: Size = 600,  // how long to run. A message takes 1 or 2
   checkpoint_every: Interval = default_interval,  // entries between checkpoints
-  loss: Percent = 5,                              // percent of messages lost
-  late: Percent = 2,                              // percent of the rest that also arrive long after
-  pauses: PerThousand = 3,                        // a server's long pauses per 1,000 ticks
-  crashes: PerThousand = 1,                       // a server's crashes per 1,000 ticks
+  loss: Percent = 5,  // percent of messages lost
+  late: Percent = 2,  // percent of the rest that are late or get a late copy
+  pauses: PerThousand = 3,  // a server's long pauses per 1,000 ticks
+  crashes: PerThousand = 1,  // a server's crashes per 1,000 ticks
 }
 
 pub Settings is cli.Cli
