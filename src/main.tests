@@ -72,6 +72,41 @@ test "a batch that won is acknowledged after its name is recreated" with scenari
     """)
 }
 
+test "a # that's part of a word stays in its edit" with scenarios {
+  story = "take-over ann\nwrite ann color-#ff0000 logo\nwrite ann fill #00ff00 font-c#\n"
+  expect_report(story, """
+    Accepted history
+      log/0  ann's takeover
+      log/1  ann's batch [color-#ff0000 logo]
+      log/2  ann's batch [fill #00ff00 font-c#]
+    Uncertain writes
+      none
+    At the end
+      batches: 2 acknowledged, 0 rejected
+      writers: ann (leader)
+      store: log/0 log/1 log/2
+
+    """)
+}
+
+test "a comment starts at a # that begins its line, or is a word by itself" with scenarios {
+  story = "#no space\n  ## indented\ntake-over ann\t# she leads\n"
+    + "write ann #1 logo # then #2 title\nwrite ann title #\n"
+  expect_report(story, """
+    Accepted history
+      log/0  ann's takeover
+      log/1  ann's batch [#1 logo]
+      log/2  ann's batch [title]
+    Uncertain writes
+      none
+    At the end
+      batches: 2 acknowledged, 0 rejected
+      writers: ann (leader)
+      store: log/0 log/1 log/2
+
+    """)
+}
+
 fn failure(exit_code: u8, message: Str) -> CommandResult {
   CommandResult { exit_code, stderr: "plainlog: {message}\n" }
 }
@@ -85,6 +120,13 @@ test "a script that can't be read, parsed or played" with scenarios {
       == failure(1, "line 2: this isn't a step that a script can have")
     expect run_command("play -", input: "write ann logo")
       == failure(1, "line 1: ann isn't a leader")
+  })
+}
+
+test "a script can't name a later life of a server" with scenarios {
+  with_tool(() => {
+    expect run_command("play -", input: "take-over ann\ncrash ann\ntake-over ann#2\n")
+      == failure(1, "line 3: a server's name can have only letters, digits, - and _")
   })
 }
 
