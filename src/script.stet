@@ -43,7 +43,30 @@ pub table Problem | message: Str {
 
 pub data Mistake { line_number: Size, problem: Problem }
 
+// The edits are all the words after the server's name, as far as a `#` that stands by itself.
+spec fn are_edits_of(edits: [Text], words: [Str]) -> Bool {
+  end = 2 + edits.size
+  end <= words.size
+    and (every at, given in edits { given == words[2 + at] and given != "#" })
+    and (end == words.size or words[end] == "#")
+}
+
+// If the line is a `write`, then it has a step, which orders exactly its edits.
+spec fn keeps_edits(steps: [Step], line_number: Int, words: [Str]) -> Bool {
+  if words.size > 0 and words[0] == "write" {
+    any step in steps {
+      step.line_number == line_number
+        and step.action is :order(:append(edits))
+        and are_edits_of(edits, words)
+    }
+  }
+}
+
 pub fn parse(text: Str) -> Script {
+  claim if succeeds {
+    every index, line in text.lines() { keeps_edits(result.steps, index + 1, line.words().list()) }
+  }
+
   var script = Script {}
   for index, line in text.lines() {
     words = line.cut('#').0.words().list()

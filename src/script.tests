@@ -44,3 +44,26 @@ test problem_in {
 }
 
 expect parse("\n\ndance ann") fails Mistake { line_number: 3, problem: :unknown_step }
+
+const steps_without_edits: List<Text> = [
+  "checkpoint-every 12",
+  "take-over ann",
+  "pause-after a list",
+]
+
+test "a # in any word of a step isn't a comment, unless it begins the line" {
+  line = each(steps_without_edits)
+  for at in 1..=line.size {
+    expect parse("{line[..at]}#{line[at..]}") fails Mistake { .. }
+  }
+}
+
+test "a comment changes nothing, whatever it says" (remark: Text) {
+  said = remark.replace("\n", " ")
+  for line in steps_without_edits + ["write ann #1 logo c#"] {
+    for blank in [" ", "\t", " \t "] {
+      expect parse("{line}{blank}#{blank}{said}") == parse(line)
+      expect parse("{line}{blank}#\r\n#{said}\n{blank}#{line}") == parse(line)
+    }
+  }
+}
