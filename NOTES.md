@@ -21,8 +21,6 @@
   Since this goes by slots and not by time, a candidate that was paused before its first write can
   depose a leader that took over meanwhile, or recreate `log/0` and stop at a takeover that's older
   than its own order. The alternative is to count from the end of the log as it first saw it.
-- **May an edit have a `#`?** It starts a comment even inside a word, so `write ann color-#f00 logo`
-  writes just `color-`, with no warning. The alternative is that only a `#` that begins a word does.
 
 ## Rules that must always hold
 1. An acknowledged batch is never lost, changed or moved, whatever is cleared.
@@ -34,6 +32,8 @@
    write that it calls rejected never turns up in the history.
 6. Nothing is cleared until a published checkpoint covers it.
 7. Every entry in the history was ordered, and one order gives at most one batch.
+8. A batch from a script is printed with exactly the edits that its step gave, in their order, with
+   repeats.
 
 ## Other rules
 - A candidate that loses its slot to a batch tries again. It stops if it finds a rival's takeover in
@@ -53,6 +53,8 @@
 - In `simulate`, the first server takes over at once, and a leader always has edits to write. A
   standby takes over when it finds that the log has been quiet for 50 to 60 ticks. A server that
   stops or crashes restarts at once. The edits of a rejected batch aren't offered again.
+- Only ASCII white space separates a script's words, so a `#` beside a no-break space is part of a
+  word, and starts no comment.
 - In a script, several faults for one server strike its next creates in order, and a checkpoint's
   create counts. A crash drops the faults and the pauses that were waiting, and a request that was
   paused before it was sent, but not a delayed one.

@@ -42,8 +42,12 @@ The rules are in src/writer.stet.
   checkpoint covers the slot, it believes that checkpoint and not the entry.
 
 ## Scripts
-A script has a step on each line, and `#` starts a comment. A server starts when it's first named.
-After each step, that server runs until it's idle or paused. stories/ has three scripts.
+A script has a step on each line. A server starts when it's first named. After each step, that
+server runs until it's idle or paused. stories/ has three scripts.
+
+A comment starts only at a `#` that is the first non-blank character of its line, or that is a whole
+word by itself. Any other `#` is an ordinary character, also at the start of a word. So
+`write ann fill #00ff00 # green` has two edits, and `take-over ann#2` is refused for its name.
 
 | Step | What happens |
 |-|-|
@@ -80,12 +84,16 @@ time out or crash:
 
 They're claims on `Cluster`, `Witness` and `Writer`, in terms that src/safety.stet defines.
 
+Of scripts, one thing is proved. If a script is read without a mistake, each `write` line becomes a
+step with exactly that line's edits, in their order, with repeats, however many there are.
+
 ### Where the proofs stop
 - They're about the store in src/store.stet, where each request takes effect at one instant.
 - They need each life of a server to have an id that was never used before. `Cluster` counts those
   out, and real servers would have to get them some other way.
-- They begin at the orders that `Cluster` is given, and end at its history and its verdicts. No
-  claim is about turning a script into orders, or the history into text.
+- Those on the writers begin at the orders that `Cluster` is given, and end at its history and its
+  verdicts. No claim is about passing a script's steps on as orders, or turning the history into
+  text.
 - A writer doesn't read a reply that it has given up on, so a takeover in one doesn't stop it. What
   it sent before it stood down can still arrive, and the other rules cover that.
 - They don't say that anything gets written.
@@ -95,8 +103,9 @@ They're claims on `Cluster`, `Witness` and `Writer`, in terms that src/safety.st
   writer that has stood down does stop, and that every write gets its verdict once the faults end.
 - That an order to take over gives at most one takeover, and that the latest leader never stands
   down. A model checks these, and most of the rules above, on random runs of four writers.
-- Reading and playing scripts, with their pauses, and with what a crash and the end of a script do
-  to delayed requests.
+- Which scripts are refused, and reading the steps other than `write`.
+- Playing scripts, with their pauses, and with what a crash and the end of a script do to delayed
+  requests.
 - The faults of `simulate`, their rates and its timers.
 - Finding the uncertain writes and their causes, and printing the report.
 

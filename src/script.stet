@@ -69,8 +69,12 @@ pub fn parse(text: Str) -> Script {
 
   var script = Script {}
   for index, line in text.lines() {
-    words = line.cut('#').0.words().list()
-    add_line(edit script, index + 1, words) catch problem {
+    invariant every done, earlier in text.lines()[..index] {
+      keeps_edits(script.steps, done + 1, earlier.words().list())
+    }
+
+    words = line.words().list()
+    add_line(edit script, index + 1, without_comment(words)) catch problem {
       fail Mistake { line_number: index + 1, problem }
     }
   }
@@ -78,7 +82,22 @@ pub fn parse(text: Str) -> Script {
   script
 }
 
+// A comment starts at a `#` that begins the line's first word, or that's a word by itself.
+fn without_comment(words: [Str]) -> [Str] {
+  if words.first() is some(first) and first.starts_with("#") { return words[..0] }
+  words[..words.find("#") else words.size]
+}
+
 fn add_line(edit script: Script, line_number: Size, words: [Str]) {
+  claim (old script.steps).is_prefix_of(script.steps)
+  claim if succeeds and words.size > 0 and words[0] == "write" {
+    script.steps.last() is some(step)
+      and step.line_number == line_number
+      and step.action is :order(:append(edits))
+      and edits.size == words.size - 2
+      and every at, given in edits { given == words[2 + at] }
+  }
+
   match words {
     [] => {}
     ["checkpoint-every", number] => {
