@@ -72,6 +72,69 @@ test "a batch that won is acknowledged after its name is recreated" with scenari
     """)
 }
 
+test "a late copy of a batch that won is told as a spare copy" with scenarios {
+  story = "checkpoint-every 2\ntake-over ann\ndelay-request ann\nwrite ann draw-logo\nrelease ann\n"
+  expect_report(story, """
+    Accepted history
+      log/0  ann's takeover
+      log/1  ann's batch [draw-logo]
+    Uncertain writes
+      log/1  ann's batch [draw-logo]: in the history
+        no reply in time; read nothing there; sent again; acknowledged; a spare copy arrived after clearing
+    At the end
+      batches: 1 acknowledged, 0 rejected
+      writers: ann (leader)
+      store: checkpoint/2 log/1
+
+    """)
+}
+
+test "a batch that won is told as a spare copy when it's sent again" with scenarios {
+  story = "checkpoint-every 3\ntake-over ann\ndelay-request ann\npause-after ann list\n"
+    + "write ann draw-logo\nrelease ann\ntake-over bob\nwake ann\n"
+  expect_report(story, """
+    Accepted history
+      log/0  ann's takeover
+      log/1  ann's batch [draw-logo]
+      log/2  bob's takeover
+    Uncertain writes
+      log/1  ann's batch [draw-logo]: in the history
+        no reply in time; read nothing there; sent again; a spare copy arrived after clearing; judged by a checkpoint; acknowledged
+    At the end
+      batches: 1 acknowledged, 0 rejected
+      writers: ann (stopped), bob (leader)
+      store: checkpoint/3 log/1
+
+    """)
+}
+
+test "a takeover that won has a spare copy, and a batch that lost recreates a name" with scenarios {
+  story = "checkpoint-every 2\ndelay-request ann\ntake-over ann\ndelay-request ann\n"
+    + "pause-after ann create\nwrite ann draw-logo\ntake-over bob\nrelease ann\nwake ann\n"
+  expect_report(story, """
+    Accepted history
+      log/0  ann's takeover
+      log/1  bob's takeover
+    Uncertain writes
+      log/0  ann's takeover: in the history
+        no reply in time; read nothing there; sent again; acknowledged; a spare copy arrived after clearing
+      log/1  ann's batch [draw-logo]: lost to bob's takeover
+        recreated a cleared name; judged by a checkpoint; rejected
+    At the end
+      batches: 0 acknowledged, 1 rejected
+      writers: ann (stopped), bob (leader)
+      store: checkpoint/2 log/0 log/1
+
+    """)
+}
+
+test "simulate tells of a spare copy too" with scenarios {
+  with_tool(() => {
+    expect run_command("simulate --seed 2").stdout
+      .contains(": in the history\n    acknowledged; a spare copy arrived after clearing\n")
+  })
+}
+
 test "a # that's part of a word stays in its edit" with scenarios {
   story = "take-over ann\nwrite ann color-#ff0000 logo\nwrite ann fill #00ff00 font-c#\n"
   expect_report(story, """
