@@ -1,7 +1,7 @@
 // Drives a cluster, and notes what happens to each write on the way. It only watches: nothing that
 // a writer does depends on it.
 import ./cluster { Cluster, Packet, PacketId }
-import ./store { Reply, Slot, WriterId }
+import ./store { Entry, Reply, Slot, WriterId }
 import ./writer { Interval, Order, Write }
 
 // Something that happened to a write. One that `raises_doubt` leaves the store's answer to its
@@ -25,6 +25,15 @@ pub data Story { write: Write, notes: List<Note> = [] }
 
 pub fn Story.is_uncertain(self) -> Bool { @notes.any(note => note.raises_doubt) }
 
+// Some notes say that a write won its slot, and some that another entry did.
+spec fn is_true_of(note: Note, write: Write, history: [Entry]) -> Bool {
+  match note {
+    :acknowledged => write.slot < history.size and history[write.slot] == write.entry
+    :rejected | :recreated => write.slot < history.size and history[write.slot] != write.entry
+    else => true
+  }
+}
+
 // What the network has done so far with one sending of a write.
 data Trip {
   underway: Size = 1,  // how many copies of the request or its reply are still in the network
@@ -45,6 +54,10 @@ pub type Journal {
   // The trip of the write that each writer is waiting on, once something has happened to it.
   trips: Map<WriterId, Trip> = Map(),
 }
+  // No note contradicts the history, so none contradicts another about who won.
+  claim every _, story in @stories {
+    every note in story.notes { is_true_of(note, story.write, @cluster.witness.history) }
+  }
 
 pub fn Journal.new(checkpoint_interval: Interval) -> Journal {
   Journal { cluster: Cluster.new(checkpoint_interval) }
@@ -145,7 +158,9 @@ fn note_on_reading(write: Write, reply: Reply) -> Note {
 }
 
 fn Journal.note(edit self, write: Write, note: Note) {
-  @stories
-    .get_or_insert_by((write.slot, write.entry.author), () => Story { write }).notes
-    .push(note)
+  proved require is_true_of(note, write, @cluster.witness.history)
+
+  edit story = @stories.get_or_insert_by((write.slot, write.entry.author), () => Story { write })
+  if story.write != write { panic("a writer made two writes for one slot") }
+  story.notes.push(note)
 }

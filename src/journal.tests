@@ -1,3 +1,5 @@
+import random
+
 fn Journal.oldest_packet(self) -> PacketId {
   @cluster.packets.keys().min() else panic("the network is empty")
 }
@@ -123,4 +125,82 @@ test "the cause that's given for a missing reply is true, whatever became of the
 
   journal.time_out(ann)
   expect journal.stories[(1, ann)].notes == [cause]
+}
+
+const spare_copy_text = "a spare copy arrived after clearing"
+const recreated_text = "recreated a cleared name"
+
+// What has to be told of each write, worked out from the store alone.
+type Recreations {
+  first_created: Map<Slot, Entry> = Map(),
+  told: Map<(Slot, WriterId), List<Text>> = Map(),
+}
+
+fn Journal.deliver_watched(edit self, id: PacketId, edit model: Recreations) {
+  if @cluster.packets[id].message is :request(:create(:entry(slot), :entry(entry)))
+      and not @cluster.witness.store.objects.has(:entry(slot)) {
+    if model.first_created.get(slot) is some(first) {
+      text = if first == entry { spare_copy_text } else { recreated_text }
+      model.told.get_or_insert((slot, entry.author), []).push(text)
+    } else {
+      model.first_created[slot] = entry
+    }
+  }
+
+  @deliver(id)
+}
+
+// Three writers race, with many timeouts and late copies.
+fn race_with_copies(seed: u64) -> (Journal, Recreations) {
+  var rng = random.new(seed), journal = Journal.new(2), model = Recreations {}
+  var ids = ["ann", "bob", "cy"].map(name => journal.start(name))
+  for _ in 0..2000 {
+    edit id = ids[rng.below(ids.size)]
+    if journal.cluster.writers[id].role is :stopped {
+      journal.remove(id)
+      id = journal.start("again")
+    }
+
+    roll = rng.below(100)
+    if roll < 20 {
+      _ = journal.order(id, if roll < 2 { :take_over } else { :append(["a"]) })
+    } else if roll < 25 {
+      journal.time_out(id)
+    } else {
+      movable =
+        journal.cluster.packets.filter((_, packet) => roll < 40 or journal.is_awaited(packet))
+      chosen = rng.choice(movable.keys()) else continue
+      if journal.cluster.packets[chosen].message is :request(:create(_, _)) and rng.below(3) > 0 {
+        journal.duplicate(chosen)
+      }
+
+      journal.deliver_watched(chosen, edit model)
+    }
+  }
+
+  (journal, model)
+}
+
+test "each time that a cleared name is created again, the note says whether by its winner" (
+  seed: u64,
+) {
+  (journal, model) = race_with_copies(seed)
+  expect model.told.all((key, _) => journal.stories[key].is_uncertain())
+  for key, story in journal.stories {
+    told = story.notes.filter(note => [spare_copy_text, recreated_text].has(note.text))
+    expect told.map(note => "{note.text}") == (model.told.get(key) else [])
+  }
+}
+
+test "in such races, batches and takeovers do that more than once, both winners and losers" {
+  var seen = Set<(Bool, Text)>()
+  for seed in 0..20 {
+    (journal, model) = race_with_copies(u64(seed))
+    for key, told in model.told {
+      is_takeover = journal.stories[key].write.entry.content is :takeover
+      if told.size >= 2 { seen.add((is_takeover, told[0])) }
+    }
+  }
+
+  expect seen.size == 4
 }
