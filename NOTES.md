@@ -34,6 +34,10 @@
 7. Every entry in the history was ordered, and one order gives at most one batch.
 8. A batch from a script is printed with exactly the edits that its step gave, in their order, with
    repeats.
+9. A write that's told as "recreated a cleared name" is never acknowledged, and is never in the
+   history.
+10. A write that's told as "a spare copy arrived after clearing" is in the history, and is never
+    rejected.
 
 ## Other rules
 - A candidate that loses its slot to a batch tries again. It stops if it finds a rival's takeover in
@@ -44,8 +48,9 @@
 - A checkpoint whose reply is lost is looked for in a listing, and isn't read. Two checkpoints with
   one name are the same, so it doesn't matter whose won.
 - A leader clears at most 8 names after each batch or takeover, so some may be left when a run ends.
-- A write is uncertain if its create got no reply in time, it recreated a cleared name, a checkpoint
-  had to decide it, or its writer crashed first. One that simply lost a race isn't.
+- A write is uncertain if its create got no reply in time, it recreated a cleared name, a spare copy
+  of it arrived after clearing, a checkpoint had to decide it, or its writer crashed first. One that
+  simply lost a race isn't.
 - The report says "request lost" only if no copy of the request arrives, and "reply lost" only if
   one arrived and nothing is still on its way. Otherwise it says "no reply in time".
 - When a run ends, the faults stop, paused servers wake and delayed requests arrive. So every fate

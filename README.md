@@ -39,7 +39,9 @@ The rules are in src/writer.stet.
   deletes those entries and older checkpoints.
 - **Cleared names.** A writer that slept through a clearing can create its name again. So after
   creating or reading an entry, a writer lists the store before it acknowledges or replays it. If a
-  checkpoint covers the slot, it believes that checkpoint and not the entry.
+  checkpoint covers the slot, it believes that checkpoint and not the entry. The report tells this
+  as "recreated a cleared name". But if it's the very entry that the history holds in that slot, as
+  a late copy or sent again, the note is "a spare copy arrived after clearing", once for each time.
 
 ## Scripts
 A script has a step on each line. A server starts when it's first named. After each step, that
@@ -84,16 +86,20 @@ time out or crash:
 
 They're claims on `Cluster`, `Witness` and `Writer`, in terms that src/safety.stet defines.
 
-Of scripts, one thing is proved. If a script is read without a mistake, each `write` line becomes a
-step with exactly that line's edits, in their order, with repeats, however many there are.
+These are claims on `parse` and `Journal`:
+- If a script is read without a mistake, each `write` line becomes a step with exactly that line's
+  edits, in their order, with repeats, however many there are.
+- A write that's noted as having recreated a cleared name has lost its slot to another entry, and is
+  never noted as acknowledged. One that's noted as having a spare copy is in the history, and is
+  never noted as rejected.
 
 ### Where the proofs stop
 - They're about the store in src/store.stet, where each request takes effect at one instant.
 - They need each life of a server to have an id that was never used before. `Cluster` counts those
   out, and real servers would have to get them some other way.
 - Those on the writers begin at the orders that `Cluster` is given, and end at its history and its
-  verdicts. No claim is about passing a script's steps on as orders, or turning the history into
-  text.
+  verdicts. No claim is about passing a script's steps on as orders, or turning the history and
+  the notes into text.
 - A writer doesn't read a reply that it has given up on, so a takeover in one doesn't stop it. What
   it sent before it stood down can still arrive, and the other rules cover that.
 - They don't say that anything gets written.
@@ -107,10 +113,11 @@ step with exactly that line's edits, in their order, with repeats, however many 
 - Playing scripts, with their pauses, and with what a crash and the end of a script do to delayed
   requests.
 - The faults of `simulate`, their rates and its timers.
-- Finding the uncertain writes and their causes, and printing the report.
+- Finding the uncertain writes and their causes, that no note is left out, and printing the report.
 
-It's checked at run time that `play` and `simulate` name only writers and packets that exist, and
-that the network is empty when the report is made.
+It's checked at run time that `play` and `simulate` name only writers and packets that exist, that
+a note never joins the story of another write, and that the network is empty when the report is
+made.
 
 A million ticks take about a second, and five million take 40 to 50, since each checkpoint copies
 the whole history.

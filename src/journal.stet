@@ -11,6 +11,7 @@ pub table Note    | raises_doubt: Bool | text: Str {
   reply_lost      | true               | "reply lost"
   timed_out       | true               | "no reply in time"
   recreated       | true               | "recreated a cleared name"
+  spare_copy      | true               | "a spare copy arrived after clearing"
   used_checkpoint | true               | "judged by a checkpoint"
   crashed         | true               | "writer crashed"
   read_nothing    | false              | "read nothing there"
@@ -28,7 +29,7 @@ pub fn Story.is_uncertain(self) -> Bool { @notes.any(note => note.raises_doubt) 
 // Some notes say that a write won its slot, and some that another entry did.
 spec fn is_true_of(note: Note, write: Write, history: [Entry]) -> Bool {
   match note {
-    :acknowledged => write.slot < history.size and history[write.slot] == write.entry
+    :acknowledged | :spare_copy => write.slot < history.size and history[write.slot] == write.entry
     :rejected | :recreated => write.slot < history.size and history[write.slot] != write.entry
     else => true
   }
@@ -140,7 +141,8 @@ fn Journal.note_for(self, packet: Packet) -> (Write, Note)? {
     :request(request) => {
       :create(:entry(slot), :entry(entry)) = request else return none
       if not @cluster.witness.would_recreate(request) { return none }
-      (Write { slot, entry }, :recreated)
+      has_won = @cluster.witness.history[slot] == entry
+      (Write { slot, entry }, if has_won { :spare_copy } else { :recreated })
     }
     :reply(reply) => {
       if not @is_awaited(packet) { return none }

@@ -80,7 +80,7 @@ test "a copy of a create makes its write uncertain only if it recreates the name
   expect journal.stories[(1, ann)].notes == [:read_own, :acknowledged]
   expect not journal.stories[(1, ann)].is_uncertain()
   journal.drain()
-  expect journal.stories[(1, ann)].notes == [:read_own, :acknowledged, :recreated]
+  expect journal.stories[(1, ann)].notes == [:read_own, :acknowledged, :spare_copy]
   expect journal.stories[(1, ann)].is_uncertain()
 }
 

@@ -10,9 +10,9 @@ test "each fault strikes one create, in order" {
     == [:request_lost, :read_nothing, :sent_again, :reply_lost, :read_own, :acknowledged]
 }
 
-test "a late copy of an acknowledged batch recreates its name, and isn't acknowledged again" {
+test "a late copy of an acknowledged batch is a spare, and isn't acknowledged again" {
   expect notes_on(1, 0, "checkpoint-every 2\ntake-over a\ndelay-request a\nwrite a x\nrelease a")
-    == [:timed_out, :read_nothing, :sent_again, :acknowledged, :recreated]
+    == [:timed_out, :read_nothing, :sent_again, :acknowledged, :spare_copy]
 }
 
 test "a crash takes an unsent request with it, but not one that was served" {
@@ -46,7 +46,7 @@ test "every delayed request arrives when the script ends, though its writer has 
   record = played(
     "checkpoint-every 3; take-over a; delay-request a; write a x; " + "delay-request a; write a y"
   )
-  for slot in [1, 2] { expect record.stories[(slot, 0)].notes.last() == :recreated }
+  for slot in [1, 2] { expect record.stories[(slot, 0)].notes.last() == :spare_copy }
 }
 
 test "a crash drops the faults and the pause that were waiting" {

@@ -100,9 +100,9 @@ test "messages are lost, held and copied at the rates that were asked for" {
   }
 }
 
-test "a late copy recreates the name of a batch that was sent once, and acknowledged" {
+test "a spare copy arrives of a batch that was sent once, and acknowledged" {
   record = simulate(Settings { ..calm, servers: 1, late: 10, ticks: 3000 })
-  expect record.stories.any((_, story) => story.notes == [:acknowledged, :recreated])
+  expect record.stories.any((_, story) => story.notes == [:acknowledged, :spare_copy])
 }
 
 test "servers pause and crash at the rates that were asked for" {

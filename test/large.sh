@@ -5,11 +5,13 @@ set -eu
 "$PROGRAM" simulate --ticks 1000000 > long
 grep -q '^  log/40000  ' long
 grep -q 'recreated a cleared name; judged by a checkpoint; rejected' long
+grep -q 'acknowledged; a spare copy arrived after clearing' long
 
-# No write that was acknowledged is reported lost, and none that was rejected is in the history.
+# No write that was acknowledged or has a spare copy is reported lost, and none that was rejected or
+# recreated a name is in the history.
 awk '/^Uncertain writes/ { on = 1 } /^At the end/ { on = 0 }
   on && /^  log/ { won = /: in the history$/ }
-  on && /^    / && (won ? /rejected/ : /acknowledged/) { print; bad = 1 }
+  on && /^    / && (won ? /rejected|recreated/ : /acknowledged|spare copy/) { print; bad = 1 }
   END { exit bad }' long
 
 "$PROGRAM" simulate --servers 1000 > wide
