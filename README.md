@@ -114,6 +114,7 @@ These are claims on `parse` and `Journal`:
   requests.
 - The faults of `simulate`, their rates and its timers.
 - Finding the uncertain writes and their causes, that no note is left out, and printing the report.
+  Batches of random edits are followed from a script to each place in the report that shows them.
 
 It's checked at run time that `play` and `simulate` name only writers and packets that exist, that
 a note never joins the story of another write, and that the network is empty when the report is

@@ -1,5 +1,5 @@
 #!/bin/sh
-# Runs the built program, $PROGRAM, on a long simulation, a wide one and a long script.
+# Runs the built program, $PROGRAM, on a long and a wide simulation, a long script and a large batch.
 set -eu
 
 "$PROGRAM" simulate --ticks 1000000 > long
@@ -23,3 +23,12 @@ awk 'BEGIN {
 }' | "$PROGRAM" play - > played
 grep -qF "log/20000  ann's batch [edit-20000]: in the history" played
 grep -qF 'batches: 20000 acknowledged, 0 rejected' played
+
+# A batch of a million edits is printed whole, also after it has gone through a checkpoint.
+awk 'BEGIN {
+  for (i = 0; i < 1000000; i++) printf "%s#%d", i ? " " : "", int(i / 2) * 7 % 1000
+}' > edits
+printf 'checkpoint-every 2\ntake-over ann\nlose-reply ann\nwrite ann %s\n' "$(cat edits)" > story
+"$PROGRAM" play story > played
+sed -n "s/^  log\/1  ann's batch \[\(.*\)\].*/\1/p" played > printed
+printf '%s\n%s\n' "$(cat edits)" "$(cat edits)" | cmp - printed
