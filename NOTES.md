@@ -1,31 +1,13 @@
 # Notes
 
 ## Open questions
-- **What else can the store do?** SPEC.md names only the conditional create. Reading and clearing
-  need `read`, `list` and `delete` too. We assume that each takes effect at one instant, so that a
-  listing is a true snapshot. On a store whose listings lag, rule 3 wouldn't hold: one stale listing
-  gets a recreated batch acknowledged.
-- **Where does a real server get its id?** The simulator counts them out, but the store has no
-  counter. Two writers with one id can both lead, and both acknowledge the same entry. A long
-  random id at each start would do.
-- **What does a checkpoint hold?** The data is a design *history*, so we keep all of it: a
-  checkpoint is every entry so far, in one object. Clearing saves objects, and not bytes, and the
-  bytes written grow with the square of the history. The alternative is a chain of checkpoints that
-  each hold only what's new. Rare checkpoints aren't a way out: with `--checkpoint-every 3000`,
-  servers crash before they've caught up, and failover stalls at about 1,300 entries.
-- **What if a batch won, and a late copy of it then recreates its cleared name?** We acknowledge the
-  batch, once, because the checkpoint has the original. The copy counts for nothing.
-- **What makes a takeover "newer", and does a recreated one count?** We take it to be a rival's, in
-  the slot of the writer's latest write or a later one. A recreated one counts, though it isn't in
-  the history: the writer can't tell when it reads it, and stopping is the safer mistake.
-  Since this goes by slots and not by time, a candidate that was paused before its first write can
-  depose a leader that took over meanwhile, or recreate `log/0` and stop at a takeover that's older
-  than its own order. The alternative is to count from the end of the log as it first saw it.
+None.
 
 ## Rules that must always hold
 1. An acknowledged batch is never lost, changed or moved, whatever is cleared.
 2. There is one history. What any server has replayed is a beginning of it.
-3. A batch that's recreated under a cleared name is never acknowledged or replayed.
+3. A batch that's recreated under a cleared name is never acknowledged or replayed. A write that won
+   is acknowledged once, whatever copies of it arrive later, unless its writer crashes first.
 4. No batch of a replaced leader lands after its successor's takeover entry, and a writer that
    finds a newer takeover entry stops writing.
 5. A writer is never wrong about its own write. After a lost reply it reads the object first, and a
@@ -40,6 +22,10 @@
     rejected.
 
 ## Other rules
+- A takeover is "newer" by slot, and not by time: it's a rival's, in the slot of the writer's latest
+  write or a later one. A recreated one counts, though it isn't in the history. So a candidate that
+  was paused before its first write can depose a leader that took over meanwhile, or recreate
+  `log/0` and stop at a takeover that's older than its own order.
 - A candidate that loses its slot to a batch tries again. It stops if it finds a rival's takeover in
   that slot or a later one, even on its way to the next try. Takeovers in slots before its latest
   try don't stop it.

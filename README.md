@@ -1,7 +1,7 @@
 # plainlog
 
 Servers that never talk to each other keep one design history, with failover, on a store that can
-only create an object if its name is unused. plainlog runs them on a simulated network that loses
+create an object only if its name is unused. plainlog runs them on a simulated network that loses
 replies and wakes long-paused writers. Then it prints the accepted history, and the fate of each
 uncertain write.
 
@@ -42,6 +42,19 @@ The rules are in src/writer.stet.
   checkpoint covers the slot, it believes that checkpoint and not the entry. The report tells this
   as "recreated a cleared name". But if it's the very entry that the history holds in that slot, as
   a late copy or sent again, the note is "a spare copy arrived after clearing", once for each time.
+
+## Limits
+- **The store** has to read, list and delete too, and each request has to take effect at one
+  instant. **A store whose listings lag is unsafe:** one stale listing can get a recreated batch
+  acknowledged.
+- **Ids.** A real server draws a long random id at each start. Two writers with one id could both
+  lead, and both acknowledge the same entry.
+- **A checkpoint holds the whole history.** Clearing saves objects and not bytes, and the bytes
+  written grow with the square of the history. Simulating a million ticks (56,000 entries) takes
+  about a second, and five million (280,000 entries) take 40 to 50.
+- **Very rare checkpoints can stall failover.** A standby has to read each entry since the last one,
+  and may crash before it catches up. With `--checkpoint-every 3000`, a million ticks give under
+  2,000 entries.
 
 ## Scripts
 A script has a step on each line. A server starts when it's first named. After each step, that
@@ -96,7 +109,7 @@ These are claims on `parse` and `Journal`:
 ### Where the proofs stop
 - They're about the store in src/store.stet, where each request takes effect at one instant.
 - They need each life of a server to have an id that was never used before. `Cluster` counts those
-  out, and real servers would have to get them some other way.
+  out, and a real server's random id only makes a repeat very unlikely.
 - Those on the writers begin at the orders that `Cluster` is given, and end at its history and its
   verdicts. No claim is about passing a script's steps on as orders, or turning the history and
   the notes into text.
@@ -119,6 +132,3 @@ These are claims on `parse` and `Journal`:
 It's checked at run time that `play` and `simulate` name only writers and packets that exist, that
 a note never joins the story of another write, and that the network is empty when the report is
 made.
-
-A million ticks take about a second, and five million take 40 to 50, since each checkpoint copies
-the whole history.
