@@ -39,9 +39,10 @@ The rules are in src/writer.stet.
   deletes those entries and older checkpoints.
 - **Cleared names.** A writer that slept through a clearing can create its name again. So after
   creating or reading an entry, a writer lists the store before it acknowledges or replays it. If a
-  checkpoint covers the slot, it believes that checkpoint and not the entry. The report tells this
-  as "recreated a cleared name". But if it's the very entry that the history holds in that slot, as
-  a late copy or sent again, the note is "a spare copy arrived after clearing", once for each time.
+  checkpoint covers the slot, it believes that checkpoint and not the entry.
+- **Spare copies.** When a cleared name is created again by the very entry that the history holds in
+  that slot, the report says "a spare copy arrived after clearing", once for each time. Of any other
+  entry it says "recreated a cleared name".
 
 ## Limits
 - **The store** has to read, list and delete too, and each request has to take effect at one
@@ -122,7 +123,7 @@ These are claims on `parse` and `Journal`:
   writer that has stood down does stop, and that every write gets its verdict once the faults end.
 - That an order to take over gives at most one takeover, and that the latest leader never stands
   down. A model checks these, and most of the rules above, on random runs of four writers.
-- Which scripts are refused, and reading the steps other than `write`.
+- The rest of reading a script: the other steps, which server a step names, and what is refused.
 - Playing scripts, with their pauses, and with what a crash and the end of a script do to delayed
   requests.
 - The faults of `simulate`, their rates and its timers.

@@ -73,7 +73,8 @@ test "a batch that won is acknowledged after its name is recreated" with scenari
 }
 
 test "a late copy of a batch that won is told as a spare copy" with scenarios {
-  story = "checkpoint-every 2\ntake-over ann\ndelay-request ann\nwrite ann draw-logo\nrelease ann\n"
+  story =
+    "checkpoint-every 2\ntake-over ann\ndelay-request ann\n" + "write ann draw-logo\nrelease ann\n"
   expect_report(story, """
     Accepted history
       log/0  ann's takeover

@@ -1,5 +1,6 @@
 #!/bin/sh
-# Runs the built program, $PROGRAM, on a long and a wide simulation, a long script and a large batch.
+# Runs the built program, $PROGRAM, on a long simulation, a wide one, a long script and a large
+# batch.
 set -eu
 
 "$PROGRAM" simulate --ticks 1000000 > long
