@@ -1,7 +1,9 @@
 # Notes
 
 ## Open questions
-None.
+- When the network copies a try, a server can answer it twice, as `not the leader` and later as
+  `acknowledged`. Should the client act on the second answer? For now it doesn't: a try gets one
+  answer, the first to arrive, so the report always shows the answer that ended a wait.
 
 ## Rules that must always hold
 1. An acknowledged batch is never lost, changed or moved, whatever is cleared.
@@ -20,6 +22,10 @@ None.
    history.
 10. A write that's told as "a spare copy arrived after clearing" is in the history, and is never
     rejected.
+11. No two batches in the history have the same name, however often and wherever a request is tried.
+12. A try that's answered `acknowledged` or `already` is in the history at that slot, with exactly
+    its edits.
+13. Every request of a simulated client ends up in the history, in that client's order.
 
 ## Other rules
 - A takeover is "newer" by slot, and not by time: it's a rival's, in the slot of the writer's latest
@@ -41,9 +47,20 @@ None.
   one arrived and nothing is still on its way. Otherwise it says "no reply in time".
 - When a run ends, the faults stop, paused servers wake and delayed requests arrive. So every fate
   that's printed is final.
-- In `simulate`, the first server takes over at once, and a leader always has edits to write. A
-  standby takes over when it finds that the log has been quiet for 50 to 60 ticks. A server that
-  stops or crashes restarts at once. The edits of a rejected batch aren't offered again.
+- In `simulate`, the first server takes over at once. A standby takes over when it finds that the
+  log has been quiet for 50 to 60 ticks, even if the leader just has nothing to write. A server that
+  stops or crashes restarts at once.
+- Without clients, a simulated leader always has edits to write, and the edits of a rejected batch
+  aren't offered again.
+- A simulated client begins at a random server, and sends each later request to the one that told it
+  that the last had landed. It moves to the next server when its latest try is refused, or has had
+  no answer for 45 to 50 ticks. Once it has tried them all, it rests for 10 ticks after a refusal.
+- A simulated server takes tries in the order that they arrive. They wait while it's paused or is a
+  busy leader, and a crash drops them.
+- A try is shown with the life of the server that answered it, such as `ann#2`. With no answer, it's
+  shown with the life that was running when it was made.
+- A run with clients ends as soon as the last of them hears that its request landed. A try whose
+  answer hasn't arrived by then shows `no answer`.
 - Only ASCII white space separates a script's words, so a `#` beside a no-break space is part of a
   word, and starts no comment.
 - In a script, several faults for one server strike its next creates in order, and a checkpoint's
