@@ -1,7 +1,7 @@
 // Several writers act at once, in any order, while a model of the rules watches the network. The
 // model is written from the spec, and uses neither the witness nor the writers' own helpers.
 import random { Rng }
-import ./store { Slot }
+import ./store { Batch, Slot, unnamed }
 import ./writer { Role }
 
 type Model {
@@ -11,8 +11,8 @@ type Model {
   // The writers that have been handed a rival's takeover from that slot or a later one, each with
   // the role that it had then.
   deposed: Map<WriterId, Role> = Map(),
-  // The edits of each batch that a writer has been told to write, in order.
-  ordered: Map<WriterId, List<List<Text>>> = Map(),
+  // Each batch that a writer has been told to write, in order.
+  ordered: Map<WriterId, List<Frozen<Batch>>> = Map(),
   recreated: Size = 0,
 }
 
@@ -58,8 +58,8 @@ fn Model.watch_request(edit self, cluster: Cluster, id: WriterId) {
   if @deposed.has(id) { expect request is not some(:create(_, _) | :delete(_)) }
 }
 
-fn edits_by(id: WriterId, entry: Entry) -> List<Text>? {
-  if entry.author == id and entry.content is :batch(edits) { edits.value } else { none }
+fn batch_by(id: WriterId, entry: Entry) -> Frozen<Batch>? {
+  if entry.author == id and entry.content is :batch(batch) { batch } else { none }
 }
 
 fn Model.check(self, cluster: Cluster) {
@@ -82,7 +82,7 @@ fn Model.check(self, cluster: Cluster) {
     expect entries[0].content is :takeover
     ordered = @ordered.get(id) else []
     expect entries.size - 1 <= ordered.size <= entries.size
-    for at, entry in entries[1..] { expect entry.content == :batch(Frozen.of(ordered[at])) }
+    for at, entry in entries[1..] { expect entry.content == :batch(ordered[at]) }
   }
 
   for id, each_writer in cluster.writers {
@@ -90,7 +90,7 @@ fn Model.check(self, cluster: Cluster) {
 
     // Each batch gets one verdict, in order, before its writer is idle again.
     ordered = @ordered.get(id) else []
-    judged = cluster.verdicts.filter_map(verdict => edits_by(id, verdict.write.entry))
+    judged = cluster.verdicts.filter_map(verdict => batch_by(id, verdict.write.entry))
     expect judged == ordered
       or (each_writer.task is not :idle and judged == ordered[..ordered.size - 1])
 
@@ -108,7 +108,14 @@ fn take_any_step(edit cluster: Cluster, edit model: Model, edit rng: Rng, awake:
   roll = rng.below(100)
   if roll < 25 {
     // Batches repeat their edits, so nothing can depend on telling them apart by those.
-    order: Order = if roll < 2 { :take_over } else if roll < 4 { :follow } else { :append(["a"]) }
+    order: Order = if roll < 2 {
+      :take_over
+    } else if roll < 4 {
+      :follow
+    } else {
+      :append(unnamed(["a"]))
+    }
+
     _ = cluster.order_watched(id, order, edit model)
   } else if roll < 28 {
     cluster.time_out(id)
@@ -127,7 +134,7 @@ fn take_any_step(edit cluster: Cluster, edit model: Model, edit rng: Rng, awake:
 
 fn Cluster.order_watched(edit self, id: WriterId, order: Order, edit model: Model) -> Bool {
   is_obeyed = @order(id, order)
-  if is_obeyed and order is :append(edits) { model.ordered.get_or_insert(id, []).push(edits) }
+  if is_obeyed and order is :append(batch) { model.ordered.get_or_insert(id, []).push(batch) }
   model.watch_request(self, id)
   is_obeyed
 }
@@ -164,13 +171,13 @@ fn run_at_random(seed: u64, interval: Interval, rounds: Size) -> Model {
   expect cluster.writers.all((_, each_writer) => each_writer.pending is none)
 
   last = cluster.start()
-  for order in [Order.take_over, :append(["last"])] {
+  for order in [Order.take_over, :append(unnamed(["last"]))] {
     expect cluster.order_watched(last, order, edit model)
     cluster.drain(edit model)
   }
 
   model.check(cluster)
-  expect model.history().last() == Entry { author: last, content: :batch(Frozen.of(["last"])) }
+  expect model.history().last() == Entry { author: last, content: :batch(unnamed(["last"])) }
   model
 }
 
@@ -194,9 +201,9 @@ test "a request still arrives after its writer has gone" {
   ann = cluster.start()
   expect cluster.order(ann, :take_over)
   cluster.drain(edit model)
-  expect cluster.order(ann, :append(["logo"]))
+  expect cluster.order(ann, :append(unnamed(["logo"])))
   cluster.remove(ann)
   cluster.drain(edit model)
-  expect cluster.recover().last() == Entry { author: ann, content: :batch(Frozen.of(["logo"])) }
+  expect cluster.recover().last() == Entry { author: ann, content: :batch(unnamed(["logo"])) }
   expect cluster.verdicts.size == 1
 }

@@ -1,4 +1,5 @@
 import random
+import ./store { unnamed }
 
 fn Journal.oldest_packet(self) -> PacketId {
   @cluster.packets.keys().min() else panic("the network is empty")
@@ -19,7 +20,7 @@ test "a write that meets no fault isn't uncertain, even if it loses" {
   var journal = Journal.new(8)
   ann = journal.start_leader("ann")
   _ = journal.start_leader("bob")
-  expect journal.order(ann, :append(["logo"]))
+  expect journal.order(ann, :append(unnamed(["logo"])))
   journal.drain()
   expect journal.stories[(1, ann)].notes == [:read_rival, :rejected]
   expect journal.stories.all((_, story) => not story.is_uncertain())
@@ -28,7 +29,7 @@ test "a write that meets no fault isn't uncertain, even if it loses" {
 test "a write's story has each loss, and what its writer did about it" {
   var journal = Journal.new(8)
   ann = journal.start_leader("ann")
-  expect journal.order(ann, :append(["logo"]))
+  expect journal.order(ann, :append(unnamed(["logo"])))
   journal.lose(journal.oldest_packet())
   journal.time_out(ann)
   while journal.cluster.writers[ann].task is not :creating(_) {
@@ -47,7 +48,7 @@ test "a write under a cleared name is uncertain" {
   var journal = Journal.new(2)
   ann = journal.start_leader("ann")
   _ = journal.start_leader("bob")
-  expect journal.order(ann, :append(["stale"]))
+  expect journal.order(ann, :append(unnamed(["stale"])))
   journal.drain()
   expect journal.stories[(1, ann)].notes == [:recreated, :used_checkpoint, :rejected]
 }
@@ -55,7 +56,7 @@ test "a write under a cleared name is uncertain" {
 test "a write whose writer crashes is uncertain" {
   var journal = Journal.new(8)
   ann = journal.start_leader("ann")
-  expect journal.order(ann, :append(["logo"]))
+  expect journal.order(ann, :append(unnamed(["logo"])))
   journal.remove(ann)
   journal.drain()
   expect journal.stories[(1, ann)].notes == [:crashed]
@@ -64,7 +65,7 @@ test "a write whose writer crashes is uncertain" {
 test "a copy of a create makes its write uncertain only if it recreates the name" {
   var journal = Journal.new(2)
   ann = journal.start_leader("ann")
-  expect journal.order(ann, :append(["logo"]))
+  expect journal.order(ann, :append(unnamed(["logo"])))
   request = journal.oldest_packet()
   for _ in 0..2 { journal.duplicate(request) }
   [_, early_copy, late_copy] =
@@ -87,7 +88,7 @@ test "a copy of a create makes its write uncertain only if it recreates the name
 test "a request isn't called lost if only a copy of it was" {
   var journal = Journal.new(8)
   ann = journal.start_leader("ann")
-  expect journal.order(ann, :append(["logo"]))
+  expect journal.order(ann, :append(unnamed(["logo"])))
   journal.duplicate(journal.oldest_packet())
   journal.lose(journal.oldest_packet())
   journal.time_out(ann)
@@ -102,7 +103,7 @@ test "the cause that's given for a missing reply is true, whatever became of the
 ) {
   var journal = Journal.new(8)
   ann = journal.start_leader("ann")
-  expect journal.order(ann, :append(["logo"]))
+  expect journal.order(ann, :append(unnamed(["logo"])))
   for (mishap, choice) in mishaps {
     ids = journal.cluster.packets.keys()
     if ids.is_empty() { break }
@@ -163,7 +164,7 @@ fn race_with_copies(seed: u64) -> (Journal, Recreations) {
 
     roll = rng.below(100)
     if roll < 20 {
-      _ = journal.order(id, if roll < 2 { :take_over } else { :append(["a"]) })
+      _ = journal.order(id, if roll < 2 { :take_over } else { :append(unnamed(["a"])) })
     } else if roll < 25 {
       journal.time_out(id)
     } else {

@@ -1,5 +1,6 @@
 import ./journal { Note }
 import ./report
+import ./store { unnamed }
 
 fn notes_on(slot: Size, id: WriterId, text: Str) -> List<Note> {
   play(script.parse(text)).stories[(slot, id)].notes
@@ -143,7 +144,7 @@ test "each pause strikes the next request of its kind, whatever else is waiting"
   // The requests that it pauses at, counted from the batch's create.
   first_ticket = record.cluster.writers[0].ticket + 1
   var paused_at = List<Int>()
-  server.act(:order(:append(["x"])), edit record)
+  server.act(:order(:append(unnamed(["x"]))), edit record)
   server.run(edit record)
   while server.is_paused {
     paused_at.push(record.cluster.writers[0].ticket - first_ticket)

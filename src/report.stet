@@ -31,7 +31,10 @@ fn section(title: Str, lines: [Text]) -> Text {
 fn describe(entry: Entry, names: [Text]) -> Text {
   match entry.content {
     :takeover => "{names[entry.author]}'s takeover"
-    :batch(edits) => "{names[entry.author]}'s batch [{edits.value.join(" ")}]"
+    :batch(batch) => {
+      label = if batch.name is some(name) { "{name} " } else { "" }
+      "{names[entry.author]}'s batch {label}[{batch.edits.join(" ")}]"
+    }
   }
 }
 

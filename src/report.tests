@@ -1,5 +1,6 @@
 import ./play
 import ./script
+import ./store { named, unnamed }
 import ./writer { Order }
 
 fn carry_out(edit record: Journal, id: Size, order: Order) {
@@ -27,11 +28,11 @@ test "each fate that an uncertain write can have" {
   bob = record.start("bob")
   carry_out(edit record, ann, :take_over)
   carry_out(edit record, bob, :take_over)
-  expect record.order(bob, :append(["logo", "menu"]))
+  expect record.order(bob, :append(unnamed(["logo", "menu"])))
   record.time_out(bob)
   while record.cluster.packets.keys().min() is some(packet) { record.deliver(packet) }
-  carry_out(edit record, ann, :append(["stale"]))
-  expect record.order(bob, :append(["font"]))
+  carry_out(edit record, ann, :append(unnamed(["stale"])))
+  expect record.order(bob, :append(unnamed(["font"])))
   record.lose(record.cluster.packets.keys()[0])
   record.remove(bob)
 
@@ -53,6 +54,20 @@ test "each fate that an uncertain write can have" {
       store: checkpoint/3 log/1
 
     """
+}
+
+test "a batch's name is printed wherever the batch is" {
+  var record = Journal.new(8)
+  ann = record.start("ann")
+  carry_out(edit record, ann, :take_over)
+  expect record.order(ann, :append(named("r1", ["logo", "menu"])))
+  record.remove(ann)
+  while record.cluster.packets.keys().min() is some(packet) { record.deliver(packet) }
+  expect render(record).contains("""
+      log/1  ann's batch r1 [logo menu]
+    Uncertain writes
+      log/1  ann's batch r1 [logo menu]: in the history
+    """)
 }
 
 test "a leader that has been replaced isn't shown as a second leader" {

@@ -228,15 +228,15 @@ pub spec fn is_same_try(a: Write, b: Write) -> Bool {
 pub data Obeyed { writer: WriterId, order: Order, slot: Slot }
 
 // A takeover needs an order to take over. A batch needs an order to its author with exactly its
-// edits, for exactly its slot. An order has one slot, so it can't account for two batches.
+// name and edits, for exactly its slot. An order has one slot, so it can't account for two batches.
 pub spec fn is_ordered(entry: Entry, slot: Int, orders: [Obeyed]) -> Bool {
   match entry.content {
     :takeover => was_told_to_take_over(entry.author, orders)
-    :batch(edits) => any obeyed in orders {
+    :batch(batch) => any obeyed in orders {
       obeyed.writer == entry.author
         and obeyed.slot == slot
         and obeyed.order is :append(given)
-        and given == edits.value
+        and given == batch
     }
   }
 }

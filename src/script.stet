@@ -1,5 +1,5 @@
 // Reads a script, which says line by line what each server is asked to do and what goes wrong.
-import ./store { Request }
+import ./store { Request, unnamed }
 import ./writer { Interval, Order, default_interval }
 
 pub type Operation = create | read | list | delete
@@ -56,8 +56,9 @@ spec fn keeps_edits(steps: [Step], line_number: Int, words: [Str]) -> Bool {
   if words.size > 0 and words[0] == "write" {
     any step in steps {
       step.line_number == line_number
-        and step.action is :order(:append(edits))
-        and are_edits_of(edits, words)
+        and step.action is :order(:append(batch))
+        and batch.name is none
+        and are_edits_of(batch.edits, words)
     }
   }
 }
@@ -93,9 +94,10 @@ fn add_line(edit script: Script, line_number: Size, words: [Str]) {
   claim if succeeds and words.size > 0 and words[0] == "write" {
     script.steps.last() is some(step)
       and step.line_number == line_number
-      and step.action is :order(:append(edits))
-      and edits.size == words.size - 2
-      and every at, given in edits { given == words[2 + at] }
+      and step.action is :order(:append(batch))
+      and batch.name is none
+      and batch.edits.size == words.size - 2
+      and every at, given in batch.edits { given == words[2 + at] }
   }
 
   match words {
@@ -120,7 +122,7 @@ fn parse_action(verb: Str, rest: [Str]) -> Action {
   match (verb, rest) {
     ("take-over", []) => :order(:take_over)
     ("follow", []) => :order(:follow)
-    ("write", [_, ..]) => :order(:append(rest.map(parse_edit)))
+    ("write", [_, ..]) => :order(:append(unnamed(rest.map(parse_edit))))
     ("lose-request", []) => :fault(:lose_request)
     ("lose-reply", []) => :fault(:lose_reply)
     ("delay-request", []) => :fault(:delay_request)

@@ -3,7 +3,7 @@ fn action_in(line: Str) -> Action { parse(line).steps[0].action }
 test action_in {
   "take-over ann"           => :order(:take_over)
   "follow ann"              => :order(:follow)
-  "write ann logo  menü"    => :order(:append(["logo", "menü"]))
+  "write ann logo  menü"    => :order(:append(unnamed(["logo", "menü"])))
   "lose-request ann"        => :fault(:lose_request)
   "lose-reply ann"          => :fault(:lose_reply)
   "delay-request ann"       => :fault(:delay_request)

@@ -3,7 +3,7 @@ import cli
 import random { Rng }
 import ./cluster { PacketId }
 import ./journal { Journal }
-import ./store { WriterId }
+import ./store { WriterId, unnamed }
 import ./writer { Interval, default_interval }
 
 pub type ServerCount = Int where it >= 1
@@ -150,7 +150,7 @@ fn Server.work(edit self, edit record: Journal, edit rng: Rng, now: Int) {
   if record.cluster.writers[@id].task is not :idle {
     if now - @sent_at >= reply_timeout { record.time_out(@id) }
   } else if record.cluster.writers[@id].role is :leader {
-    _ = record.order(@id, :append(List.filled_by(rng.between(1, 2), _ => any_edit(edit rng))))
+    _ = record.order(@id, :append(unnamed(any_edits(edit rng))))
   } else if @finds_no_leader() {
     _ = record.order(@id, :take_over)
   } else if @followed_at is none or @followed_at is some(time) and now - time >= follow_period {
@@ -173,8 +173,10 @@ fn Server.finds_no_leader(self) -> Bool {
   @followed_at is some(time) and time - @grew_at >= @patience
 }
 
-fn any_edit(edit rng: Rng) -> Text {
-  "{verbs[rng.below(verbs.size)]}-{shapes[rng.below(shapes.size)]}"
+fn any_edits(edit rng: Rng) -> List<Text> {
+  List.filled_by(rng.between(1, 2), _ => {
+    "{verbs[rng.below(verbs.size)]}-{shapes[rng.below(shapes.size)]}"
+  })
 }
 
 // The faults and the orders end, and everyone wakes, so that every write meets its fate.

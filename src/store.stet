@@ -9,9 +9,18 @@ pub type Slot = Size
 // Identifies one life of a server. A server that restarts is a new writer.
 pub type WriterId = Size
 
-// Edits and checkpoints are Frozen, so that the many copies of each share their memory.
-pub type Content = takeover | batch(Frozen<List<Text>>)
+// A batch that's written for a client's request carries that request's name.
+pub data Batch { name: Text?, edits: List<Text> }
+
+// Batches and checkpoints are Frozen, so that the many copies of each share their memory.
+pub type Content = takeover | batch(Frozen<Batch>)
 pub data Entry { author: WriterId, content: Content }
+
+pub fn unnamed(take edits: List<Text>) -> Frozen<Batch> { Frozen.of(Batch { name: none, edits }) }
+
+pub fn named(name: Str, take edits: List<Text>) -> Frozen<Batch> {
+  Frozen.of(Batch { name, edits })
+}
 
 // `checkpoint(n)` holds the first n entries of the log.
 pub type Name = entry(Slot) | checkpoint(Size)

@@ -11,7 +11,7 @@ import ./safety {
   asks, fits_role, has_heeded, has_stood_down, is_fenced, is_harmless, is_overtaken, is_sound,
   is_true, may_believe, shows_newer_takeover,
 }
-import ./store { Content, Entry, Name, Reply, Request, Slot, WriterId }
+import ./store { Batch, Content, Entry, Name, Reply, Request, Slot, WriterId }
 
 // How many entries a leader lets the log grow by before it publishes a checkpoint.
 pub type Interval = Int where it >= 1
@@ -109,17 +109,17 @@ pub fn Writer.request(self) -> Request? {
 
 // What a host can ask of a writer.
 pub type Order =
-  | follow              // replay what's new in the log
-  | take_over           // replay it, and then race for the next slot
-  | append(List<Text>)  // write a batch of edits
+  | follow                 // replay what's new in the log
+  | take_over              // replay it, and then race for the next slot
+  | append(Frozen<Batch>)  // write a batch of edits
 
 // Returns false, and does nothing, if the writer is busy or doesn't have the role for this order.
 pub fn Writer.obey(edit self, order: Order) -> Bool {
-  // An idle leader takes any batch, and proposes exactly those edits. Nobody else takes one.
-  claim if order is :append(edits) {
+  // An idle leader takes any batch, and proposes exactly that. Nobody else takes one.
+  claim if order is :append(batch) {
     result == (old @role is :leader and old @task is :idle)
       and if result {
-        @pending is some(write) and write.entry.content is :batch(sent) and sent.value == edits
+        @pending is some(write) and write.entry.content is :batch(sent) and sent == batch
       }
   }
 
@@ -135,7 +135,7 @@ pub fn Writer.obey(edit self, order: Order) -> Bool {
       @role = :candidate
       @begin(:checking)  // A standby may be far behind, so it looks for a checkpoint first.
     }
-    :append(edits) => @propose(:batch(Frozen.of(edits)))
+    :append(batch) => @propose(:batch(batch))
   }
 
   true

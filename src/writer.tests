@@ -1,11 +1,11 @@
-import ./store { Store }
+import ./store { Store, unnamed }
 
 const interval = 4
 
 fn takeover(author: WriterId) -> Entry { Entry { author, content: :takeover } }
 
 fn batch(author: WriterId, edit_name: Str) -> Entry {
-  Entry { author, content: :batch(Frozen.of([edit_name])) }
+  Entry { author, content: :batch(unnamed([edit_name])) }
 }
 
 fn accepted(slot: Slot, entry: Entry) -> Verdict {
@@ -39,7 +39,7 @@ fn Writer.carry_out(edit self, order: Order, edit shared: Store) -> List<Verdict
 
 fn Writer.append_each(edit self, edit_names: [Str], edit shared: Store) {
   for name in edit_names {
-    expect @carry_out(:append([name]), edit shared)[0].is_accepted
+    expect @carry_out(:append(unnamed([name])), edit shared)[0].is_accepted
   }
 }
 
@@ -67,8 +67,8 @@ fn new_candidate(id: WriterId, edit shared: Store) -> Writer {
 test "a leader's batches are acknowledged in order, and a standby replays them" {
   var shared = Store.new(), ann = Writer.new(0, interval), bob = Writer.new(1, interval)
   expect ann.carry_out(:take_over, edit shared) == [accepted(0, takeover(0))]
-  expect ann.carry_out(:append(["logo"]), edit shared) == [accepted(1, batch(0, "logo"))]
-  expect ann.carry_out(:append(["menu"]), edit shared) == [accepted(2, batch(0, "menu"))]
+  expect ann.carry_out(:append(unnamed(["logo"])), edit shared) == [accepted(1, batch(0, "logo"))]
+  expect ann.carry_out(:append(unnamed(["menu"])), edit shared) == [accepted(2, batch(0, "menu"))]
   expect bob.carry_out(:follow, edit shared) == []
   expect bob.log == [takeover(0), batch(0, "logo"), batch(0, "menu")]
   expect bob.role == :standby
@@ -76,20 +76,20 @@ test "a leader's batches are acknowledged in order, and a standby replays them" 
 
 test "only an idle leader takes a batch" {
   var shared = Store.new(), standby = Writer.new(1, interval)
-  expect not standby.obey(:append(["logo"]))
+  expect not standby.obey(:append(unnamed(["logo"])))
   var ann = new_leader(0, edit shared)
   expect not ann.obey(:take_over)
-  expect ann.obey(:append(["logo"]))
-  expect not ann.obey(:append(["menu"]))
+  expect ann.obey(:append(unnamed(["logo"])))
+  expect not ann.obey(:append(unnamed(["menu"])))
 }
 
 test "a leader that finds a newer takeover stops for good" {
   var shared = Store.new()
   var ann = new_leader(0, edit shared)
   _ = new_leader(1, edit shared)
-  expect ann.carry_out(:append(["logo"]), edit shared) == [rejected(1, batch(0, "logo"))]
+  expect ann.carry_out(:append(unnamed(["logo"])), edit shared) == [rejected(1, batch(0, "logo"))]
   expect ann.role == :stopped
-  expect not ann.obey(each(:follow, :take_over, :append(["logo"])))
+  expect not ann.obey(each(:follow, :take_over, :append(unnamed(["logo"]))))
 }
 
 test "of two candidates for one slot, the loser stops" {
@@ -103,14 +103,14 @@ test "of two candidates for one slot, the loser stops" {
 test "a candidate that loses to a batch tries the next slot" {
   var shared = Store.new()
   var ann = new_leader(0, edit shared), bob = new_candidate(1, edit shared)
-  _ = ann.carry_out(:append(["logo"]), edit shared)
+  _ = ann.carry_out(:append(unnamed(["logo"])), edit shared)
   expect bob.finish(edit shared) == [rejected(1, takeover(1)), accepted(2, takeover(1))]
 }
 
 test "a candidate that loses to a batch stops at a rival's takeover after it" {
   var shared = Store.new()
   var ann = new_leader(0, edit shared), cy = new_candidate(2, edit shared)
-  _ = ann.carry_out(:append(["logo"]), edit shared)
+  _ = ann.carry_out(:append(unnamed(["logo"])), edit shared)
   _ = new_leader(1, edit shared)
   expect cy.finish(edit shared) == [rejected(1, takeover(2))]
   expect cy.role == :stopped and not shared.objects.has(:entry(3))
@@ -119,7 +119,7 @@ test "a candidate that loses to a batch stops at a rival's takeover after it" {
 test "after a lost reply, the writer reads the object and finds that it won" {
   var shared = Store.new()
   var ann = new_leader(0, edit shared)
-  expect ann.obey(:append(["logo"]))
+  expect ann.obey(:append(unnamed(["logo"])))
   ann.lose_reply(edit shared)
   expect ann.request() == :read(:entry(1))
   expect ann.finish(edit shared) == [accepted(1, batch(0, "logo"))]
@@ -129,7 +129,7 @@ test "after a lost reply, the writer reads the object and finds that it lost" {
   var shared = Store.new()
   var ann = new_leader(0, edit shared)
   _ = new_leader(1, edit shared)
-  expect ann.obey(:append(["logo"]))
+  expect ann.obey(:append(unnamed(["logo"])))
   ann.lose_reply(edit shared)
   expect ann.finish(edit shared) == [rejected(1, batch(0, "logo"))]
 }
@@ -137,7 +137,7 @@ test "after a lost reply, the writer reads the object and finds that it lost" {
 test "after a lost reply, the writer goes on asking for the object until it gets an answer" {
   var shared = Store.new()
   var ann = new_leader(0, edit shared)
-  expect ann.obey(:append(["logo"]))
+  expect ann.obey(:append(unnamed(["logo"])))
   for _ in 0..3 {
     ann.lose_reply(edit shared)
     expect ann.request() == :read(:entry(1))
@@ -149,7 +149,7 @@ test "after a lost reply, the writer goes on asking for the object until it gets
 test "a write that loses to its own late first try is accepted once" {
   var shared = Store.new()
   var ann = new_leader(0, edit shared)
-  expect ann.obey(:append(["logo"]))
+  expect ann.obey(:append(unnamed(["logo"])))
   first_ticket = ann.ticket
   first_try = ann.request() else panic("the writer is idle")
   ann.time_out()
@@ -187,7 +187,7 @@ test "a new writer starts from the newest checkpoint" {
 test "a batch that a successor checkpoints before its check is still acknowledged" {
   var shared = Store.new()
   var ann = new_leader(0, edit shared)
-  expect ann.obey(:append(["logo"]))
+  expect ann.obey(:append(unnamed(["logo"])))
   expect ann.exchange(edit shared) is none
   var bob = new_leader(1, edit shared)
   bob.append_each(["a", "b"], edit shared)
@@ -199,7 +199,7 @@ test "a leader that finds a takeover in a checkpoint stops, even with no write p
   var shared = Store.new()
   var ann = new_leader(0, edit shared)
   ann.append_each(["a", "b"], edit shared)
-  expect ann.obey(:append(["c"]))
+  expect ann.obey(:append(unnamed(["c"])))
   while ann.task is not :publishing { _ = ann.exchange(edit shared) }
   _ = new_leader(1, edit shared)
   expect ann.finish(edit shared) == []
@@ -236,7 +236,7 @@ test "nothing is cleared while the checkpoint is lost on its way" {
   var shared = Store.new()
   var ann = new_leader(0, edit shared)
   ann.append_each(["a", "b"], edit shared)
-  expect ann.obey(:append(["c"]))
+  expect ann.obey(:append(unnamed(["c"])))
   while ann.task is not :publishing { _ = ann.exchange(edit shared) }
   ann.time_out()
   _ = ann.exchange(edit shared)
@@ -246,7 +246,7 @@ test "nothing is cleared while the checkpoint is lost on its way" {
 test "a batch under a cleared name is rejected, whether or not its reply is lost" {
   var shared = Store.new()
   var ann = new_leader(0, edit shared), bob = succeed_and_clear(edit shared)
-  expect ann.obey(:append(["stale"]))
+  expect ann.obey(:append(unnamed(["stale"])))
   if each(false, true) { ann.lose_reply(edit shared) }
   expect ann.finish(edit shared) == [rejected(1, batch(0, "stale"))]
   expect ann.role == :stopped and ann.log == bob.log
@@ -261,7 +261,7 @@ test "a standby that reads a recreated batch doesn't replay it" {
   var ann = new_leader(0, edit shared)
   _ = cy.carry_out(:follow, edit shared)
   bob = succeed_and_clear(edit shared)
-  _ = ann.carry_out(:append(["stale"]), edit shared)
+  _ = ann.carry_out(:append(unnamed(["stale"])), edit shared)
 
   expect cy.obey(:follow)
   _ = cy.exchange(edit shared)
@@ -292,7 +292,7 @@ test "a candidate that reads a rival's takeover in its slot stops, even if that 
 test "a batch that won is acknowledged, even if a rival has since recreated its name" {
   var shared = Store.new()
   var ann = new_leader(0, edit shared), cy = new_candidate(2, edit shared)
-  expect ann.obey(:append(["logo"]))
+  expect ann.obey(:append(unnamed(["logo"])))
   ann.lose_reply(edit shared)
   _ = succeed_and_clear(edit shared)
   expect cy.finish(edit shared) == [rejected(1, takeover(2))]
