@@ -177,7 +177,7 @@ fn run_at_random(seed: u64, interval: Interval, rounds: Size) -> Model {
   }
 
   model.check(cluster)
-  expect model.history().last() == Entry { author: last, content: :batch(unnamed(["last"])) }
+  expect model.history().last() == store.entry_by(last, :batch(unnamed(["last"])))
   model
 }
 
@@ -204,6 +204,6 @@ test "a request still arrives after its writer has gone" {
   expect cluster.order(ann, :append(unnamed(["logo"])))
   cluster.remove(ann)
   cluster.drain(edit model)
-  expect cluster.recover().last() == Entry { author: ann, content: :batch(unnamed(["logo"])) }
+  expect cluster.recover().last() == store.entry_by(ann, :batch(unnamed(["logo"])))
   expect cluster.verdicts.size == 1
 }

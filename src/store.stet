@@ -12,9 +12,15 @@ pub type WriterId = Size
 // A batch that's written for a client's request carries that request's name.
 pub data Batch { name: Text?, edits: List<Text> }
 
-// Batches and checkpoints are Frozen, so that the many copies of each share their memory.
+// Batches, entries and checkpoints are Frozen, so that the many copies of each share their memory.
+// Copying entries for checkpoints is most of the work in a long run.
 pub type Content = takeover | batch(Frozen<Batch>)
-pub data Entry { author: WriterId, content: Content }
+pub data Authored { author: WriterId, content: Content }
+pub type Entry = Frozen<Authored>
+
+pub fn entry_by(author: WriterId, take content: Content) -> Entry {
+  Frozen.of(Authored { author, content })
+}
 
 pub fn unnamed(take edits: List<Text>) -> Frozen<Batch> { Frozen.of(Batch { name: none, edits }) }
 

@@ -1,4 +1,4 @@
-fn takeover_by(author: WriterId) -> Object { :entry(Entry { author, content: :takeover }) }
+fn takeover_by(author: WriterId) -> Object { :entry(entry_by(author, :takeover)) }
 
 test "the first to create a name wins it" {
   var store = Store.new()

@@ -3,7 +3,7 @@
 must only panic explicitly
 
 import ./safety { is_fenced, is_fresh, is_harmless, may_be_stored }
-import ./store { Entry, Reply, Request, Slot, Store }
+import ./store { Entry, Reply, Request, Slot, Store, entry_by }
 
 pub type Witness {
   pub readonly store: Store,
@@ -57,8 +57,8 @@ pub fn Witness.would_recreate(self, request: Request) -> Bool {
 }
 
 test "a recreated entry isn't part of the history" {
-  first = Entry { author: 0, content: :takeover }
-  again = Request.create(:entry(0), :entry(Entry { author: 1, content: :takeover }))
+  first = entry_by(0, :takeover)
+  again = Request.create(:entry(0), :entry(entry_by(1, :takeover)))
   var witness = Witness.new()
   expect not witness.would_recreate(again)
   _ = witness.serve(:create(:entry(0), :entry(first)))

@@ -229,7 +229,7 @@ fn Writer.begin(edit self, take task: Task) {
 }
 
 fn Writer.propose(edit self, take content: Content) {
-  write = Write { slot: @next_slot(), entry: Entry { author: @id, content } }
+  write = Write { slot: @next_slot(), entry: store.entry_by(@id, content) }
   @pending = write
   @tried = write.slot
   @begin(:creating(write))

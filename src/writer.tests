@@ -2,10 +2,10 @@ import ./store { Store, unnamed }
 
 const interval = 4
 
-fn takeover(author: WriterId) -> Entry { Entry { author, content: :takeover } }
+fn takeover(author: WriterId) -> Entry { store.entry_by(author, :takeover) }
 
 fn batch(author: WriterId, edit_name: Str) -> Entry {
-  Entry { author, content: :batch(unnamed([edit_name])) }
+  store.entry_by(author, :batch(unnamed([edit_name])))
 }
 
 fn accepted(slot: Slot, entry: Entry) -> Verdict {
