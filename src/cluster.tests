@@ -1,7 +1,7 @@
 // Several writers act at once, in any order, while a model of the rules watches the network. The
 // model is written from the spec, and uses neither the witness nor the writers' own helpers.
 import random { Rng }
-import ./store { Batch, Slot, unnamed }
+import ./store { Batch, Slot, named, unnamed }
 import ./writer { Role }
 
 type Model {
@@ -14,6 +14,7 @@ type Model {
   // Each batch that a writer has been told to write, in order.
   ordered: Map<WriterId, List<Frozen<Batch>>> = Map(),
   recreated: Size = 0,
+  refused_names: Size = 0,
 }
 
 fn Model.history(self) -> List<Entry> {
@@ -73,6 +74,10 @@ fn Model.check(self, cluster: Cluster) {
     expect leader == entry.author
   }
 
+  names =
+    history.filter_map(entry => if entry.content is :batch(batch) { batch.name } else { none })
+  expect Set.of(names).size == names.size
+
   for verdict in cluster.verdicts {
     expect verdict.is_accepted == (history[verdict.write.slot] == verdict.write.entry)
   }
@@ -107,13 +112,14 @@ fn take_any_step(edit cluster: Cluster, edit model: Model, edit rng: Rng, awake:
   id = rng.choice(awake) else panic("nobody is awake")
   roll = rng.below(100)
   if roll < 25 {
-    // Batches repeat their edits, so nothing can depend on telling them apart by those.
-    order: Order = if roll < 2 {
-      :take_over
-    } else if roll < 4 {
-      :follow
-    } else {
-      :append(unnamed(["a"]))
+    // Batches repeat their edits, so nothing can depend on telling them apart by those. Some have
+    // a name, which is often one that was tried a little earlier.
+    name = "r{model.first_created.size / 4 + roll % 3}"
+    order: Order = match roll {
+      0..=1 => :take_over
+      2..=3 => :follow
+      4..=14 => :append(unnamed(["a"]))
+      else => :append(named(name, [if roll < 22 { "a" } else { "b" }]))
     }
 
     _ = cluster.order_watched(id, order, edit model)
@@ -133,7 +139,17 @@ fn take_any_step(edit cluster: Cluster, edit model: Model, edit rng: Rng, awake:
 }
 
 fn Cluster.order_watched(edit self, id: WriterId, order: Order, edit model: Model) -> Bool {
+  was_ready = @writers[id].is_idle_as(:leader)
   is_obeyed = @order(id, order)
+  if was_ready and order is :append(batch) {
+    is_used = batch.name is not none and @writers[id].log.any(entry => {
+      entry.content is :batch(earlier) and earlier.name == batch.name
+    })
+
+    expect is_obeyed == not is_used
+    if is_used { model.refused_names += 1 }
+  }
+
   if is_obeyed and order is :append(batch) { model.ordered.get_or_insert(id, []).push(batch) }
   model.watch_request(self, id)
   is_obeyed
@@ -190,9 +206,9 @@ test "the rules hold in any order, and a new leader can always write afterward" 
   _ = run_at_random(seed, interval, 12)
 }
 
-test "a long random run does recreate names and depose both leaders and candidates" {
+test "a long random run does recreate and repeat names, and depose leaders and candidates" {
   model = run_at_random(1, 2, 200)
-  expect model.recreated >= 3
+  expect model.recreated >= 3 and model.refused_names >= 3
   for role in [Role.leader, :candidate] { expect model.deposed.values().count(r => r == role) >= 3 }
 }
 

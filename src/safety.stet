@@ -3,7 +3,7 @@
 // `history` is the first entry that was ever created in each slot, and `covered` is the size of the
 // newest checkpoint. Both only grow, and whatever is said here stays true as they do. That's why no
 // delay or pause can do harm.
-import ./store { Entry, Name, Object, Reply, Request, Slot, WriterId }
+import ./store { Batch, Entry, Name, Object, Reply, Request, Slot, WriterId }
 import ./writer { Order, Verdict, Write, Writer }
 
 // A batch may only follow an entry of its own author's, and no slot may be skipped.
@@ -15,6 +15,17 @@ pub spec fn may_occupy(entry: Entry, slot: Int, history: [Entry]) -> Bool {
 // So every batch is by the author of the latest takeover before it.
 pub spec fn is_fenced(history: [Entry]) -> Bool {
   every slot, entry in history { may_occupy(entry, slot, history) }
+}
+
+pub spec fn has_name(entry: Entry, name: Text) -> Bool {
+  entry.content is :batch(batch) and batch.name == name
+}
+
+// None of these entries has the batch's name, if it has one.
+pub spec fn is_name_free(batch: Frozen<Batch>, entries: [Entry]) -> Bool {
+  if batch.name is some(name) {
+    every entry in entries { not has_name(entry, name) }
+  }
 }
 
 pub spec fn is_obsolete(name: Name, covered: Int) -> Bool {

@@ -22,6 +22,11 @@ pub fn entry_by(author: WriterId, take content: Content) -> Entry {
   Frozen.of(Authored { author, content })
 }
 
+pub fn name_of(entry: Entry) -> Str? {
+  :batch(batch) = entry.content else return none
+  batch.name
+}
+
 pub fn unnamed(take edits: List<Text>) -> Frozen<Batch> { Frozen.of(Batch { name: none, edits }) }
 
 pub fn named(name: Str, take edits: List<Text>) -> Frozen<Batch> {

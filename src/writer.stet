@@ -8,8 +8,8 @@
 must only panic explicitly
 
 import ./safety {
-  asks, fits_role, has_heeded, has_stood_down, is_fenced, is_harmless, is_overtaken, is_sound,
-  is_true, may_believe, shows_newer_takeover,
+  asks, fits_role, has_heeded, has_stood_down, is_fenced, is_harmless, is_name_free, is_overtaken,
+  is_sound, is_true, may_believe, shows_newer_takeover,
 }
 import ./store { Batch, Content, Entry, Name, Reply, Request, Slot, WriterId }
 
@@ -34,6 +34,9 @@ pub data Write { slot: Slot, entry: Entry }
 // What a writer tells its client. An accepted batch is acknowledged.
 pub data Verdict { write: Write, is_accepted: Bool }
 
+// What a client is told about one try of a named request.
+pub type Answer = not_leader | already(Slot) | conflicts(Slot) | acknowledged(Slot) | rejected
+
 // What a writer is waiting for.
 pub type Task =
   | idle
@@ -53,6 +56,8 @@ pub type Writer {
   pub readonly ticket: Size = 0,
   // The history, as far as this writer has replayed it.
   pub readonly log: List<Entry> = [],
+  // The slot of each named batch in `log`.
+  slots_by_name: Map<Text, Slot> = Map(),
   // What it has seen in the slots after `log`, and not yet checked.
   pub readonly unconfirmed: List<Entry> = [],
   // The write that has been sent, and has no verdict yet.
@@ -107,17 +112,29 @@ pub fn Writer.request(self) -> Request? {
   }
 }
 
+// Returns the answer to a request that this writer won't write, or none if it should be written.
+//
+// A leader's batch can land only in the slot right after its log. So if the log doesn't have the
+// name, no earlier batch in the history has it, even if this leader has since been replaced.
+pub fn Writer.answer_without_writing(self, batch: Frozen<Batch>) -> Answer? {
+  if @role is not :leader { return :not_leader }
+  slot = try @slots_by_name.get(try batch.name)
+  if @log[slot].content == :batch(batch) { :already(slot) } else { :conflicts(slot) }
+}
+
 // What a host can ask of a writer.
 pub type Order =
   | follow                 // replay what's new in the log
   | take_over              // replay it, and then race for the next slot
   | append(Frozen<Batch>)  // write a batch of edits
 
-// Returns false, and does nothing, if the writer is busy or doesn't have the role for this order.
+// Returns false, and does nothing, if the writer is busy or doesn't have the role for this order,
+// or if it has replayed a batch with the same name.
 pub fn Writer.obey(edit self, order: Order) -> Bool {
-  // An idle leader takes any batch, and proposes exactly that. Nobody else takes one.
+  // An idle leader takes any batch whose name is free, and proposes exactly that. Nobody else takes
+  // one.
   claim if order is :append(batch) {
-    result == (old @role is :leader and old @task is :idle)
+    result == (old @role is :leader and old @task is :idle and is_name_free(batch, old @log))
       and if result {
         @pending is some(write) and write.entry.content is :batch(sent) and sent == batch
       }
@@ -129,6 +146,7 @@ pub fn Writer.obey(edit self, order: Order) -> Bool {
   }
 
   if not @is_idle_as(if order is :append(_) { :leader } else { :standby }) { return false }
+  if order is :append(batch) and @answer_without_writing(batch) is not none { return false }
   match order {
     :follow => @begin(:reading)
     :take_over => {
@@ -317,7 +335,14 @@ fn Writer.load(edit self, checkpoint: [Entry]) -> Verdict? {
 // Adds confirmed entries to the log. They alone decide the pending write, and make a leader.
 fn Writer.replay(edit self, entries: [Entry]) -> Verdict? {
   claim @log == old @log + entries
-  claim self == Writer { ..old self, log: @log, role: @role, pending: @pending }
+  claim self == Writer {
+    ..old self,
+    log: @log,
+    slots_by_name: @slots_by_name,
+    role: @role,
+    pending: @pending,
+  }
+
   claim if old @pending is some(write) and write.slot < @log.size {
     @pending is none
       and result is some(verdict)
@@ -334,6 +359,7 @@ fn Writer.replay(edit self, entries: [Entry]) -> Verdict? {
     @role == old @role or (old @role is :candidate and @role is :leader)
   }
 
+  add_names(edit @slots_by_name, entries, @log.size)
   @log.extend(entries)
   verdict = @decide()
 
@@ -357,6 +383,12 @@ fn Writer.decide(edit self) -> Verdict? {
   is_accepted = @log[write.slot] == write.entry
   if is_accepted and @role is :candidate { @role = :leader }
   Verdict { write, is_accepted }
+}
+
+fn add_names(edit slots_by_name: Map<Text, Slot>, entries: [Entry], first_slot: Slot) {
+  for offset, entry in entries {
+    if store.name_of(entry) is some(name) { slots_by_name[name] = first_slot + offset }
+  }
 }
 
 fn has_rival_takeover(entries: [Entry], id: WriterId) -> Bool {

@@ -1,4 +1,4 @@
-import ./store { Store, unnamed }
+import ./store { Store, named, unnamed }
 
 const interval = 4
 
@@ -309,6 +309,50 @@ test "a writer whose checkpoint is cleared before it can load it loads the next"
   ann.append_each(["d", "e", "f", "g"], edit shared)
   _ = cy.finish(edit shared)
   expect cy.log == ann.log
+}
+
+test "a leader knows each name that it has replayed, from an entry or from a checkpoint" {
+  var shared = Store.new()
+  var ann = new_leader(0, edit shared)
+  request = named("r1", ["zoom", "crop"])
+  expect ann.answer_without_writing(request) is none
+  expect ann.carry_out(:append(request), edit shared)[0].is_accepted
+  if each(false, true) { ann.append_each(["a", "b"], edit shared) }
+
+  var leaders = [ann, new_leader(1, edit shared)]
+  for edit leader in leaders {
+    expect leader.answer_without_writing(request) == :already(1)
+    for edits in ["zoom", "crop zoom", "zoom crop crop"] {
+      expect leader.answer_without_writing(named("r1", edits.words().map(word => "{word}")))
+        == :conflicts(1)
+    }
+
+    expect not leader.obey(:append(each(request, named("r1", ["tint"]))))
+    expect leader.answer_without_writing(named("R1", ["zoom", "crop"])) is none
+  }
+}
+
+test "a standby says that it isn't the leader, whatever it has replayed" {
+  var shared = Store.new(), bob = Writer.new(1, interval)
+  var ann = new_leader(0, edit shared)
+  _ = ann.carry_out(:append(named("r1", ["zoom"])), edit shared)
+  _ = bob.carry_out(:follow, edit shared)
+  expect bob.answer_without_writing(named(each("r1", "r2"), ["zoom"])) == :not_leader
+}
+
+test "a batch under a cleared name leaves its name free, even for a writer that has read it" {
+  var shared = Store.new(), cy = Writer.new(2, interval)
+  var ann = new_leader(0, edit shared)
+  _ = cy.carry_out(:follow, edit shared)
+  _ = succeed_and_clear(edit shared)
+  _ = ann.carry_out(:append(named("r1", ["stale"])), edit shared)
+
+  expect cy.obey(:follow)
+  _ = cy.exchange(edit shared)
+  expect store.name_of(cy.unconfirmed[0]) == "r1"
+  _ = cy.finish(edit shared)
+  _ = cy.carry_out(:take_over, edit shared)
+  expect cy.carry_out(:append(named("r1", ["fresh"])), edit shared)[0].is_accepted
 }
 
 test newest_checkpoint {
