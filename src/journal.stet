@@ -1,8 +1,8 @@
-// Drives a cluster, and notes what happens to each write on the way. It only watches: nothing that
-// a writer does depends on it.
+// Drives a cluster, and notes what happens to each write and each try of a request on the way. It
+// only watches: nothing that a writer decides depends on it.
 import ./cluster { Cluster, Packet, PacketId }
-import ./store { Entry, Reply, Slot, WriterId }
-import ./writer { Interval, Order, Write }
+import ./store { Batch, Entry, Reply, Slot, WriterId }
+import ./writer { Answer, Interval, Order, Verdict, Write }
 
 // Something that happened to a write. One that `raises_doubt` leaves the store's answer to its
 // create missing, or not to be believed.
@@ -46,6 +46,17 @@ fn Trip.cause(self) -> Note {
   if @underway > 0 { :timed_out } else if @is_served { :reply_lost } else { :request_lost }
 }
 
+pub type TryId = Size
+pub type ResponseId = Size
+
+// One try of a request, with the first answer that reached its client. `writer` is the one that
+// gave that answer, or until then the one that the try was sent to.
+pub data Try { batch: Frozen<Batch>, writer: WriterId, answer: Answer? = none }
+  where batch.name is not none
+
+// An answer that a writer has given. It may never reach the client.
+pub data Response { try_id: TryId, writer: WriterId, answer: Answer }
+
 pub type Journal {
   pub readonly cluster: Cluster,
   // Each writer's name, by its id.
@@ -54,6 +65,11 @@ pub type Journal {
   pub readonly stories: Map<(Slot, WriterId), Story> = Map(),
   // The trip of the write that each writer is waiting on, once something has happened to it.
   trips: Map<WriterId, Trip> = Map(),
+  // These two are in the order in which they were made, and an id is a position.
+  pub readonly tries: List<Try> = [],
+  pub readonly responses: List<Response> = [],
+  // The try that each writer is writing a batch for.
+  serving: Map<WriterId, TryId> = Map(),
 }
   // No note contradicts the history, so none contradicts another about who won.
   claim every _, story in @stories {
@@ -77,10 +93,41 @@ pub fn Journal.start(edit self, name: Str) -> WriterId {
 pub fn Journal.remove(edit self, id: WriterId) {
   if @cluster.writers[id].pending is some(write) { @note(write, :crashed) }
   @trips.swap_remove(id)
+  @serving.swap_remove(id)
   @cluster.remove(id)
 }
 
 pub fn Journal.order(edit self, id: WriterId, order: Order) -> Bool { @cluster.order(id, order) }
+
+// Notes that a client has sent a try. It hasn't arrived yet.
+pub fn Journal.add_try(edit self, batch: Frozen<Batch>, id: WriterId) -> TryId {
+  @tries.push(Try { batch, writer: id })
+  @tries.size - 1
+}
+
+// Hands a try to a writer, which responds at once or when its write gets a verdict. Returns false,
+// and does nothing, if the try has to wait for a busy leader.
+pub fn Journal.submit(edit self, try_id: TryId, id: WriterId) -> Bool {
+  batch = @tries[try_id].batch
+  if @cluster.writers[id].answer_without_writing(batch) is some(answer) {
+    @responses.push(Response { try_id, writer: id, answer })
+    return true
+  }
+
+  if not @cluster.order(id, :append(batch)) { return false }
+  @serving[id] = try_id
+  true
+}
+
+// A response reaches its client. Returns false, and does nothing, if its try already has an answer.
+pub fn Journal.hear(edit self, id: ResponseId) -> Bool {
+  response = @responses[id]
+  edit answered = @tries[response.try_id]
+  if answered.answer is not none { return false }
+  answered.writer = response.writer
+  answered.answer = response.answer
+  true
+}
 
 pub fn Journal.time_out(edit self, id: WriterId) {
   if @cluster.writers[id].task is :creating(write) {
@@ -120,6 +167,10 @@ pub fn Journal.deliver(edit self, id: PacketId) {
   }
 
   verdict = outcome else return
+  if @serving.swap_remove(sender) is some(try_id) {
+    @responses.push(Response { try_id, writer: sender, answer: answer_for(verdict) })
+  }
+
   if is_checkpoint { @note(verdict.write, :used_checkpoint) }
   @note(verdict.write, if verdict.is_accepted { :acknowledged } else { :rejected })
 }
@@ -152,6 +203,10 @@ fn Journal.note_for(self, packet: Packet) -> (Write, Note)? {
       (write, note_on_reading(write, reply))
     }
   }
+}
+
+fn answer_for(verdict: Verdict) -> Answer {
+  if verdict.is_accepted { :acknowledged(verdict.write.slot) } else { :rejected }
 }
 
 fn note_on_reading(write: Write, reply: Reply) -> Note {

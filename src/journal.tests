@@ -1,5 +1,5 @@
 import random
-import ./store { unnamed }
+import ./store { named, unnamed }
 
 fn Journal.oldest_packet(self) -> PacketId {
   @cluster.packets.keys().min() else panic("the network is empty")
@@ -204,4 +204,45 @@ test "in such races, batches and takeovers do that more than once, both winners 
   }
 
   expect seen.size == 4
+}
+
+fn Journal.answers(self) -> List<Answer> { @responses.map(response => response.answer) }
+
+test "a try is answered when its write is decided, and another waits until then" {
+  var journal = Journal.new(8)
+  ann = journal.start_leader("ann")
+  first = journal.add_try(named("r1", ["logo"]), ann)
+  second = journal.add_try(named("r1", ["logo"]), ann)
+  expect journal.submit(first, ann)
+  expect not journal.submit(second, ann)
+  expect journal.answers() == []
+
+  journal.drain()
+  expect journal.submit(second, ann)
+  expect journal.answers() == [:acknowledged(1), :already(1)]
+  expect journal.responses.map(response => response.try_id) == [first, second]
+  expect journal.cluster.packets.is_empty()
+}
+
+test "a try keeps the first answer that reaches its client, and the writer that gave it" {
+  var journal = Journal.new(8)
+  ann = journal.start("ann")
+  bob = journal.start_leader("bob")
+  copied = journal.add_try(named("r1", ["logo"]), ann)
+  for id in [ann, bob] { expect journal.submit(copied, id) }
+  journal.drain()
+  expect journal.answers() == [:not_leader, :acknowledged(1)]
+  expect journal.tries[copied].answer is none
+
+  expect journal.hear(1) and not journal.hear(0)
+  expect journal.tries[copied].answer == :acknowledged(1) and journal.tries[copied].writer == bob
+}
+
+test "a try whose writer crashes gets no answer, though its batch lands" {
+  var journal = Journal.new(8)
+  ann = journal.start_leader("ann")
+  expect journal.submit(journal.add_try(named("r1", ["logo"]), ann), ann)
+  journal.remove(ann)
+  journal.drain()
+  expect journal.answers() == [] and store.name_of(journal.cluster.recover()[1]) == "r1"
 }
