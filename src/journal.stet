@@ -1,7 +1,7 @@
 // Drives a cluster, and notes what happens to each write and each try of a request on the way. It
 // only watches: nothing that a writer decides depends on it.
 import ./cluster { Cluster, Packet, PacketId }
-import ./store { Batch, Entry, Reply, Slot, WriterId }
+import ./store { Entry, Reply, Slot, Submission, WriterId }
 import ./writer { Answer, Interval, Order, Verdict, Write }
 
 // Something that happened to a write. One that `raises_doubt` leaves the store's answer to its
@@ -51,8 +51,7 @@ pub type ResponseId = Size
 
 // One try of a request, with the first answer that reached its client. `writer` is the one that
 // gave that answer, or until then the one that the try was sent to.
-pub data Try { batch: Frozen<Batch>, writer: WriterId, answer: Answer? = none }
-  where batch.name is not none
+pub data Try { submission: Submission, writer: WriterId, answer: Answer? = none }
 
 // An answer that a writer has given. It may never reach the client.
 pub data Response { try_id: TryId, writer: WriterId, answer: Answer }
@@ -100,15 +99,15 @@ pub fn Journal.remove(edit self, id: WriterId) {
 pub fn Journal.order(edit self, id: WriterId, order: Order) -> Bool { @cluster.order(id, order) }
 
 // Notes that a client has sent a try. It hasn't arrived yet.
-pub fn Journal.add_try(edit self, batch: Frozen<Batch>, id: WriterId) -> TryId {
-  @tries.push(Try { batch, writer: id })
+pub fn Journal.add_try(edit self, submission: Submission, id: WriterId) -> TryId {
+  @tries.push(Try { submission, writer: id })
   @tries.size - 1
 }
 
 // Hands a try to a writer, which responds at once or when its write gets a verdict. Returns false,
 // and does nothing, if the try has to wait for a busy leader.
 pub fn Journal.submit(edit self, try_id: TryId, id: WriterId) -> Bool {
-  batch = @tries[try_id].batch
+  batch = @tries[try_id].submission.batch
   if @cluster.writers[id].answer_without_writing(batch) is some(answer) {
     @responses.push(Response { try_id, writer: id, answer })
     return true

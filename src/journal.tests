@@ -1,5 +1,5 @@
 import random
-import ./store { named, unnamed }
+import ./store { unnamed }
 
 fn Journal.oldest_packet(self) -> PacketId {
   @cluster.packets.keys().min() else panic("the network is empty")
@@ -211,8 +211,8 @@ fn Journal.answers(self) -> List<Answer> { @responses.map(response => response.a
 test "a try is answered when its write is decided, and another waits until then" {
   var journal = Journal.new(8)
   ann = journal.start_leader("ann")
-  first = journal.add_try(named("r1", ["logo"]), ann)
-  second = journal.add_try(named("r1", ["logo"]), ann)
+  first = journal.add_try(Submission("r1", ["logo"]), ann)
+  second = journal.add_try(Submission("r1", ["logo"]), ann)
   expect journal.submit(first, ann)
   expect not journal.submit(second, ann)
   expect journal.answers() == []
@@ -228,7 +228,7 @@ test "a try keeps the first answer that reaches its client, and the writer that 
   var journal = Journal.new(8)
   ann = journal.start("ann")
   bob = journal.start_leader("bob")
-  copied = journal.add_try(named("r1", ["logo"]), ann)
+  copied = journal.add_try(Submission("r1", ["logo"]), ann)
   for id in [ann, bob] { expect journal.submit(copied, id) }
   journal.drain()
   expect journal.answers() == [:not_leader, :acknowledged(1)]
@@ -241,7 +241,7 @@ test "a try keeps the first answer that reaches its client, and the writer that 
 test "a try whose writer crashes gets no answer, though its batch lands" {
   var journal = Journal.new(8)
   ann = journal.start_leader("ann")
-  expect journal.submit(journal.add_try(named("r1", ["logo"]), ann), ann)
+  expect journal.submit(journal.add_try(Submission("r1", ["logo"]), ann), ann)
   journal.remove(ann)
   journal.drain()
   expect journal.answers() == [] and store.name_of(journal.cluster.recover()[1]) == "r1"

@@ -43,6 +43,9 @@ pub fn play(story: Script) -> Journal {
 
   // The faults end with the script, so that every write meets its fate.
   for name in servers.keys() { servers[name].finish(edit record) }
+
+  // No fault in a script strikes an answer.
+  for id in 0..record.responses.size { _ = record.hear(id) }
   record
 }
 
@@ -51,6 +54,12 @@ fn Server.act(edit self, action: Action, edit record: Journal) {
     :order(order) => {
       if @is_paused { fail Reason.paused }
       if not record.order(@id, order) { fail @reason_to_refuse(record) }
+      @pick_up_request(record)
+    }
+    :submit(submission) => {
+      if @is_paused { fail Reason.paused }
+      try_id = record.add_try(submission, @id)
+      if not record.submit(try_id, @id) { panic("a server that's awake is busy") }
       @pick_up_request(record)
     }
     :fault(fault) => @faults.push_back(fault)

@@ -1,6 +1,7 @@
 import ./journal { Note }
 import ./report
 import ./store { unnamed }
+import ./writer
 
 fn notes_on(slot: Size, id: WriterId, text: Str) -> List<Note> {
   play(script.parse(text)).stories[(slot, id)].notes
@@ -175,6 +176,23 @@ test "whoever is still paused at the end is woken" {
     == [:read_rival, :rejected]
 }
 
+fn answers_in(steps: Str) -> List<writer.Answer?> { played(steps).tries.map(made => made.answer) }
+
+test "a try that's paused gets its answer later, unless its server crashes before it knows" {
+  paused = "checkpoint-every 2; take-over a; pause-before a create; submit a r x"
+  expect answers_in(paused) == [:acknowledged(1)]
+  expect answers_in("{paused}; take-over b") == [:rejected]
+  expect answers_in("{paused}; pause-after a list; wake a; crash a") == [none]
+  expect answers_in("{paused}; pause-before a delete; wake a; crash a") == [:acknowledged(1)]
+}
+
+test "an answer from memory asks nothing of the store" {
+  start = "take-over a; submit a r x; follow b"
+  record = played("{start}; submit a r x; submit a r y; submit b r x")
+  expect record.tries[1..].map(made => made.answer) == [:already(1), :conflicts(1), :not_leader]
+  expect record.cluster.next_packet == played(start).cluster.next_packet
+}
+
 fn reason_for(text: Str) -> Reason? {
   steps = script.parse(text)
   _ = play(steps) catch refusal { return refusal.reason }
@@ -187,6 +205,9 @@ test reason_for {
   "take-over a\ntake-over b\nwrite a x\nwrite a y" => :stopped
   "pause a\ntake-over a"                           => :paused
   "pause a\npause a\ntake-over a"                  => :paused
+  "pause a\nsubmit a r x"                          => :paused
+  "take-over a\npause a\nsubmit a r x"             => :paused
+  "submit a r x"                                   => none
   "wake a"                                         => :awake
   "release a"                                      => :nothing_to_release
 }

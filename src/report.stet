@@ -1,7 +1,7 @@
 // What the simulator prints when a run is over.
 import ./journal { Journal, Story }
-import ./store { Entry, Name }
-import ./writer { Writer }
+import ./store { Entry, Name, Slot }
+import ./writer { Answer, Writer }
 
 // Call this once the network is empty, since until then a write's fate can change.
 pub fn render(record: Journal) -> Text {
@@ -18,6 +18,7 @@ pub fn render(record: Journal) -> Text {
   for slot, entry in history { lines.push("log/{slot}  {describe(entry, record.names)}") }
   section("Accepted history", lines)
     + section("Uncertain writes", uncertain.flat_map(story => tell(story, history, record.names)))
+    + (if record.tries.is_empty() { "" } else { section("Requests", requests(record, history)) })
     + section("At the end", summary(record, history))
 }
 
@@ -68,6 +69,31 @@ fn tell(story: Story, history: [Entry], names: [Text]) -> List<Text> {
     "log/{write.slot}  {describe(write.entry, names)}: {fate}",
     "  {story.notes.map(note => note.text).join("; ")}",
   ]
+}
+
+// Where a request is comes from the history, and not from what its tries were told.
+fn requests(record: Journal, history: [Entry]) -> List<Text> {
+  var slots = Map<Text, Slot>(), lines = List<Text>()
+  writer.add_names(edit slots, history, 0)
+  for name, tries in record.tries.group_by(made => made.submission.name()) {
+    place = if slots.get(name) is some(slot) { "at log/{slot}" } else { "not in the history" }
+    answers = tries.map(made => "{record.names[made.writer]}: {answer_text(made.answer)}")
+    lines.push("{name}: {place}")
+    lines.push("  {answers.join("; ")}")
+  }
+
+  lines
+}
+
+fn answer_text(answer: Answer?) -> Text {
+  match answer {
+    none => "no answer"
+    some(:not_leader) => "not the leader"
+    some(:already(slot)) => "already at log/{slot}"
+    some(:conflicts(slot)) => "conflicts with log/{slot}"
+    some(:acknowledged(slot)) => "acknowledged at log/{slot}"
+    some(:rejected) => "rejected"
+  }
 }
 
 fn summary(record: Journal, history: [Entry]) -> List<Text> {

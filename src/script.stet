@@ -1,5 +1,5 @@
 // Reads a script, which says line by line what each server is asked to do and what goes wrong.
-import ./store { Request, unnamed }
+import ./store { Request, Submission, unnamed }
 import ./writer { Interval, Order, default_interval }
 
 pub type Operation = create | read | list | delete
@@ -22,6 +22,7 @@ pub type Breakpoint = before(Operation) | after(Operation)
 
 pub type Action =
   | order(Order)
+  | submit(Submission)  // one try of a request
   | fault(Fault)
   | release  // its delayed requests arrive
   | pause
@@ -37,6 +38,7 @@ pub table Problem | message: Str {
   bad_interval    | "checkpoint-every needs a whole number, of 1 or more"
   late_interval   | "checkpoint-every has to come before the first step"
   bad_name        | "a server's name can have only letters, digits, - and _"
+  bad_request     | "a request's name can have only letters, digits, - and _"
   bad_edit        | "an edit can't have a control character"
   bad_operation   | "expected create, read, list or delete"
 }
@@ -123,6 +125,8 @@ fn parse_action(verb: Str, rest: [Str]) -> Action {
     ("take-over", []) => :order(:take_over)
     ("follow", []) => :order(:follow)
     ("write", [_, ..]) => :order(:append(unnamed(rest.map(parse_edit))))
+    ("submit", [name, _, ..]) =>
+      :submit(Submission(parse_request_name(name), rest[1..].map(parse_edit)))
     ("lose-request", []) => :fault(:lose_request)
     ("lose-reply", []) => :fault(:lose_reply)
     ("delay-request", []) => :fault(:delay_request)
@@ -134,6 +138,11 @@ fn parse_action(verb: Str, rest: [Str]) -> Action {
     ("crash", []) => :crash
     else => fail Problem.unknown_step
   }
+}
+
+fn parse_request_name(word: Str) -> Text {
+  if not word.bytes.all(is_name_byte) { fail Problem.bad_request }
+  word
 }
 
 fn parse_edit(word: Str) -> Text {

@@ -1,18 +1,19 @@
 fn action_in(line: Str) -> Action { parse(line).steps[0].action }
 
 test action_in {
-  "take-over ann"           => :order(:take_over)
-  "follow ann"              => :order(:follow)
-  "write ann logo  menü"    => :order(:append(unnamed(["logo", "menü"])))
-  "lose-request ann"        => :fault(:lose_request)
-  "lose-reply ann"          => :fault(:lose_reply)
-  "delay-request ann"       => :fault(:delay_request)
-  "release ann"             => :release
-  "pause ann"               => :pause
-  "pause-before ann delete" => :pause_at(:before(:delete))
-  "pause-after ann list"    => :pause_at(:after(:list))
-  "wake ann"                => :wake
-  "crash ann"               => :crash
+  "take-over ann"                 => :order(:take_over)
+  "follow ann"                    => :order(:follow)
+  "write ann logo  menü"          => :order(:append(unnamed(["logo", "menü"])))
+  "submit ann R-1_b #f00 a a # b" => :submit(Submission("R-1_b", ["#f00", "a", "a"]))
+  "lose-request ann"              => :fault(:lose_request)
+  "lose-reply ann"                => :fault(:lose_reply)
+  "delay-request ann"             => :fault(:delay_request)
+  "release ann"                   => :release
+  "pause ann"                     => :pause
+  "pause-before ann delete"       => :pause_at(:before(:delete))
+  "pause-after ann list"          => :pause_at(:after(:list))
+  "wake ann"                      => :wake
+  "crash ann"                     => :crash
 }
 
 expect parse("wake Ann-2_b").steps[0].server == "Ann-2_b"
@@ -36,6 +37,13 @@ test problem_in {
   "wake ann bob"                          => :unknown_step
   "write ann"                             => :unknown_step
   "write ann a\u{1b}b"                    => :bad_edit
+  "submit ann"                            => :unknown_step
+  "submit ann r1"                         => :unknown_step
+  "submit ann r1 # logo"                  => :unknown_step
+  "submit ann r1 a\u{1b}b"                => :bad_edit
+  "submit ann #r1 logo"                   => :bad_request
+  "submit ann menü logo"                  => :bad_request
+  "submit ann! r1 logo"                   => :bad_name
   "wake ann!"                             => :bad_name
   "pause-after ann lunch"                 => :bad_operation
   "checkpoint-every 0"                    => :bad_interval

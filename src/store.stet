@@ -33,6 +33,15 @@ pub fn named(name: Str, take edits: List<Text>) -> Frozen<Batch> {
   Frozen.of(Batch { name, edits })
 }
 
+// What a client asks for in each try of one request.
+pub data Submission { batch: Frozen<Batch> } where batch.name is not none
+
+pub fn Submission.new(name: Str, take edits: List<Text>) -> Submission {
+  Submission { batch: named(name, edits) }
+}
+
+pub fn Submission.name(self) -> Str { @batch.name else never }
+
 // `checkpoint(n)` holds the first n entries of the log.
 pub type Name = entry(Slot) | checkpoint(Size)
 pub type Object = entry(Entry) | checkpoint(Frozen<List<Entry>>)

@@ -385,7 +385,7 @@ fn Writer.decide(edit self) -> Verdict? {
   Verdict { write, is_accepted }
 }
 
-fn add_names(edit slots_by_name: Map<Text, Slot>, entries: [Entry], first_slot: Slot) {
+pub fn add_names(edit slots_by_name: Map<Text, Slot>, entries: [Entry], first_slot: Slot) {
   for offset, entry in entries {
     if store.name_of(entry) is some(name) { slots_by_name[name] = first_slot + offset }
   }
