@@ -244,5 +244,5 @@ test "a try whose writer crashes gets no answer, though its batch lands" {
   expect journal.submit(journal.add_try(Submission("r1", ["logo"]), ann), ann)
   journal.remove(ann)
   journal.drain()
-  expect journal.answers() == [] and store.name_of(journal.cluster.recover()[1]) == "r1"
+  expect journal.answers() == [] and store.name_of(journal.cluster.recover()[1])?.value == "r1"
 }

@@ -1,6 +1,6 @@
 // What the simulator prints when a run is over.
 import ./journal { Journal, Story }
-import ./store { Entry, Name, Slot }
+import ./store { Entry, Name, RequestName, Slot }
 import ./writer { Answer, Writer }
 
 // Call this once the network is empty, since until then a write's fate can change.
@@ -33,7 +33,7 @@ fn describe(entry: Entry, names: [Text]) -> Text {
   match entry.content {
     :takeover => "{names[entry.author]}'s takeover"
     :batch(batch) => {
-      label = if batch.name is some(name) { "{name} " } else { "" }
+      label = if batch.name is some(name) { "{name.value} " } else { "" }
       "{names[entry.author]}'s batch {label}[{batch.edits.join(" ")}]"
     }
   }
@@ -73,12 +73,12 @@ fn tell(story: Story, history: [Entry], names: [Text]) -> List<Text> {
 
 // Where a request is comes from the history, and not from what its tries were told.
 fn requests(record: Journal, history: [Entry]) -> List<Text> {
-  var slots = Map<Text, Slot>(), lines = List<Text>()
+  var slots = Map<RequestName, Slot>(), lines = List<Text>()
   writer.add_names(edit slots, history, 0)
   for name, tries in record.tries.group_by(made => made.submission.name()) {
     place = if slots.get(name) is some(slot) { "at log/{slot}" } else { "not in the history" }
     answers = tries.map(made => "{record.names[made.writer]}: {answer_text(made.answer)}")
-    lines.push("{name}: {place}")
+    lines.push("{name.value}: {place}")
     lines.push("  {answers.join("; ")}")
   }
 

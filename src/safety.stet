@@ -3,7 +3,7 @@
 // `history` is the first entry that was ever created in each slot, and `covered` is the size of the
 // newest checkpoint. Both only grow, and whatever is said here stays true as they do. That's why no
 // delay or pause can do harm.
-import ./store { Batch, Entry, Name, Object, Reply, Request, Slot, WriterId }
+import ./store { Batch, Entry, Name, Object, Reply, Request, RequestName, Slot, WriterId }
 import ./writer { Order, Verdict, Write, Writer }
 
 // A batch may only follow an entry of its own author's, and no slot may be skipped.
@@ -17,7 +17,7 @@ pub spec fn is_fenced(history: [Entry]) -> Bool {
   every slot, entry in history { may_occupy(entry, slot, history) }
 }
 
-pub spec fn has_name(entry: Entry, name: Text) -> Bool {
+pub spec fn has_name(entry: Entry, name: RequestName) -> Bool {
   entry.content is :batch(batch) and batch.name == name
 }
 

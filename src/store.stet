@@ -9,8 +9,11 @@ pub type Slot = Size
 // Identifies one life of a server. A server that restarts is a new writer.
 pub type WriterId = Size
 
+// It's Frozen, so that a writer can index a batch without copying its name.
+pub type RequestName = Frozen<Text>
+
 // A batch that's written for a client's request carries that request's name.
-pub data Batch { name: Text?, edits: List<Text> }
+pub data Batch { name: RequestName?, edits: List<Text> }
 
 // Batches, entries and checkpoints are Frozen, so that the many copies of each share their memory.
 // Copying entries for checkpoints is most of the work in a long run.
@@ -22,25 +25,25 @@ pub fn entry_by(author: WriterId, take content: Content) -> Entry {
   Frozen.of(Authored { author, content })
 }
 
-pub fn name_of(entry: Entry) -> Str? {
+pub fn name_of(entry: Entry) -> RequestName? {
   :batch(batch) = entry.content else return none
   batch.name
 }
 
 pub fn unnamed(take edits: List<Text>) -> Frozen<Batch> { Frozen.of(Batch { name: none, edits }) }
 
-pub fn named(name: Str, take edits: List<Text>) -> Frozen<Batch> {
-  Frozen.of(Batch { name, edits })
+pub fn named(take name: Text, take edits: List<Text>) -> Frozen<Batch> {
+  Frozen.of(Batch { name: Frozen.of(name), edits })
 }
 
 // What a client asks for in each try of one request.
 pub data Submission { batch: Frozen<Batch> } where batch.name is not none
 
-pub fn Submission.new(name: Str, take edits: List<Text>) -> Submission {
+pub fn Submission.new(take name: Text, take edits: List<Text>) -> Submission {
   Submission { batch: named(name, edits) }
 }
 
-pub fn Submission.name(self) -> Str { @batch.name else never }
+pub fn Submission.name(self) -> RequestName { @batch.name else never }
 
 // `checkpoint(n)` holds the first n entries of the log.
 pub type Name = entry(Slot) | checkpoint(Size)

@@ -11,7 +11,7 @@ import ./safety {
   asks, fits_role, has_heeded, has_stood_down, is_fenced, is_harmless, is_name_free, is_overtaken,
   is_sound, is_true, may_believe, shows_newer_takeover,
 }
-import ./store { Batch, Content, Entry, Name, Reply, Request, Slot, WriterId }
+import ./store { Batch, Content, Entry, Name, Reply, Request, RequestName, Slot, WriterId }
 
 // How many entries a leader lets the log grow by before it publishes a checkpoint.
 pub type Interval = Int where it >= 1
@@ -57,7 +57,7 @@ pub type Writer {
   // The history, as far as this writer has replayed it.
   pub readonly log: List<Entry> = [],
   // The slot of each named batch in `log`.
-  slots_by_name: Map<Text, Slot> = Map(),
+  slots_by_name: Map<RequestName, Slot> = Map(),
   // What it has seen in the slots after `log`, and not yet checked.
   pub readonly unconfirmed: List<Entry> = [],
   // The write that has been sent, and has no verdict yet.
@@ -385,7 +385,7 @@ fn Writer.decide(edit self) -> Verdict? {
   Verdict { write, is_accepted }
 }
 
-pub fn add_names(edit slots_by_name: Map<Text, Slot>, entries: [Entry], first_slot: Slot) {
+pub fn add_names(edit slots_by_name: Map<RequestName, Slot>, entries: [Entry], first_slot: Slot) {
   for offset, entry in entries {
     if store.name_of(entry) is some(name) { slots_by_name[name] = first_slot + offset }
   }

@@ -349,7 +349,7 @@ test "a batch under a cleared name leaves its name free, even for a writer that 
 
   expect cy.obey(:follow)
   _ = cy.exchange(edit shared)
-  expect store.name_of(cy.unconfirmed[0]) == "r1"
+  expect store.name_of(cy.unconfirmed[0])?.value == "r1"
   _ = cy.finish(edit shared)
   _ = cy.carry_out(:take_over, edit shared)
   expect cy.carry_out(:append(named("r1", ["fresh"])), edit shared)[0].is_accepted
