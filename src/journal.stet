@@ -69,6 +69,8 @@ pub type Journal {
   pub readonly responses: List<Response> = [],
   // The try that each writer is writing a batch for.
   serving: Map<WriterId, TryId> = Map(),
+  // In ticks. Only a run with simulated clients has one.
+  pub longest_wait: Int? = none,
 }
   // No note contradicts the history, so none contradicts another about who won.
   claim every _, story in @stories {

@@ -543,6 +543,58 @@ test "simulate runs with the settings that it's given" with scenarios {
   })
 }
 
+test "a seed without clients prints what it did before there were any" with scenarios {
+  with_tool(() => {
+    stdout = """
+      Accepted history
+        log/0  ann's takeover
+        log/1  ann's batch [add-title]
+        log/2  ann's batch [hide-menu]
+        log/3  ann's batch [move-menu]
+        log/4  ann's batch [resize-logo]
+        log/5  ann's batch [move-logo]
+        log/6  ann's batch [hide-button hide-menu]
+        log/7  ann's batch [resize-button hide-button]
+        log/8  ann's batch [color-logo]
+        log/9  ann's batch [resize-title resize-logo]
+        log/10  cy's takeover
+        log/11  cy's batch [color-menu]
+        log/12  bob's takeover
+        log/13  bob's batch [hide-menu]
+        log/14  bob's batch [move-logo]
+        log/15  bob's batch [add-button hide-menu]
+        log/16  bob's batch [color-title add-photo]
+        log/17  bob's batch [color-menu color-title]
+        log/18  bob's batch [color-photo]
+      Uncertain writes
+        log/9  ann's batch [resize-title resize-logo]: in the history
+          request lost; read nothing there; sent again; acknowledged
+        log/10  ann's batch [add-photo]: lost to cy's takeover
+          recreated a cleared name; judged by a checkpoint; rejected
+      At the end
+        batches: 16 acknowledged, 1 rejected
+        writers: ann (stopped), bob (leader), cy (replaced, and unaware)
+        store: checkpoint/16 log/10 log/16 log/17 log/18
+
+      """
+    expect run_command("simulate --seed 23 --checkpoint-every 4 --ticks 400 --clients 0")
+      == CommandResult { stdout }
+  })
+}
+
+test "simulate takes up to 100 clients, and tells of their requests even if there were none"
+    with scenarios {
+  with_tool(() => {
+    idle = run_command("simulate --clients 100 --ticks 0").stdout
+    expect idle.contains("Requests\n  none\nAt the end\n")
+    expect idle.ends_with("\n  requests: 0, longest wait 0 ticks\n")
+    expect run_command("simulate --clients 100 --ticks 1").stdout.contains("\n  requests: 100, ")
+
+    refused = run_command("simulate --clients 101")
+    expect refused.exit_code == 2 and refused.stdout == "" and refused.stderr.contains("100")
+  })
+}
+
 test "a reader that goes away ends the tool with 141" with scenarios {
   with_tool(() => {
     scenarios.write_file("story", long_pause)

@@ -1,5 +1,5 @@
 // What the simulator prints when a run is over.
-import ./journal { Journal, Story }
+import ./journal { Journal, Story, Try }
 import ./store { Entry, Name, RequestName, Slot }
 import ./writer { Answer, Writer }
 
@@ -14,12 +14,19 @@ pub fn render(record: Journal) -> Text {
     .values()
     .sorted_by(story => (story.write.slot, story.write.entry.author))
 
+  requests = record.tries.group_by(made => made.submission.name())
+  has_requests = not requests.is_empty() or has_clients(record)
+
   var lines = List<Text>()
   for slot, entry in history { lines.push("log/{slot}  {describe(entry, record.names)}") }
   section("Accepted history", lines)
     + section("Uncertain writes", uncertain.flat_map(story => tell(story, history, record.names)))
-    + (if record.tries.is_empty() { "" } else { section("Requests", requests(record, history)) })
-    + section("At the end", summary(record, history))
+    + (if has_requests {
+      section("Requests", tell_requests(requests, record, history))
+    } else {
+      ""
+    })
+    + section("At the end", summary(record, history, requests.size))
 }
 
 fn section(title: Str, lines: [Text]) -> Text {
@@ -71,11 +78,19 @@ fn tell(story: Story, history: [Entry], names: [Text]) -> List<Text> {
   ]
 }
 
+fn has_clients(record: Journal) -> Bool { record.longest_wait is not none }
+
 // Where a request is comes from the history, and not from what its tries were told.
-fn requests(record: Journal, history: [Entry]) -> List<Text> {
+fn tell_requests(
+  requests: Map<RequestName, List<Try>>,
+  record: Journal,
+  history: [Entry],
+) -> List<Text> {
   var slots = Map<RequestName, Slot>(), lines = List<Text>()
   writer.add_names(edit slots, history, 0)
-  for name, tries in record.tries.group_by(made => made.submission.name()) {
+  for name, tries in requests {
+    was_smooth = tries is [only] and only.answer is some(:acknowledged(_))
+    if was_smooth and has_clients(record) { continue }
     place = if slots.get(name) is some(slot) { "at log/{slot}" } else { "not in the history" }
     answers = tries.map(made => "{record.names[made.writer]}: {answer_text(made.answer)}")
     lines.push("{name.value}: {place}")
@@ -96,16 +111,22 @@ fn answer_text(answer: Answer?) -> Text {
   }
 }
 
-fn summary(record: Journal, history: [Entry]) -> List<Text> {
+fn summary(record: Journal, history: [Entry], request_count: Size) -> List<Text> {
   writers = record.cluster.writers
   roles = writers.keys().sorted().map(id => "{record.names[id]} ({standing(writers[id], history)})")
   batches = record.cluster.verdicts.filter(verdict => verdict.write.entry.content is :batch(_))
   acknowledged = batches.count(verdict => verdict.is_accepted)
-  [
+  var lines: List<Text> = [
     "batches: {acknowledged} acknowledged, {batches.size - acknowledged} rejected",
     "writers: {if roles.is_empty() { "none" } else { roles.join(", ") }}",
     "store: {object_names(record.cluster.witness.store.objects.keys())}",
   ]
+
+  if record.longest_wait is some(ticks) {
+    lines.push("requests: {request_count}, longest wait {ticks} ticks")
+  }
+
+  lines
 }
 
 // A leader learns that it has been replaced only when it next writes.

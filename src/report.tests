@@ -126,3 +126,37 @@ test "a leader that crashes before it's acknowledged has still replaced the last
 test object_names {
   [:entry(10), :checkpoint(8), :entry(9), :checkpoint(4)] => "checkpoint/4 checkpoint/8 log/9 log/10"
 }
+
+test "a run with clients leaves out a request only if its only try was acknowledged" {
+  var record = play.play(script.parse("""
+    take-over a
+    submit a smooth x
+    submit a twice x
+    submit a twice x
+    submit b refused x
+    submit b moved x
+    submit a moved x
+    """))
+  record.longest_wait = 312
+  expect render(record).ends_with("""
+    Requests
+      twice: at log/2
+        a: acknowledged at log/2; a: already at log/2
+      refused: not in the history
+        b: not the leader
+      moved: at log/3
+        b: not the leader; a: acknowledged at log/3
+    At the end
+      batches: 3 acknowledged, 0 rejected
+      writers: a (leader), b (standby)
+      store: log/0 log/1 log/2 log/3
+      requests: 4, longest wait 312 ticks
+
+    """)
+}
+
+test "a run with clients says none if it leaves out every request" {
+  var record = play.play(script.parse("take-over a\nsubmit a smooth x"))
+  record.longest_wait = 9
+  expect render(record).contains("Requests\n  none\nAt the end\n")
+}

@@ -1,18 +1,21 @@
 // Runs a cluster on a clock, with faults that a seed chooses. The same settings give the same run.
 import cli
 import random { Rng }
+import ./client { Client }
 import ./cluster { PacketId }
-import ./journal { Journal }
+import ./journal { Journal, ResponseId, TryId }
 import ./store { WriterId, unnamed }
 import ./writer { Interval, default_interval }
 
 pub type ServerCount = Int where it >= 1
+pub type ClientCount = Int where 0 <= it <= 100
 pub type Percent = Int where 0 <= it <= 100
 pub type PerThousand = Int where 0 <= it <= 1000
 
 pub data Settings {
   seed: u64 = 1,  // chooses the faults
   servers: ServerCount = 3,
+  clients: ClientCount = 0,  // with any, leaders write only what they submit
   ticks: Size = 600,  // how long to run. A message takes 1 or 2
   checkpoint_every: Interval = default_interval,  // entries between checkpoints
   loss: Percent = 5,  // percent of messages lost
@@ -47,7 +50,17 @@ type Server {
   followed_at: Int? = none,
   log_size: Size = 0,
   grew_at: Int,  // when its log reached that size
+  inbox: Deque<TryId> = Deque(),
 }
+
+// A message from a client to the server with this index, or back.
+type Letter = request(TryId, Size) | response(ResponseId)
+
+// What the network does with a message that has just been sent.
+type Fate =
+  | lost
+  | arrives(Int)
+  | copied(Int)  // A copy arrives then, and the message itself has yet to meet its fate.
 
 type Simulation {
   settings: Settings,
@@ -56,12 +69,19 @@ type Simulation {
   servers: List<Server> = [],
   paused: Set<WriterId> = Set(),
   arrivals: Map<PacketId, Int> = Map(),
+  clients: List<Client> = [],
+  // The index of the client that made each try.
+  senders: List<Size> = [],
+  // Each letter that's on its way, with the time that it arrives.
+  mail: List<(Int, Letter)> = [],
+  next_response: ResponseId = 0,
   now: Int = 0,
 }
 
 pub fn simulate(settings: Settings) -> Journal {
   var simulation = Simulation.new(settings)
   for _ in 0..settings.ticks { simulation.tick() }
+  if settings.clients > 0 { simulation.finish_requests() }
   simulation.finish()
   simulation.record
 }
@@ -75,14 +95,22 @@ fn Simulation.new(settings: Settings) -> Simulation {
     simulation.servers.push(server)
   }
 
+  for number in 1..=settings.clients {
+    first_server = simulation.rng.below(settings.servers)
+    simulation.clients.push(Client.new(number, settings.servers, first_server))
+  }
+
   _ = simulation.record.order(simulation.servers[0].id, :take_over)
   simulation
 }
 
 fn Simulation.tick(edit self) {
   @deliver_arrivals()
+  @deliver_mail()
   for index in 0..@servers.size { @run_server(index) }
+  for index in 0..@clients.size { @run_client(index) }
   @launch_packets()
+  @post_responses()
   @now += 1
 }
 
@@ -97,20 +125,74 @@ fn Simulation.after_long_wait(edit self) -> Int {
   @now + @rng.between(min_long_wait, max_long_wait)
 }
 
+fn Simulation.choose_fate(edit self) -> Fate {
+  if @happens(@settings.loss, 100) { return :lost }
+  if not @happens(@settings.late, 100) { return :arrives(@now + @rng.between(1, 2)) }
+
+  // Half of the time it's an extra copy that's late, as when a proxy tries again.
+  time = @after_long_wait()
+  if @happens(1, 2) { :copied(time) } else { :arrives(time) }
+}
+
 // Decides what becomes of each packet that has just been sent.
 fn Simulation.launch_packets(edit self) {
   for id in @record.cluster.packets.keys() {
     if @arrivals.has(id) { continue }
-    if @happens(@settings.loss, 100) {
-      @record.lose(id)
-    } else if @happens(@settings.late, 100) {
-      // Half of the time it's an extra copy that's late, as when a proxy tries again.
-      @arrivals[id] = @after_long_wait()
-      if @happens(1, 2) { @record.duplicate(id) }
-    } else {
-      @arrivals[id] = @now + @rng.between(1, 2)
+    match @choose_fate() {
+      :lost => @record.lose(id)
+      :arrives(time) => @arrivals[id] = time
+      :copied(time) => {
+        @arrivals[id] = time
+        @record.duplicate(id)
+      }
     }
   }
+}
+
+fn Simulation.post(edit self, letter: Letter) {
+  loop {
+    match @choose_fate() {
+      :lost => return
+      :arrives(time) => return @mail.push((time, letter))
+      :copied(time) => @mail.push((time, letter))
+    }
+  }
+}
+
+fn Simulation.post_responses(edit self) {
+  for id in @next_response..@record.responses.size { @post(:response(id)) }
+  @next_response = @record.responses.size
+}
+
+fn Simulation.deliver_mail(edit self) {
+  var due = @mail.filter(((time, _)) => time <= @now)
+  @mail.retain(((time, _)) => time > @now)
+  @rng.shuffle(edit due)
+  for (_, letter) in due {
+    match letter {
+      :request(try_id, server) => @servers[server].inbox.push_back(try_id)
+      :response(id) => if @record.hear(id) {
+        response = @record.responses[id]
+        @clients[@senders[response.try_id]].hear(response.try_id, response.answer, @now)
+      }
+    }
+  }
+}
+
+fn Simulation.run_client(edit self, index: Size) {
+  if not @clients[index].is_waiting() and @now < @settings.ticks {
+    @clients[index].start_request(any_edits(edit @rng), @now)
+  }
+
+  var letter: Letter? = none
+  @clients[index].work(edit @rng, @now, (submission, server) => {
+    try_id = @record.add_try(submission, @servers[server].id)
+    @senders.push(index)
+    letter = :request(try_id, server)
+    try_id
+  })
+
+  if letter is some(sent) { @post(sent) }
 }
 
 // A paused server's packets wait for it, whichever way they're going.
@@ -134,23 +216,30 @@ fn Simulation.run_server(edit self, index: Size) {
     if time > @now { return }
     @servers[index].wakes_at = none
     @paused.swap_remove(id)
-  } else if @record.cluster.writers[id].role is :stopped or @happens(@settings.crashes, 1000) {
-    @record.remove(id)
-    @servers[index] = @boot(@servers[index].name, @servers[index].life + 1)
+  } else if @record.cluster.writers[id].role is :stopped {
+    @servers[index].serve(edit @record)  // It turns away whoever was waiting.
+    @restart(index)
+  } else if @happens(@settings.crashes, 1000) {
+    @restart(index)
   } else if @happens(@settings.pauses, 1000) {
     @servers[index].wakes_at = @after_long_wait()
     @paused.add(id)
   } else {
-    @servers[index].work(edit @record, edit @rng, @now)
+    @servers[index].work(edit @record, edit @rng, @now, has_clients: @settings.clients > 0)
   }
 }
 
-fn Server.work(edit self, edit record: Journal, edit rng: Rng, now: Int) {
+fn Simulation.restart(edit self, index: Size) {
+  @record.remove(@servers[index].id)
+  @servers[index] = @boot(@servers[index].name, @servers[index].life + 1)
+}
+
+fn Server.work(edit self, edit record: Journal, edit rng: Rng, now: Int, has_clients: Bool) {
   @watch(record, now)
   if record.cluster.writers[@id].task is not :idle {
     if now - @sent_at >= reply_timeout { record.time_out(@id) }
   } else if record.cluster.writers[@id].role is :leader {
-    _ = record.order(@id, :append(unnamed(any_edits(edit rng))))
+    if not has_clients { _ = record.order(@id, :append(unnamed(any_edits(edit rng)))) }
   } else if @finds_no_leader() {
     _ = record.order(@id, :take_over)
   } else if @followed_at is none or @followed_at is some(time) and now - time >= follow_period {
@@ -158,7 +247,13 @@ fn Server.work(edit self, edit record: Journal, edit rng: Rng, now: Int) {
     _ = record.order(@id, :follow)
   }
 
+  @serve(edit record)
   @watch(record, now)
+}
+
+// Takes tries in the order that they arrived, so that a busy leader starves no client.
+fn Server.serve(edit self, edit record: Journal) {
+  while @inbox.first() is some(try_id) and record.submit(try_id, @id) { @inbox.pop_front() }
 }
 
 // Restarts the timers, if the writer has sent a request or replayed an entry.
@@ -177,6 +272,17 @@ fn any_edits(edit rng: Rng) -> List<Text> {
   List.filled_by(rng.between(1, 2), _ => {
     "{verbs[rng.below(verbs.size)]}-{shapes[rng.below(shapes.size)]}"
   })
+}
+
+// The faults end, and the clock runs on until every client has heard that its request landed.
+fn Simulation.finish_requests(edit self) {
+  @settings = Settings { ..@settings, loss: 0, late: 0, pauses: 0, crashes: 0 }
+  for edit server in @servers { server.wakes_at = server.wakes_at.map(_ => @now) }
+  for id in @arrivals.keys() { @arrivals[id] = min(@arrivals[id], @now + 1) }
+  for edit posted in @mail { posted.0 = min(posted.0, @now + 1) }
+
+  while @clients.any(each_client => each_client.is_waiting()) { @tick() }
+  @record.longest_wait = @clients.map(each_client => each_client.longest_wait).max()
 }
 
 // The faults and the orders end, and everyone wakes, so that every write meets its fate.

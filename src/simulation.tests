@@ -214,3 +214,149 @@ test "a leader publishes checkpoints as often as it was asked to" {
     expect record.cluster.witness.store.objects.has(:checkpoint(size - size % interval))
   }
 }
+
+// Checks what must hold of requests, from the store's history and the clients' tries alone. Returns
+// how many requests each client made.
+fn check_requests(record: Journal, client_count: Int) -> List<Int> {
+  history = record.cluster.recover()
+  var counts = List.filled(client_count, 0), slots = Map<Text, Int>()
+  for slot, entry in history {
+    :batch(batch) = entry.content else continue
+    name = batch.name else panic("a leader wrote edits of its own")
+    client = List.filled_by(client_count, at => "c{at + 1}-{counts[at] + 1}").find(name.value)
+    counts[client else panic("{name.value} is repeated, or out of order")] += 1
+    slots[name.value] = slot
+  }
+
+  var heard = Set<Text>()
+  for made in record.tries {
+    name = made.submission.name().value
+    expect history[slots[name]].content == :batch(made.submission.batch)
+    expect made.answer is not some(:conflicts(_))
+    if made.answer is some(:acknowledged(slot) | :already(slot)) {
+      expect slot == slots[name]
+      heard.add(name)
+    }
+  }
+
+  expect heard.size == slots.size
+  counts
+}
+
+test "whatever the faults, each request lands once, in its client's order, and its client hears" (
+  seed: u64,
+  servers: Few,
+  clients: Few,
+  checkpoint_every: Few,
+  loss: Percent,
+  late: Percent,
+  pauses: PerThousand,
+  crashes: PerThousand,
+) {
+  for scale in [1, 20] {
+    record = simulate(Settings {
+      seed,
+      servers,
+      clients,
+      checkpoint_every,
+      loss: loss / scale,
+      late: late / scale,
+      pauses: pauses / scale,
+      crashes: crashes / scale,
+    })
+
+    expect check_requests(record, clients).all(count => count >= 1)
+  }
+}
+
+test "in a long run, clients get every answer but a conflict, and keep going through failovers" {
+  record = simulate(Settings { clients: 5, ticks: 20_000 })
+  expect check_requests(record, 5).all(count => count >= 150)
+  text = report.render(record)
+  for answer in ["no answer", "not the leader", "already at", "acknowledged at", "rejected"] {
+    expect text.contains(": {answer}")
+  }
+}
+
+test "a busy leader starves none of a hundred clients" {
+  record = simulate(Settings { ..calm, seed: u64(each(0..3)), clients: 100, ticks: 5000 })
+  expect check_requests(record, 100).all(count => count >= 5)
+  expect record.longest_wait is some(900..=1200)
+
+  // Between two of a client's batches, each other client gets one turn at most.
+  var latest = Map<Text, Int>()
+  for slot, entry in record.cluster.recover() {
+    name = store.name_of(entry) else continue
+    client = name.value.cut('-').0
+    expect slot - (latest.get(client) else slot) <= 100
+    latest[client] = slot
+  }
+}
+
+test "requests that got nowhere land once the ticks are up, and no new one starts" {
+  hopeless = each(
+    Settings { loss: 100 },
+    Settings { late: 100 },
+    Settings { pauses: 1000 },
+    Settings { crashes: 1000 },
+  )
+  record = simulate(Settings { ..hopeless, clients: 3 })
+  expect check_requests(record, 3) == [1, 1, 1]
+  expect record.longest_wait is some(600..=800)
+}
+
+test "the longest wait is from a request's first try until its client hears that it landed" {
+  var simulation = Simulation.new(Settings { seed: u64(each(0..10)), clients: 3 })
+  var started = Map<Text, Int>(), waits = Map<Text, Int>()
+  for now in 0..600 {
+    simulation.tick()
+    for made in simulation.record.tries {
+      name = made.submission.name().value
+      first = started.get_or_insert(name, now)
+      has_landed = made.answer is some(:acknowledged(_) | :already(_))
+      if has_landed and not waits.has(name) { waits[name] = now - first }
+    }
+  }
+
+  expect simulation.clients.map(each_client => each_client.longest_wait).max()
+    == (waits.values().max() else 0)
+}
+
+test "tries and answers are lost, held and copied like any other message" {
+  var simulation = Simulation.new(Settings { ..calm, servers: 1, clients: 100, loss: 20, late: 40 })
+  var sent = 0, on_time = 0, late = 0
+  is_answers = each(false, true)
+  for _ in 0..3000 {
+    simulation.mail.clear()
+    before = if is_answers {
+      simulation.record.responses.size
+    } else {
+      simulation.record.tries.size
+    }
+
+    if is_answers and simulation.now > 0 { simulation.servers[0].inbox.push_back(0) }
+    simulation.tick()
+    after = if is_answers { simulation.record.responses.size } else { simulation.record.tries.size }
+    sent += after - before
+    for (time, letter) in simulation.mail {
+      if (letter is :response(_)) != is_answers { continue }
+      if time < simulation.now + 2 { on_time += 1 } else { late += 1 }
+    }
+  }
+
+  // 16% of messages get a copy and are then launched again, so 100 of them make 119 launches.
+  expect sent >= 1000
+  expect is_near(on_time, sent * 119 * 48 / 10_000) and is_near(late, sent * 119 * 32 / 10_000)
+}
+
+test "a paused server keeps tries waiting, and a crash drops them" {
+  var simulation = Simulation.new(Settings { ..calm, servers: 1, clients: 3 })
+  simulation.pause(0, 10)
+  for _ in 0..10 { simulation.tick() }
+  expect simulation.servers[0].inbox.size == 3
+
+  has_crashed = each(false, true)
+  if has_crashed { simulation.restart(0) }
+  for _ in 0..5 { simulation.tick() }
+  expect simulation.record.responses.size == if has_crashed { 0 } else { 3 }
+}
