@@ -48,13 +48,14 @@
 - When a run ends, the faults stop, paused servers wake and delayed requests arrive. So every fate
   that's printed is final.
 - In `simulate`, the first server takes over at once. A standby takes over when it finds that the
-  log has been quiet for 50 to 60 ticks, even if the leader just has nothing to write. A server that
-  stops or crashes restarts at once.
+  log has been quiet for 50 to 60 ticks, even if the leader just has nothing to write. With
+  clients, it waits 5 ticks more for each server past the tenth, so that they can find the leader. A
+  server that stops or crashes restarts at once.
 - Without clients, a simulated leader always has edits to write, and the edits of a rejected batch
   aren't offered again.
 - A simulated client begins at a random server, and sends each later request to the one that told it
   that the last had landed. It moves to the next server when its latest try is refused, or has had
-  no answer for 45 to 50 ticks. Once it has tried them all, it rests for 10 ticks after a refusal.
+  no answer for 45 to 50 ticks. If a refusal ends a round of all the servers, it rests for 10 ticks.
 - A simulated server takes tries in the order that they arrive. They wait while it's paused or is a
   busy leader, and a crash drops them.
 - A try is shown with the life of the server that answered it, such as `ann#2`. With no answer, it's

@@ -31,6 +31,8 @@ const reply_timeout = 6
 const follow_period = 10
 const min_patience = 50  // A standby takes over if it finds that the log has been quiet this long.
 const max_patience = 60
+const small_cluster = 10  // A client can try this many servers in that time.
+const ticks_per_try = 5
 const min_long_wait = 20  // for a pause, or a late message
 const max_long_wait = 300
 
@@ -116,7 +118,14 @@ fn Simulation.tick(edit self) {
 
 fn Simulation.boot(edit self, name: Str, life: Size) -> Server {
   id = @record.start(journal.writer_name(name, life))
-  Server { name, life, id, patience: @rng.between(min_patience, max_patience), grew_at: @now }
+  patience = @rng.between(min_patience, max_patience) + extra_patience(@settings)
+  Server { name, life, id, patience, grew_at: @now }
+}
+
+// With clients, the log is also quiet while they look for the leader. Standbys have to allow for
+// that, or in a large cluster each leader would be replaced before it was found.
+fn extra_patience(settings: Settings) -> Int {
+  if settings.clients == 0 { 0 } else { ticks_per_try * max(settings.servers - small_cluster, 0) }
 }
 
 fn Simulation.happens(edit self, times: Int, out_of: Int) -> Bool { @rng.below(out_of) < times }

@@ -360,3 +360,9 @@ test "a paused server keeps tries waiting, and a crash drops them" {
   for _ in 0..5 { simulation.tick() }
   expect simulation.record.responses.size == if has_crashed { 0 } else { 3 }
 }
+
+test "in a large cluster, the leader stays long enough for a client to find it" {
+  record = simulate(Settings { ..calm, seed: u64(each(0..5)), servers: 100, clients: 1 })
+  expect record.cluster.recover().count(entry => entry.content is :takeover) == 1
+  expect record.longest_wait is some(0..=450)
+}
