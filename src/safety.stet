@@ -28,6 +28,40 @@ pub spec fn is_name_free(batch: Frozen<Batch>, entries: [Entry]) -> Bool {
   }
 }
 
+pub spec fn share_a_name(a: Entry, b: Entry) -> Bool {
+  a.content is :batch(batch) and batch.name is some(name) and has_name(b, name)
+}
+
+// No entry before the slot has this one's name.
+pub spec fn repeats_no_name(entry: Entry, slot: Int, history: [Entry]) -> Bool {
+  every at, earlier in history { at >= slot or not share_a_name(entry, earlier) }
+}
+
+// That slot has a batch with this one's name, and exactly its edits.
+pub spec fn has_landed_at(batch: Frozen<Batch>, slot: Slot, entries: [Entry]) -> Bool {
+  slot < entries.size
+    and entries[slot].content is :batch(landed)
+    and landed.name is not none
+    and landed == batch
+}
+
+// That slot has a batch with this one's name, and other edits.
+pub spec fn conflicts_at(batch: Frozen<Batch>, slot: Slot, entries: [Entry]) -> Bool {
+  slot < entries.size
+    and entries[slot].content is :batch(landed)
+    and landed.name is not none
+    and landed.name == batch.name
+    and landed.edits != batch.edits
+}
+
+// The index has the name of each of these entries, and gives the slot of one with that name.
+pub spec fn is_index_of(slots_by_name: Map<RequestName, Slot>, entries: [Entry]) -> Bool {
+  (every name, slot in slots_by_name { slot < entries.size and has_name(entries[slot], name) })
+    and every entry in entries {
+      if entry.content is :batch(batch) and batch.name is some(name) { slots_by_name.has(name) }
+    }
+}
+
 pub spec fn is_obsolete(name: Name, covered: Int) -> Bool {
   match name {
     :entry(slot) => slot < covered
@@ -42,7 +76,8 @@ pub spec fn is_checkpoint_of(entries: [Entry], size: Int, history: [Entry]) -> B
 // A request that may reach the store, now or at any later time.
 pub spec fn is_harmless(request: Request, history: [Entry], covered: Int) -> Bool {
   match request {
-    :create(:entry(slot), :entry(entry)) => may_occupy(entry, slot, history)
+    :create(:entry(slot), :entry(entry)) =>
+      may_occupy(entry, slot, history) and repeats_no_name(entry, slot, history)
     :create(:checkpoint(size), :checkpoint(entries)) =>
       is_checkpoint_of(entries.value, size, history)
     :create(_, _) => false
@@ -162,7 +197,10 @@ pub spec fn is_sound(node: Writer, history: [Entry], covered: Int) -> Bool {
     and node.log.is_prefix_of(history)
     and node.log.size + node.unconfirmed.size <= history.size
     and (node.log.size < covered or has_seen_truly(node, history))
-    and (if node.pending is some(write) { may_occupy(write.entry, write.slot, history) })
+    and (if node.pending is some(write) {
+      may_occupy(write.entry, write.slot, history)
+        and repeats_no_name(write.entry, write.slot, history)
+    })
     and (if node.task is :clearing(name) { is_obsolete(name, covered) })
     and every name in node.garbage { is_obsolete(name, covered) }
 }

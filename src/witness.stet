@@ -2,7 +2,7 @@
 // what their beliefs are judged against.
 must only panic explicitly
 
-import ./safety { is_fenced, is_fresh, is_harmless, may_be_stored }
+import ./safety { is_fenced, is_fresh, is_harmless, may_be_stored, share_a_name }
 import ./store { Entry, Reply, Request, Slot, Store, entry_by }
 
 pub type Witness {
@@ -14,6 +14,10 @@ pub type Witness {
 }
   // No batch of a replaced leader comes after its successor's takeover.
   claim is_fenced(@history)
+  // No two batches in the history have the same name.
+  claim every slot, entry in @history {
+    every earlier in 0..slot { not share_a_name(entry, @history[earlier]) }
+  }
   // The store alone has the whole history: a checkpoint of its beginning, and each entry after
   // that.
   claim @covered <= @history.size

@@ -8,8 +8,8 @@
 must only panic explicitly
 
 import ./safety {
-  asks, fits_role, has_heeded, has_stood_down, is_fenced, is_harmless, is_name_free, is_overtaken,
-  is_sound, is_true, may_believe, shows_newer_takeover,
+  asks, fits_role, has_heeded, has_stood_down, is_fenced, is_harmless, is_index_of, is_name_free,
+  is_overtaken, is_sound, is_true, may_believe, shows_newer_takeover,
 }
 import ./store { Batch, Content, Entry, Name, Reply, Request, RequestName, Slot, WriterId }
 
@@ -67,6 +67,7 @@ pub type Writer {
   // The names that it has yet to clear.
   pub readonly garbage: List<Name> = [],
 }
+  claim is_index_of(@slots_by_name, @log)
   // A writer that has stopped never starts again.
   claim every method {
     if old @role is :stopped { @role is :stopped }
@@ -117,6 +118,14 @@ pub fn Writer.request(self) -> Request? {
 // A leader's batch can land only in the slot right after its log. So if the log doesn't have the
 // name, no earlier batch in the history has it, even if this leader has since been replaced.
 pub fn Writer.answer_without_writing(self, batch: Frozen<Batch>) -> Answer? {
+  claim match result {
+    some(:not_leader) => @role is not :leader
+    some(:already(slot)) => @role is :leader and safety.has_landed_at(batch, slot, @log)
+    some(:conflicts(slot)) => @role is :leader and safety.conflicts_at(batch, slot, @log)
+    some(:acknowledged(_) | :rejected) => false
+    none => @role is :leader and is_name_free(batch, @log)
+  }
+
   if @role is not :leader { return :not_leader }
   slot = try @slots_by_name.get(try batch.name)
   if @log[slot].content == :batch(batch) { :already(slot) } else { :conflicts(slot) }
@@ -359,8 +368,9 @@ fn Writer.replay(edit self, entries: [Entry]) -> Verdict? {
     @role == old @role or (old @role is :candidate and @role is :leader)
   }
 
-  add_names(edit @slots_by_name, entries, @log.size)
+  first_slot = @log.size
   @log.extend(entries)
+  add_names(edit @slots_by_name, @log, first_slot)
   verdict = @decide()
 
   // A leader that has met no rival's takeover still has the last entry.
@@ -385,9 +395,15 @@ fn Writer.decide(edit self) -> Verdict? {
   Verdict { write, is_accepted }
 }
 
-pub fn add_names(edit slots_by_name: Map<RequestName, Slot>, entries: [Entry], first_slot: Slot) {
-  for offset, entry in entries {
-    if store.name_of(entry) is some(name) { slots_by_name[name] = first_slot + offset }
+// Extends an index of the entries before slot `from` to all of the log.
+pub fn add_names(edit slots_by_name: Map<RequestName, Slot>, log: [Entry], from: Slot) {
+  proved require from <= log.size and is_index_of(slots_by_name, log[..from])
+  claim is_index_of(slots_by_name, log)
+
+  for slot in from..log.size {
+    invariant is_index_of(slots_by_name, log[..slot])
+
+    if store.name_of(log[slot]) is some(name) { slots_by_name[name] = slot }
   }
 }
 
