@@ -98,6 +98,8 @@ spec fn Cluster.is_from_stood_down(self, packet: Packet) -> Bool {
   @writers.get(packet.writer) is some(node) and has_stood_down(node)
 }
 
+pub spec fn Cluster.pending_of(self, id: WriterId) -> Write? { @writers.get(id)?.pending }
+
 pub fn Cluster.new(checkpoint_interval: Interval) -> Cluster {
   Cluster { checkpoint_interval, witness: Witness.new() }
 }
@@ -146,6 +148,17 @@ pub fn Cluster.duplicate(edit self, id: PacketId) {
 pub fn Cluster.deliver(edit self, id: PacketId) -> Verdict? {
   require @packets.has(id)
   claim @verdicts == if result is some(verdict) { old @verdicts + [verdict] } else { old @verdicts }
+
+  // A write stays pending until a packet for its writer brings the verdict on it.
+  claim every other: WriterId {
+    if (old self).pending_of(other) is some(write) {
+      if other == (old @packets)[id].writer and result is some(verdict) {
+        verdict.write == write
+      } else {
+        @pending_of(other) == write
+      }
+    }
+  }
 
   // A writer stands down in the very step in which a newer takeover reaches it.
   claim if (old @packets).get(id) is some(packet)

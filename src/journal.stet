@@ -1,6 +1,7 @@
 // Drives a cluster, and notes what happens to each write and each try of a request on the way. It
 // only watches: nothing that a writer decides depends on it.
 import ./cluster { Cluster, Packet, PacketId }
+import ./safety { conflicts_at, has_landed_at }
 import ./store { Entry, Reply, Slot, Submission, WriterId }
 import ./writer { Answer, Interval, Order, Verdict, Write }
 
@@ -56,6 +57,14 @@ pub data Try { submission: Submission, writer: WriterId, answer: Answer? = none 
 // An answer that a writer has given. It may never reach the client.
 pub data Response { try_id: TryId, writer: WriterId, answer: Answer }
 
+spec fn is_true_answer(answer: Answer, submission: Submission, history: [Entry]) -> Bool {
+  match answer {
+    :acknowledged(slot) | :already(slot) => has_landed_at(submission.batch, slot, history)
+    :conflicts(slot) => conflicts_at(submission.batch, slot, history)
+    :not_leader | :rejected => true
+  }
+}
+
 pub type Journal {
   pub readonly cluster: Cluster,
   // Each writer's name, by its id.
@@ -75,6 +84,28 @@ pub type Journal {
   // No note contradicts the history, so none contradicts another about who won.
   claim every _, story in @stories {
     every note in story.notes { is_true_of(note, story.write, @cluster.witness.history) }
+  }
+  // A try that's answered `acknowledged` or `already` is in the history at that slot, with exactly
+  // its edits. One that's told of a conflict has its name there, with other edits.
+  claim every made in @tries {
+    if made.answer is some(answer) {
+      is_true_answer(answer, made.submission, @cluster.witness.history)
+    }
+  }
+  // So is an answer that's still on its way, or was lost.
+  claim every response in @responses {
+    response.try_id < @tries.size
+      and is_true_answer(
+        response.answer,
+        @tries[response.try_id].submission,
+        @cluster.witness.history,
+      )
+  }
+  // A writer's next verdict is on the very batch of the try that it's serving.
+  claim every id, try_id in @serving {
+    try_id < @tries.size
+      and @cluster.pending_of(id) is some(write)
+      and write.entry.content == :batch(@tries[try_id].submission.batch)
   }
 
 pub fn Journal.new(checkpoint_interval: Interval) -> Journal {
