@@ -45,22 +45,38 @@ pub table Problem | message: Str {
 
 pub data Mistake { line_number: Size, problem: Problem }
 
-// The edits are all the words after the server's name, as far as a `#` that stands by itself.
-spec fn are_edits_of(edits: [Text], words: [Str]) -> Bool {
-  end = 2 + edits.size
+// The edits are all the words from `start`, as far as a `#` that stands by itself.
+spec fn are_edits_of(edits: [Text], words: [Str], start: Size) -> Bool {
+  end = start + edits.size
   end <= words.size
-    and (every at, given in edits { given == words[2 + at] and given != "#" })
+    and (every at, given in edits { given == words[start + at] and given != "#" })
     and (end == words.size or words[end] == "#")
 }
 
-// If the line is a `write`, then it has a step, which orders exactly its edits.
+spec fn has_edits(words: [Str]) -> Bool {
+  words.size > 0 and (words[0] == "write" or words[0] == "submit")
+}
+
+// The action has exactly the edits of this `write` or `submit`, and a name only from a `submit`.
+spec fn is_action_of(action: Action, words: [Str]) -> Bool {
+  match action {
+    :order(:append(batch)) =>
+      words[0] == "write" and batch.name is none and are_edits_of(batch.edits, words, 2)
+    :submit(submission) => {
+      words[0] == "submit"
+        and are_edits_of(submission.batch.edits, words, 3)
+        and submission.batch.name is some(name)
+        and name.value == words[2]
+    }
+    else => false
+  }
+}
+
+// If the line is a `write` or a `submit`, then it has a step, which does just what it says.
 spec fn keeps_edits(steps: [Step], line_number: Int, words: [Str]) -> Bool {
-  if words.size > 0 and words[0] == "write" {
+  if has_edits(words) {
     any step in steps {
-      step.line_number == line_number
-        and step.action is :order(:append(batch))
-        and batch.name is none
-        and are_edits_of(batch.edits, words)
+      step.line_number == line_number and is_action_of(step.action, words)
     }
   }
 }
@@ -93,13 +109,10 @@ fn without_comment(words: [Str]) -> [Str] {
 
 fn add_line(edit script: Script, line_number: Size, words: [Str]) {
   claim (old script.steps).is_prefix_of(script.steps)
-  claim if succeeds and words.size > 0 and words[0] == "write" {
+  claim if succeeds and has_edits(words) and not words.has("#") {
     script.steps.last() is some(step)
       and step.line_number == line_number
-      and step.action is :order(:append(batch))
-      and batch.name is none
-      and batch.edits.size == words.size - 2
-      and every at, given in batch.edits { given == words[2 + at] }
+      and is_action_of(step.action, words)
   }
 
   match words {
