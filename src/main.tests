@@ -478,6 +478,32 @@ test "a batch is printed with exactly the edits that its step gave" (won: Edits,
   )
 }
 
+test "a request keeps exactly its edits, and any others conflict with it" (
+  first: Edits,
+  second: Edits,
+) with scenarios {
+  landed = first.map(each_edit => each_edit.word()).join(" ")
+  other = second.map(each_edit => each_edit.word()).join(" ")
+  story =
+    "take-over ann\nsubmit ann r {landed}\nsubmit ann r {other}\nsubmit ann r {landed} # again"
+  answer = if other == landed { "already at" } else { "conflicts with" }
+  expect_report(story, """
+    Accepted history
+      log/0  ann's takeover
+      log/1  ann's batch r [{landed}]
+    Uncertain writes
+      none
+    Requests
+      r: at log/1
+        ann: acknowledged at log/1; ann: {answer} log/1; ann: already at log/1
+    At the end
+      batches: 1 acknowledged, 0 rejected
+      writers: ann (leader)
+      store: log/0 log/1
+
+    """)
+}
+
 test "a batch with many edits, and a long one, is printed whole" with scenarios {
   many = List.filled_by(1000, at => tricky_edits[at / 2 % tricky_edits.size]).join(" ")
   long = "{many} {many.replace(" ", "")}"

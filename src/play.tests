@@ -1,3 +1,4 @@
+import random
 import ./journal { Note }
 import ./report
 import ./store { unnamed }
@@ -226,5 +227,67 @@ test "any script that's accepted leaves no write pending" (moves: List<(Name, Ac
     expect record.cluster.writers.all((_, each_writer) => each_writer.pending is none)
     expect record.cluster.recover() == record.cluster.witness.history
     expect report.render(record).starts_with("Accepted history\n  log/0  a's takeover\n")
+  }
+}
+
+const mishaps: List<Text> = [
+  "take-over S",
+  "take-over S",
+  "follow S",
+  "crash S",
+  "wake S",
+  "wake S",
+  "release S",
+  "lose-request S",
+  "lose-reply S",
+  "delay-request S",
+  "pause-before S create",
+  "pause-after S create",
+  "write S x",
+]
+
+// Three servers race to write a few names, each with one of two lists of edits. The steps that a
+// server can't take are left out.
+fn race_to_submit(seed: u64) -> Journal {
+  var rng = random.new(seed), steps = "checkpoint-every {rng.between(1, 6)}"
+  for at in 0..80 {
+    step = if rng.below(3) > 0 {
+      mishaps[rng.below(mishaps.size)]
+    } else {
+      "submit S r{at / 20 + rng.below(2)} {if rng.below(3) > 0 { "x y" } else { "y x" }}"
+    }
+
+    longer = "{steps};{step.replace("S", "s{rng.below(3)}")}"
+    if reason_for(longer.replace(";", "\n")) is none { steps = longer }
+  }
+
+  played(steps)
+}
+
+test "however tries race, a name lands once, and each answer agrees with the history" (seed: u64) {
+  record = race_to_submit(seed)
+  history = record.cluster.recover()
+  for made in record.tries {
+    own = store.entry_by(made.writer, :batch(made.submission.batch))
+    holders = history.filter(entry => store.name_of(entry) == made.submission.name())
+    expect holders.size <= 1
+    expect match made.answer {
+      some(:acknowledged(slot)) => history[slot] == own
+      some(:already(slot)) => history[slot].content == own.content
+      some(:conflicts(slot)) => [history[slot]] == holders and history[slot].content != own.content
+      some(:rejected) => not history.has(own)
+      some(:not_leader) => true
+      none => not record.cluster.writers.has(made.writer)
+    }
+  }
+}
+
+test "such races give every answer" {
+  var text = ""
+  for seed in 0..40 { text.add(report.render(race_to_submit(u64(seed)))) }
+  for answer in [
+    "no answer", "not the leader", "already", "conflicts", "acknowledged", "rejected",
+  ] {
+    expect text.contains(": {answer}")
   }
 }
