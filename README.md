@@ -28,6 +28,28 @@ from a script, or from standard input for `-`. The last command above prints thi
 The exit code is 1 for a mistake in a script, 2 for a wrong option or a file that can't be read, and
 3 if output was lost, or 141 if that was to a closed pipe.
 
+## Requests
+A client that names its request can try it again at any server, and it lands only once.
+`tmp/main play stories/retry.txt` prints this section, after the uncertain writes:
+
+    Requests
+      r1: at log/1
+        ann: no answer; ann#2: not the leader; bob: already at log/1
+
+| Answer to a try | When |
+|-|-|
+| `not the leader` | The server doesn't believe that it leads |
+| `already at log/N` | It has replayed a batch with this name and exactly these edits |
+| `conflicts with log/N` | That batch has other edits |
+| `acknowledged at log/N`, `rejected` | It wrote a batch with the name, which won or lost its slot |
+| `no answer` | It crashed before it knew, or no answer reached a simulated client |
+
+With `simulate --clients N`, for up to 100, leaders write only what clients submit. Each client has
+one request at a time, and moves among the servers until it hears that the request has landed. Its
+messages are lost and late like any others. When the ticks are up, the faults stop, and the run goes
+on until every client has heard. "Requests" then leaves out those whose only try was acknowledged,
+and the report's last line counts them all, as in `requests: 41, longest wait 312 ticks`.
+
 ## How it works
 The rules are in src/writer.stet.
 - **Order.** Each entry is an object, `log/0`, `log/1` and so on. The first to create one wins it.
@@ -40,6 +62,9 @@ The rules are in src/writer.stet.
 - **Cleared names.** A writer that slept through a clearing can create its name again. So after
   creating or reading an entry, a writer lists the store before it acknowledges or replays it. If a
   checkpoint covers the slot, it believes that checkpoint and not the entry.
+- **Request names.** A batch carries its request's name, also into checkpoints. A leader's batch can
+  land only right after the entries that it has replayed, so it looks for the name among those. Only
+  a batch in the history uses up a name, and it does so for good.
 - **Spare copies.** When a cleared name is created again by the very entry that the history holds in
   that slot, the report says "a spare copy arrived after clearing", once for each time. Of any other
   entry it says "recreated a cleared name".
@@ -53,13 +78,18 @@ The rules are in src/writer.stet.
 - **A checkpoint holds the whole history.** Clearing saves objects and not bytes, and the bytes
   written grow with the square of the history. Simulating a million ticks (56,000 entries) takes
   about a second, and five million (280,000 entries) take 40 to 50.
+- **Every server indexes every request's name,** each time that it starts. A million ticks with 100
+  clients take about 10 seconds and 600 MB, and print 90 MB. Three million take about 3 minutes.
+- **A failover loses the queue.** A leader serves tries in the order that they arrive, and its
+  successor starts afresh. So at the default faults, the unluckiest of 100 clients can wait ten
+  times as long as is usual.
 - **Very rare checkpoints can stall failover.** A standby has to read each entry since the last one,
   and may crash before it catches up. With `--checkpoint-every 3000`, a million ticks give under
   2,000 entries.
 
 ## Scripts
 A script has a step on each line. A server starts when it's first named. After each step, that
-server runs until it's idle or paused. stories/ has three scripts.
+server runs until it's idle or paused. stories/ has four scripts.
 
 A comment starts only at a `#` that is the first non-blank character of its line, or that is a whole
 word by itself. Any other `#` is an ordinary character, also at the start of a word. So
@@ -70,6 +100,7 @@ word by itself. Any other `#` is an ordinary character, also at the start of a w
 | `checkpoint-every N` | Sets the entries between checkpoints, before the first step. It's 8 otherwise |
 | `take-over S` | S replays the log, and races for the next slot |
 | `write S EDIT...` | S, which believes that it leads, writes a batch |
+| `submit S NAME EDIT...` | S gets one try of a request. NAME is spelled like a server's name |
 | `follow S` | S, a standby, replays what's new |
 | `lose-request S`, `lose-reply S` | S's next create never arrives, or is never answered |
 | `delay-request S`, `release S` | S's next create stays in the network until it's released |
@@ -83,8 +114,11 @@ writers, however their messages are lost, copied, delayed or reordered, and when
 time out or crash:
 - An acknowledged write is in the history, in its slot, for good. A rejected one has lost its slot
   to another entry. So recreating a cleared name never gets a batch acknowledged.
-- Every batch in the history is one that its author was told to write, with exactly those edits,
-  and one order gives at most one batch. Every takeover is by a writer that was told to take over.
+- Every batch in the history is one that its author was told to write, with exactly that name
+  and those edits, and one order gives at most one batch. Every takeover is by a writer that was
+  told to take over.
+- No two batches in the history have the same name. An idle leader writes any batch whose name it
+  hasn't replayed.
 - No write gets two verdicts, and none gets one unless it was ordered.
 - What any writer has replayed is a beginning of the history, so it's never a recreated batch.
 - Whatever has been cleared or recreated, a new server that replays the store while nobody writes
@@ -101,8 +135,11 @@ time out or crash:
 They're claims on `Cluster`, `Witness` and `Writer`, in terms that src/safety.stet defines.
 
 These are claims on `parse` and `Journal`:
-- If a script is read without a mistake, each `write` line becomes a step with exactly that line's
-  edits, in their order, with repeats, however many there are.
+- If a script is read without a mistake, each `write` or `submit` line becomes a step with exactly
+  that line's edits, in their order, with repeats, however many there are. A `submit` keeps its
+  request's name too.
+- A try that's answered `acknowledged` or `already` is in the history at that slot, with its name
+  and exactly its edits. If it's told of a conflict, that slot has its name, with other edits.
 - A write that's noted as having recreated a cleared name has lost its slot to another entry, and is
   never noted as acknowledged. One that's noted as having a spare copy is in the history, and is
   never noted as rejected.
@@ -112,8 +149,8 @@ These are claims on `parse` and `Journal`:
 - They need each life of a server to have an id that was never used before. `Cluster` counts those
   out, and a real server's random id only makes a repeat very unlikely.
 - Those on the writers begin at the orders that `Cluster` is given, and end at its history and its
-  verdicts. No claim is about passing a script's steps on as orders, or turning the history and
-  the notes into text.
+  verdicts. No claim is about passing a script's steps on as orders or tries, or turning the
+  history, the notes and the answers into text.
 - A writer doesn't read a reply that it has given up on, so a takeover in one doesn't stop it. What
   it sent before it stood down can still arrive, and the other rules cover that.
 - They don't say that anything gets written.
@@ -123,6 +160,10 @@ These are claims on `parse` and `Journal`:
   writer that has stood down does stop, and that every write gets its verdict once the faults end.
 - That an order to take over gives at most one takeover, and that the latest leader never stands
   down. A model checks these, and most of the rules above, on random runs of four writers.
+- That every request of a simulated client lands, in that client's order, that its client hears so,
+  and that a busy leader starves nobody. The same goes for the clients' timers and their waits.
+- That a script's try gets an answer unless its writer crashes, and that one that's answered
+  `rejected` didn't land.
 - The rest of reading a script: the other steps, which server a step names, and what is refused.
 - Playing scripts, with their pauses, and with what a crash and the end of a script do to delayed
   requests.
@@ -130,6 +171,6 @@ These are claims on `parse` and `Journal`:
 - Finding the uncertain writes and their causes, that no note is left out, and printing the report.
   Batches of random edits are followed from a script to each place in the report that shows them.
 
-It's checked at run time that `play` and `simulate` name only writers and packets that exist, that
-a note never joins the story of another write, and that the network is empty when the report is
-made.
+It's checked at run time that `play` and `simulate` name only writers, packets and tries that
+exist, that a note never joins the story of another write, that a script's try never meets a busy
+leader, and that nothing is on its way to or from the store when the report is made.

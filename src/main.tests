@@ -3,6 +3,7 @@ import server/scenarios { CommandResult, run_command, start_command }
 
 const lost_replies: [u8] = embed "../stories/lost-replies.txt"
 const long_pause: [u8] = embed "../stories/long-pause.txt"
+const retry: [u8] = embed "../stories/retry.txt"
 const won_after_all: [u8] = embed "../stories/won-after-all.txt"
 
 fn with_tool(scene: fn()) { scenarios.run(main, autostart: false, scene) }
@@ -202,6 +203,15 @@ test "the report prints a batch's edits in their order" with scenarios {
       store: log/0 log/1
 
     """)
+}
+
+test "the story of a retry has the answers that the README shows" with scenarios {
+  with_tool(() => {
+    scenarios.write_file("story", retry)
+    expect run_command("play story").stdout.contains(
+      "  r1: at log/1\n    ann: no answer; ann#2: not the leader; bob: already at log/1\n"
+    )
+  })
 }
 
 test "a request whose writer crashed lands once, though it's tried again after a failover"
