@@ -19,14 +19,13 @@ pub fn render(record: Journal) -> Text {
 
   var lines = List<Text>()
   for slot, entry in history { lines.push("log/{slot}  {describe(entry, record.names)}") }
-  section("Accepted history", lines)
+  var text = section("Accepted history", lines)
     + section("Uncertain writes", uncertain.flat_map(story => tell(story, history, record.names)))
-    + (if has_requests {
-      section("Requests", tell_requests(requests, record, history))
-    } else {
-      ""
-    })
-    + section("At the end", summary(record, history, requests.size))
+  if has_requests {
+    text.add(section("Requests", tell_requests(requests, record, history)))
+  }
+
+  text + section("At the end", summary(record, history, requests.size))
 }
 
 fn section(title: Str, lines: [Text]) -> Text {

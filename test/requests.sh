@@ -10,7 +10,10 @@ time_play() {
 }
 
 # 50,000 submits take at most twice as long as 50,000 writes. The best of five evens out the noise.
-awk 'BEGIN { print "take-over ann"; for (i = 1; i <= 50000; i++) print "write ann edit-" i }' > writes
+awk 'BEGIN {
+  print "take-over ann"
+  for (i = 1; i <= 50000; i++) print "write ann edit-" i
+}' > writes
 awk '/^write/ { $1 = "submit"; $2 = "ann r" NR - 1 } { print }' writes > submits
 for _ in 1 2 3 4 5; do
   time_play writes >> write-times
