@@ -88,6 +88,7 @@ pub fn parse(text: Str) -> Script {
 
   var script = Script {}
   for index, line in text.lines() {
+    // A later line never changes the step of an earlier one.
     invariant every done, earlier in text.lines()[..index] {
       keeps_edits(script.steps, done + 1, earlier.words().list())
     }

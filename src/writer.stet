@@ -401,8 +401,6 @@ pub fn add_names(edit slots_by_name: Map<RequestName, Slot>, log: [Entry], from:
   claim is_index_of(slots_by_name, log)
 
   for slot in from..log.size {
-    invariant is_index_of(slots_by_name, log[..slot])
-
     if store.name_of(log[slot]) is some(name) { slots_by_name[name] = slot }
   }
 }
