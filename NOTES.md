@@ -1,9 +1,10 @@
 # Notes
 
 ## Open questions
-- When the network copies a try, a server can answer it twice, as `not the leader` and later as
-  `acknowledged`. Should the client act on the second answer? For now it doesn't: a try gets one
-  answer, the first to arrive, so the report always shows the answer that ended a wait.
+- `clear S N` may name entries that no checkpoint covers yet, and deleting those would lose them
+  (rule 6). Should it add a checkpoint, stop at the newest one, or be refused? For now S first
+  publishes a checkpoint of all that it has replayed, since only that deletes every entry before
+  `log/N` and keeps the rule. It costs one more object, as `clear` deletes no older checkpoint.
 
 ## Rules that must always hold
 1. An acknowledged batch is never lost, changed or moved, whatever is cleared.
@@ -26,6 +27,8 @@
 12. A try that's answered `acknowledged` or `already` is in the history at that slot, with exactly
     its edits.
 13. Every request of a simulated client ends up in the history, in that client's order.
+14. `clear S N` deletes only entries, and never `log/N` or a later one. It writes no batch and no
+    takeover.
 
 ## Other rules
 - A takeover is "newer" by slot, and not by time: it's a rival's, in the slot of the writer's latest
@@ -39,7 +42,13 @@
 - A writer that has stopped never writes again. Its server has to restart, as a new writer.
 - A checkpoint whose reply is lost is looked for in a listing, and isn't read. Two checkpoints with
   one name are the same, so it doesn't matter whose won.
-- A leader clears at most 8 names after each batch or takeover, so some may be left when a run ends.
+- A leader clears at most 8 names after each batch or takeover, so some may be left when a run ends,
+  unless a script's `clear` deletes them.
+- `clear S N` publishes a checkpoint only if its listing has none that covers every slot before N.
+  It then lists again before it deletes. That checkpoint is like any other: faults and pauses strike
+  its create, the next one is due an interval after it, and later batches clear what it covers.
+- `clear` reads no object. So a leader that has been replaced clears like any other, and doesn't
+  find out, even if it lists a checkpoint that's past its own log.
 - A write is uncertain if its create got no reply in time, it recreated a cleared name, a spare copy
   of it arrived after clearing, a checkpoint had to decide it, or its writer crashed first. One that
   simply lost a race isn't.
@@ -58,6 +67,8 @@
   no answer for 45 to 50 ticks. If a refusal ends a round of all the servers, it rests for 10 ticks.
 - A simulated server takes tries in the order that they arrive. They wait while it's paused or is a
   busy leader, and a crash drops them.
+- A client heeds only the first answer to a try, though a try that the network copies can get two.
+  So the report always shows the answer that ended a wait.
 - A try is shown with the life of the server that answered it, such as `ann#2`. With no answer, it's
   shown with the life that was running when it was made.
 - A run with clients ends as soon as the last of them hears that its request landed. A try whose
