@@ -178,7 +178,7 @@ pub spec fn fits_task(node: Writer) -> Bool {
   is_settled = node.pending is none and node.unconfirmed.size == 0
   match node.task {
     :idle => is_settled and node.role is not :candidate | :deposed
-    :publishing | :clearing(_) => is_settled and node.role is :leader
+    :publishing | :surveying(_) | :covering(_) | :clearing(_) => is_settled and node.role is :leader
     :creating(write) => node.pending == write
       and write.slot == node.log.size + node.unconfirmed.size
       and not has_stood_down(node)
@@ -212,9 +212,9 @@ pub spec fn asks(node: Writer, request: Request) -> Bool {
       slot == write.slot and entry == write.entry
     }
     (:reading, :read(:entry(slot))) => slot == next
-    (:checking, :list) => true
+    (:checking | :surveying(_), :list) => true
     (:loading(wanted), :read(:checkpoint(size))) => size == wanted
-    (:publishing, :create(:checkpoint(size), :checkpoint(entries))) => {
+    (:publishing | :covering(_), :create(:checkpoint(size), :checkpoint(entries))) => {
       size == node.log.size and entries.value == node.log
     }
     (:clearing(wanted), :delete(name)) => name == wanted
@@ -225,10 +225,10 @@ pub spec fn asks(node: Writer, request: Request) -> Bool {
 // The reply is of a kind that the writer's current request can get.
 pub spec fn answers(node: Writer, reply: Reply) -> Bool {
   match (node.task, reply) {
-    (:creating(_) | :publishing, :created | :exists) => true
+    (:creating(_) | :publishing | :covering(_), :created | :exists) => true
     (:reading, :found(:entry(_))) | (:reading | :loading(_), :missing) => true
     (:loading(_), :found(:checkpoint(entries))) => entries.value.size > node.log.size
-    (:checking, :names(_)) | (:clearing(_), :deleted) => true
+    (:checking | :surveying(_), :names(_)) | (:clearing(_), :deleted) => true
     else => false
   }
 }
@@ -252,7 +252,8 @@ pub spec fn may_believe(node: Writer, reply: Reply, history: [Entry], covered: I
     (:checking, :names(names)) => may_believe_listing(node, names, history, covered)
     (:loading(size), :found(:checkpoint(entries))) => is_checkpoint_of(entries.value, size, history)
     (:creating(_), :exists) | (:reading, :missing) | (:loading(_), :missing) => true
-    (:publishing, :created | :exists) | (:clearing(_), :deleted) => true
+    (:surveying(_), :names(names)) => has_no_checkpoint_past(names, covered)
+    (:publishing | :covering(_), :created | :exists) | (:clearing(_), :deleted) => true
     else => false
   }
 }

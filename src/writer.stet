@@ -41,10 +41,12 @@ pub type Answer = not_leader | already(Slot) | conflicts(Slot) | acknowledged(Sl
 pub type Task =
   | idle
   | creating(Write)
-  | reading        // the next slot
-  | checking       // the list of names, for a checkpoint that covers what's unconfirmed
-  | loading(Size)  // that checkpoint
-  | publishing     // a checkpoint of its own
+  | reading          // the next slot
+  | checking         // the list of names, for a checkpoint that covers what's unconfirmed
+  | loading(Size)    // that checkpoint
+  | publishing       // a checkpoint of its own
+  | surveying(Slot)  // the list of names, on an order to clear the entries before this slot
+  | covering(Slot)   // a checkpoint of its own, since none covers all of those entries
   | clearing(Name)
 
 pub type Writer {
@@ -106,9 +108,9 @@ pub fn Writer.request(self) -> Request? {
     :idle => none
     :creating(write) => :create(:entry(write.slot), :entry(write.entry))
     :reading => :read(:entry(@next_slot()))
-    :checking => :list
+    :checking | :surveying(_) => :list
     :loading(size) => :read(:checkpoint(size))
-    :publishing => :create(:checkpoint(@log.size), :checkpoint(Frozen.of(@log)))
+    :publishing | :covering(_) => :create(:checkpoint(@log.size), :checkpoint(Frozen.of(@log)))
     :clearing(name) => :delete(name)
   }
 }
@@ -136,9 +138,10 @@ pub type Order =
   | follow                 // replay what's new in the log
   | take_over              // replay it, and then race for the next slot
   | append(Frozen<Batch>)  // write a batch of edits
+  | clear(Slot)            // delete every entry before this slot
 
 // Returns false, and does nothing, if the writer is busy or doesn't have the role for this order,
-// or if it has replayed a batch with the same name.
+// if it has replayed a batch with the same name, or if it hasn't replayed all that it would clear.
 pub fn Writer.obey(edit self, order: Order) -> Bool {
   // An idle leader takes any batch whose name is free, and proposes exactly that. Nobody else takes
   // one.
@@ -154,7 +157,9 @@ pub fn Writer.obey(edit self, order: Order) -> Bool {
     if is_sound(old self, history, covered) { is_sound(self, history, covered) }
   }
 
-  if not @is_idle_as(if order is :append(_) { :leader } else { :standby }) { return false }
+  role: Role = if order is :append(_) | :clear(_) { :leader } else { :standby }
+  if not @is_idle_as(role) { return false }
+  if order is :clear(end) and end > @log.size { return false }
   if order is :append(batch) and @answer_without_writing(batch) is not none { return false }
   match order {
     :follow => @begin(:reading)
@@ -163,6 +168,7 @@ pub fn Writer.obey(edit self, order: Order) -> Bool {
       @begin(:checking)  // A standby may be far behind, so it looks for a checkpoint first.
     }
     :append(batch) => @propose(:batch(batch))
+    :clear(end) => @begin(:surveying(end))
   }
 
   true
@@ -188,7 +194,8 @@ pub fn Writer.time_out(edit self) {
     :idle => {}
     :creating(_) => @begin(:reading)
     :publishing => @begin(:checking)
-    :reading | :checking | :loading(_) | :clearing(_) => @begin(@task)
+    :covering(end) => @begin(:surveying(end))
+    :reading | :checking | :loading(_) | :surveying(_) | :clearing(_) => @begin(@task)
   }
 }
 
@@ -241,6 +248,8 @@ pub fn Writer.receive(edit self, ticket: Size, reply: Reply) -> Verdict? {
     (:loading(_), :missing) => @begin(:checking)  // A newer one has replaced it.
     // Two checkpoints of one size are the same, so it doesn't matter who won.
     (:publishing, :created | :exists) => @begin(:checking)
+    (:surveying(end), :names(names)) => @clear_before(end, names)
+    (:covering(end), :created | :exists) => @begin(:surveying(end))
     (:clearing(_), :deleted) => @clear_next()
     else => never
   }
@@ -324,6 +333,16 @@ fn Writer.tidy(edit self, names: [Name], checkpoint: Size) {
   } else {
     @garbage = names.filter(name => is_covered(name, checkpoint))
     @garbage.truncate(clears_per_batch)
+    @clear_next()
+  }
+}
+
+// An order to clear waits for a listed checkpoint too, or it could delete an entry's only copy.
+fn Writer.clear_before(edit self, end: Slot, names: [Name]) {
+  if newest_checkpoint(names) < end {
+    @begin(:covering(end))
+  } else {
+    @garbage = entries_before(end, names)
     @clear_next()
   }
 }
@@ -420,6 +439,12 @@ fn newest_checkpoint(names: [Name]) -> Size {
   }
 
   newest
+}
+
+// The lowest slot comes last, since garbage is cleared from its end.
+fn entries_before(end: Slot, names: [Name]) -> List<Name> {
+  slots = names.filter_map(name => if name is :entry(slot) and slot < end { slot } else { none })
+  slots.sorted().reversed().map(slot => Name.entry(slot))
 }
 
 fn is_covered(name: Name, checkpoint: Size) -> Bool {

@@ -243,6 +243,72 @@ test "nothing is cleared while the checkpoint is lost on its way" {
   expect ann.task == :publishing and shared.objects.size == 4
 }
 
+// Returns a leader with this many entries, which publishes a checkpoint after every 20.
+fn leader_with_entries(count: Size, edit shared: Store) -> Writer {
+  var writer = Writer.new(0, 20)
+  _ = writer.carry_out(:take_over, edit shared)
+  for _ in 1..count { writer.append_each(["a"], edit shared) }
+  writer
+}
+
+// Runs the writer until it's idle, and returns the requests that it made.
+fn Writer.requests_to_finish(edit self, edit shared: Store) -> List<Request> {
+  var requests = List<Request>()
+  while @request() is some(request) {
+    requests.push(request)
+    expect @exchange(edit shared) is none
+  }
+
+  requests
+}
+
+fn deletes(from: Slot, end: Slot) -> List<Request> {
+  List.filled_by(end - from, at => Request.delete(:entry(from + at)))
+}
+
+test "an order to clear lists once, and deletes the entries before its slot, lowest first" {
+  var shared = Store.new()
+  var ann = leader_with_entries(20, edit shared)
+  end = each(0..=20)
+  expect ann.obey(:clear(end))
+  expect ann.requests_to_finish(edit shared) == [Request.list] + deletes(min(end, 8), end)
+}
+
+test "an order to clear past the newest checkpoint publishes one first, and keeps the old one" {
+  var shared = Store.new()
+  var ann = leader_with_entries(23, edit shared)
+  end = each(21..=23)
+  publish = Request.create(:checkpoint(23), :checkpoint(Frozen.of(ann.log)))
+  expect ann.obey(:clear(end))
+  expect ann.requests_to_finish(edit shared) == [Request.list, publish, :list] + deletes(20, end)
+  expect shared.objects.has(:checkpoint(20))
+}
+
+test "an order to clear deletes nothing while its checkpoint is lost on its way" {
+  var shared = Store.new()
+  var ann = leader_with_entries(3, edit shared)
+  expect ann.obey(:clear(2))
+  for _ in 0..3 {
+    _ = ann.exchange(edit shared)
+    expect ann.request() is some(:create(:checkpoint(3), _))
+    ann.time_out()
+  }
+
+  _ = ann.exchange(edit shared)
+  ann.lose_reply(edit shared)
+  expect ann.requests_to_finish(edit shared) == [Request.list] + deletes(0, 2)
+}
+
+test "only an idle leader takes an order to clear, and only of what it has replayed" {
+  var shared = Store.new(), standby = Writer.new(1, interval)
+  var ann = leader_with_entries(3, edit shared)
+  _ = standby.carry_out(:follow, edit shared)
+  expect not standby.obey(:clear(0))
+  expect not ann.obey(:clear(4))
+  expect ann.obey(:clear(3))
+  expect not ann.obey(each(:clear(3), :append(unnamed(["logo"]))))
+}
+
 test "a batch under a cleared name is rejected, whether or not its reply is lost" {
   var shared = Store.new()
   var ann = new_leader(0, edit shared), bob = succeed_and_clear(edit shared)
