@@ -101,6 +101,7 @@ word by itself. Any other `#` is an ordinary character, also at the start of a w
 | `take-over S` | S replays the log, and races for the next slot |
 | `write S EDIT...` | S, which believes that it leads, writes a batch |
 | `submit S NAME EDIT...` | S gets one try of a request. NAME is spelled like a server's name |
+| `clear S N` | S, which believes that it leads, deletes every entry before `log/N`, lowest first. N is from 0 up to the number of entries that S has replayed. If no checkpoint covers them all, S publishes one first |
 | `follow S` | S, a standby, replays what's new |
 | `lose-request S`, `lose-reply S` | S's next create never arrives, or is never answered |
 | `delay-request S`, `release S` | S's next create stays in the network until it's released |

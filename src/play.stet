@@ -4,6 +4,7 @@ import ./cluster { PacketId }
 import ./journal { Journal }
 import ./script { Action, Breakpoint, Fault, Script, operation_of }
 import ./store { Request, WriterId }
+import ./writer { Order }
 
 // A step that the server can't take, given what has happened so far.
 pub data Refusal { line_number: Size, server: Text, reason: Reason }
@@ -14,6 +15,7 @@ pub table Reason     | message: Str {
   stopped            | "has stopped, and can only crash and start again"
   not_leader         | "isn't a leader"
   leader             | "is a leader"
+  not_replayed       | "hasn't replayed that many entries"
   nothing_to_release | "has no delayed request"
 }
 
@@ -53,7 +55,7 @@ fn Server.act(edit self, action: Action, edit record: Journal) {
   match action {
     :order(order) => {
       if @is_paused { fail Reason.paused }
-      if not record.order(@id, order) { fail @reason_to_refuse(record) }
+      if not record.order(@id, order) { fail @reason_to_refuse(order, record) }
       @pick_up_request(record)
     }
     :submit(submission) => {
@@ -83,10 +85,10 @@ fn Server.act(edit self, action: Action, edit record: Journal) {
   }
 }
 
-fn Server.reason_to_refuse(self, record: Journal) -> Reason {
+fn Server.reason_to_refuse(self, order: Order, record: Journal) -> Reason {
   match record.cluster.writers[@id].role {
     :standby | :candidate => :not_leader
-    :leader => :leader
+    :leader => if order is :clear(_) { :not_replayed } else { :leader }
     :deposed | :stopped => :stopped
   }
 }

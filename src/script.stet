@@ -1,5 +1,5 @@
 // Reads a script, which says line by line what each server is asked to do and what goes wrong.
-import ./store { Request, Submission, unnamed }
+import ./store { Request, Slot, Submission, unnamed }
 import ./writer { Interval, Order, default_interval }
 
 pub type Operation = create | read | list | delete
@@ -40,6 +40,7 @@ pub table Problem | message: Str {
   bad_name        | "a server's name can have only letters, digits, - and _"
   bad_request     | "a request's name can have only letters, digits, - and _"
   bad_edit        | "an edit can't have a control character"
+  bad_slot        | "clear needs a whole number, from 0 up to the number of entries replayed"
   bad_operation   | "expected create, read, list or delete"
 }
 
@@ -141,6 +142,7 @@ fn parse_action(verb: Str, rest: [Str]) -> Action {
     ("write", [_, ..]) => :order(:append(unnamed(rest.map(parse_edit))))
     ("submit", [name, _, ..]) =>
       :submit(Submission(parse_request_name(name), rest[1..].map(parse_edit)))
+    ("clear", [number]) => :order(:clear(parse_slot(number)))
     ("lose-request", []) => :fault(:lose_request)
     ("lose-reply", []) => :fault(:lose_reply)
     ("delay-request", []) => :fault(:delay_request)
@@ -162,6 +164,11 @@ fn parse_request_name(word: Str) -> Text {
 fn parse_edit(word: Str) -> Text {
   if word.chars.any(char => char.is_unsafe_to_print()) { fail Problem.bad_edit }
   word
+}
+
+fn parse_slot(word: Str) -> Slot {
+  number = word.to_int() else fail Problem.bad_slot
+  Slot.of(number) else fail Problem.bad_slot
 }
 
 fn parse_operation(word: Str) -> Operation {

@@ -5,6 +5,8 @@ test action_in {
   "follow ann"                    => :order(:follow)
   "write ann logo  menü"          => :order(:append(unnamed(["logo", "menü"])))
   "submit ann R-1_b #f00 a a # b" => :submit(Submission("R-1_b", ["#f00", "a", "a"]))
+  "clear ann 0"                   => :order(:clear(0))
+  "clear ann 12 # at night"       => :order(:clear(12))
   "lose-request ann"              => :fault(:lose_request)
   "lose-reply ann"                => :fault(:lose_reply)
   "delay-request ann"             => :fault(:delay_request)
@@ -44,6 +46,13 @@ test problem_in {
   "submit ann #r1 logo"                   => :bad_request
   "submit ann menü logo"                  => :bad_request
   "submit ann! r1 logo"                   => :bad_name
+  "clear ann"                             => :unknown_step
+  "clear ann 1 2"                         => :unknown_step
+  "clear ann -1"                          => :bad_slot
+  "clear ann 1.5"                         => :bad_slot
+  "clear ann log/1"                       => :bad_slot
+  "clear ann 9223372036854775807"         => :bad_slot
+  "clear ann 99999999999999999999"        => :bad_slot
   "wake ann!"                             => :bad_name
   "pause-after ann lunch"                 => :bad_operation
   "checkpoint-every 0"                    => :bad_interval
@@ -57,6 +66,7 @@ const steps_without_edits: List<Text> = [
   "checkpoint-every 12",
   "take-over ann",
   "pause-after a list",
+  "clear ann 12",
 ]
 
 test "a # in any word of a step isn't a comment, unless it begins the line" {
