@@ -13,6 +13,9 @@ type Model {
   deposed: Map<WriterId, Role> = Map(),
   // Each batch that a writer has been told to write, in order.
   ordered: Map<WriterId, List<Frozen<Batch>>> = Map(),
+  // The slot of each writer's latest order, if that was to clear.
+  clearing: Map<WriterId, Slot> = Map(),
+  cleared_on_demand: Size = 0,
   recreated: Size = 0,
   refused_names: Size = 0,
 }
@@ -57,6 +60,15 @@ fn Model.watch_request(edit self, cluster: Cluster, id: WriterId) {
   request = cluster.writers.get(id)?.request()
   if request is some(:create(:entry(slot), _)) { @tried[id] = slot }
   if @deposed.has(id) { expect request is not some(:create(_, _) | :delete(_)) }
+  if @clearing.get(id) is some(end) {
+    match request {
+      some(:delete(:entry(slot))) => {
+        expect slot < end
+        @cleared_on_demand += 1
+      }
+      else => expect request is none | some(:list | :create(:checkpoint(_), _))
+    }
+  }
 }
 
 fn batch_by(id: WriterId, entry: Entry) -> Frozen<Batch>? {
@@ -110,6 +122,13 @@ fn Model.check(self, cluster: Cluster) {
 // Takes one step at random. Only `awake` writers act, but now and then anyone's packet arrives.
 fn take_any_step(edit cluster: Cluster, edit model: Model, edit rng: Rng, awake: [WriterId]) {
   id = rng.choice(awake) else panic("nobody is awake")
+  if rng.below(12) == 0 {
+    // Only the last few entries are still in the store. A slot past them has to be refused.
+    replayed = cluster.writers[id].log.size
+    end = rng.between(max(replayed - 2, 0), replayed + 1)
+    _ = cluster.order_watched(id, :clear(end), edit model)
+  }
+
   roll = rng.below(100)
   if roll < 25 {
     // Batches repeat their edits, so nothing can depend on telling them apart by those. Some have
@@ -148,6 +167,13 @@ fn Cluster.order_watched(edit self, id: WriterId, order: Order, edit model: Mode
 
     expect is_obeyed == not is_used
     if is_used { model.refused_names += 1 }
+  }
+
+  if order is :clear(end) {
+    expect is_obeyed == (was_ready and end <= @writers[id].log.size)
+    if is_obeyed { model.clearing[id] = end }
+  } else if is_obeyed {
+    model.clearing.swap_remove(id)
   }
 
   if is_obeyed and order is :append(batch) { model.ordered.get_or_insert(id, []).push(batch) }
@@ -206,9 +232,9 @@ test "the rules hold in any order, and a new leader can always write afterward" 
   _ = run_at_random(seed, interval, 12)
 }
 
-test "a long random run does recreate and repeat names, and depose leaders and candidates" {
+test "a long random run does clear, recreate and repeat names, and depose leaders and candidates" {
   model = run_at_random(1, 2, 200)
-  expect model.recreated >= 3 and model.refused_names >= 3
+  expect model.recreated >= 3 and model.refused_names >= 3 and model.cleared_on_demand >= 3
   for role in [Role.leader, :candidate] { expect model.deposed.values().count(r => r == role) >= 3 }
 }
 

@@ -177,6 +177,68 @@ test "whoever is still paused at the end is woken" {
     == [:read_rival, :rejected]
 }
 
+fn store_after(steps: Str) -> Text {
+  (_, names) = report.render(played(steps)).cut_text("store: ")
+  (names else panic("the report doesn't show the store")).trim()
+}
+
+const three_entries = "checkpoint-every 4; take-over a; write a x; write a y"
+
+test "pauses strike each request of a clear, and it goes on when its server wakes" {
+  for (pause, left) in [
+    ("pause-before a list", "log/0 log/1 log/2"),
+    ("pause-before a create", "log/0 log/1 log/2"),
+    ("pause-after a create", "checkpoint/3 log/0 log/1 log/2"),
+    ("pause-before a delete", "checkpoint/3 log/0 log/1 log/2"),
+    ("pause-after a delete", "checkpoint/3 log/1 log/2"),
+  ] {
+    paused = "{three_entries}; {pause}; clear a 2"
+    expect store_after("{paused}; crash a") == left
+    expect store_after("{paused}; wake a; crash a") == "checkpoint/3 log/2"
+    expect store_after(paused) == "checkpoint/3 log/2"
+  }
+}
+
+test "a fault strikes the checkpoint of a clear, which still finishes" {
+  steps = "{three_entries}; {each("lose-request", "lose-reply", "delay-request")} a; clear a 3"
+  expect store_after("{steps}; crash a") == "checkpoint/3"
+  expect played("{steps}; write a z").stories[(3, 0)].notes == [:acknowledged]
+}
+
+test "later batches go by the checkpoint of a clear, as by any other" {
+  cleared = "{three_entries}; clear a 1"
+  expect store_after("{cleared}; clear a 2") == "checkpoint/3 log/2"
+  expect store_after("{cleared}; write a z") == "checkpoint/3 log/3"
+  expect store_after("{cleared}; write a z; clear a 4") == "checkpoint/3 checkpoint/4"
+  expect store_after("{cleared}{"; write a z".repeat(4)}") == "checkpoint/7"
+}
+
+test "a replaced leader clears like any other, and doesn't find out" {
+  replaced = "checkpoint-every 12; take-over a{"; write a x".repeat(10)}"
+  for (steps, left) in [
+    ("pause-after b create; take-over b; crash b; clear a 11", "checkpoint/11 log/11"),
+    ("take-over b; clear a 10", "checkpoint/12 log/10 log/11"),
+  ] {
+    expect store_after("{replaced}; {steps}") == left
+    expect report.render(played("{replaced}; {steps}")).contains("a (replaced, and unaware)")
+    expect answers_in("{replaced}; {steps}; submit a r y") == [:rejected]
+  }
+}
+
+test "a clear that sleeps through a failover deletes none of its successor's entries" {
+  pause = "{each("pause-before", "pause-after")} a {each("list", "create", "delete")}"
+  steps = "{three_entries}; {pause}; clear a 3; take-over b; write b z; wake a"
+  expect store_after(steps).ends_with(" log/4")
+  expect played(steps).cluster.recover().size == 5
+}
+
+test "a clear goes by slot, and not by when an entry was created" {
+  // The spare copy of log/1 arrives after log/3 has been written.
+  steps = "checkpoint-every 3; take-over a; delay-request a; write a x; write a y; write a z"
+  expect store_after("{steps}; release a; pause-after a delete; clear a 4; crash a")
+    == "checkpoint/3 checkpoint/4 log/3"
+}
+
 fn answers_in(steps: Str) -> List<writer.Answer?> { played(steps).tries.map(made => made.answer) }
 
 test "a try that's paused gets its answer later, unless its server crashes before it knows" {
