@@ -205,6 +205,20 @@ pub spec fn is_sound(node: Writer, history: [Entry], covered: Int) -> Bool {
     and every name in node.garbage { is_obsolete(name, covered) }
 }
 
+pub spec fn is_entry_before(name: Name, end: Slot) -> Bool { name is :entry(slot) and slot < end }
+
+// The writer is carrying out an order to clear the entries before `end`, or has finished it.
+pub spec fn is_clearing_before(node: Writer, end: Slot) -> Bool {
+  match node.task {
+    :idle => true
+    :surveying(ordered) | :covering(ordered) => ordered == end
+    :clearing(name) => {
+      is_entry_before(name, end) and every later in node.garbage { is_entry_before(later, end) }
+    }
+    else => false
+  }
+}
+
 pub spec fn asks(node: Writer, request: Request) -> Bool {
   next = node.log.size + node.unconfirmed.size
   match (node.task, request) {

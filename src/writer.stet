@@ -8,8 +8,9 @@
 must only panic explicitly
 
 import ./safety {
-  asks, fits_role, has_heeded, has_stood_down, is_fenced, is_harmless, is_index_of, is_name_free,
-  is_overtaken, is_sound, is_true, may_believe, shows_newer_takeover,
+  asks, fits_role, has_heeded, has_stood_down, is_clearing_before, is_entry_before, is_fenced,
+  is_harmless, is_index_of, is_name_free, is_overtaken, is_sound, is_true, may_believe,
+  shows_newer_takeover,
 }
 import ./store { Batch, Content, Entry, Name, Reply, Request, RequestName, Slot, WriterId }
 
@@ -83,6 +84,12 @@ pub type Writer {
   }
   // Only a reply can make it stand down.
   claim every pub method except [receive] { has_stood_down(self) == has_stood_down(old self) }
+  // It keeps to an order to clear until it takes another order.
+  claim every pub method except [obey] {
+    every end: Slot {
+      if is_clearing_before(old self, end) { is_clearing_before(self, end) }
+    }
+  }
   // `tried` is the slot of its latest write.
   claim every pub method {
     if fits_role(old self) {
@@ -101,6 +108,16 @@ pub fn Writer.request(self) -> Request? {
   claim every history: List<Entry>, covered: Size {
     if result is some(request) and is_sound(self, history, covered) {
       is_harmless(request, history, covered)
+    }
+  }
+
+  // An order to clear deletes only entries before its slot, and writes no batch and no takeover.
+  claim every end: Slot {
+    if is_clearing_before(self, end) {
+      match result {
+        some(:delete(name)) => is_entry_before(name, end)
+        else => result is none | some(:list | :create(:checkpoint(_), _))
+      }
     }
   }
 
@@ -150,6 +167,12 @@ pub fn Writer.obey(edit self, order: Order) -> Bool {
       and if result {
         @pending is some(write) and write.entry.content is :batch(sent) and sent == batch
       }
+  }
+
+  // An idle leader takes any order to clear what it has replayed. Nobody else takes one.
+  claim if order is :clear(end) {
+    result == (old @role is :leader and old @task is :idle and end <= old @log.size)
+      and if result { is_clearing_before(self, end) }
   }
 
   claim if result { @ticket > old @ticket } else { self == old self }
@@ -443,6 +466,11 @@ fn newest_checkpoint(names: [Name]) -> Size {
 
 // The lowest slot comes last, since garbage is cleared from its end.
 fn entries_before(end: Slot, names: [Name]) -> List<Name> {
+  claim every name in result { is_entry_before(name, end) }
+  claim every name in names {
+    if is_entry_before(name, end) { result.has(name) }
+  }
+
   slots = names.filter_map(name => if name is :entry(slot) and slot < end { slot } else { none })
   slots.sorted().reversed().map(slot => Name.entry(slot))
 }
