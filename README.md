@@ -58,7 +58,8 @@ The rules are in src/writer.stet.
   the fate of its batch, and then it stops.
 - **Lost replies.** The writer reads the object. If nothing is there, it sends the same write again.
 - **Clearing.** A leader publishes `checkpoint/N`, which holds the first N entries, and only then
-  deletes those entries and older checkpoints.
+  deletes those entries and older checkpoints, at most 8 after each batch. A script's `clear` has no
+  such limit, and deletes only entries. It too waits for a checkpoint that covers them.
 - **Cleared names.** A writer that slept through a clearing can create its name again. So after
   creating or reading an entry, a writer lists the store before it acknowledges or replays it. If a
   checkpoint covers the slot, it believes that checkpoint and not the entry.
@@ -125,6 +126,9 @@ time out or crash:
 - Whatever has been cleared or recreated, a new server that replays the store while nobody writes
   comes to an end, with exactly the history.
 - No name is deleted unless a checkpoint that's in the store covers it.
+- An idle leader takes any order to clear before `log/N`, if it has replayed N entries, and nobody
+  else takes one. Until its next order, it asks to delete only entries before `log/N`, and writes no
+  batch and no takeover.
 - Every batch in the history is by the author of the latest takeover before it.
 - From the moment that a leader or a candidate reads a rival's takeover, in the slot of its latest
   write or a later one, it never sends another create or delete. Nothing else makes it stand down.
@@ -159,13 +163,16 @@ These are claims on `parse` and `Journal`:
 ## What's only tested
 - Progress: that a standby does take over, that batches get written and old names cleared, that a
   writer that has stood down does stop, and that every write gets its verdict once the faults end.
+- That `clear` does delete every entry that it should, lowest first, and publishes a checkpoint only
+  when it has to.
 - That an order to take over gives at most one takeover, and that the latest leader never stands
   down. A model checks these, and most of the rules above, on random runs of four writers.
 - That every request of a simulated client lands, in that client's order, that its client hears so,
   and that a busy leader starves nobody. The same goes for the clients' timers and their waits.
 - That a script's try gets an answer unless its writer crashes, and that one that's answered
   `rejected` didn't land.
-- The rest of reading a script: the other steps, which server a step names, and what is refused.
+- The rest of reading a script: the other steps, the N of a `clear`, which server a step names, and
+  what is refused.
 - Playing scripts, with their pauses, and with what a crash and the end of a script do to delayed
   requests.
 - The faults of `simulate`, their rates and its timers.
