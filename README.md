@@ -111,58 +111,64 @@ word by itself. Any other `#` is an ordinary character, also at the start of a w
 | `crash S` | S forgets everything, and starts again as the standby `S#2` |
 
 ## What's proved
-The history is the first entry that was ever created in each slot. These hold for any number of
-writers, however their messages are lost, copied, delayed or reordered, and whenever they pause,
-time out or crash:
+The *history* is the first entry that was ever created in each slot. A *writer* is one life of a
+server, from its start until it crashes or restarts. A *write* is its attempt to put a batch or a
+takeover in one slot.
+
+These hold for any number of writers, however their messages are lost, copied, delayed or reordered,
+and whenever they pause, time out or crash:
 - An acknowledged write is in the history, in its slot, for good. A rejected one has lost its slot
-  to another entry. So recreating a cleared name never gets a batch acknowledged.
+  to another entry. So a batch that only recreated a cleared name is never acknowledged.
+- A write is acknowledged or rejected at most once, and only if its writer was told to make it.
 - Every batch in the history is one that its author was told to write, with exactly that name
-  and those edits, and one order gives at most one batch. Every takeover is by a writer that was
+  and those edits. Being told once gives at most one batch. Every takeover is by a writer that was
   told to take over.
-- No two batches in the history have the same name. An idle leader writes any batch whose name it
-  hasn't replayed.
-- No write gets two verdicts, and none gets one unless it was ordered.
-- What any writer has replayed is a beginning of the history, so it's never a recreated batch.
-- Whatever has been cleared or recreated, a new server that replays the store while nobody writes
-  comes to an end, with exactly the history.
-- No name is deleted unless a checkpoint that's in the store covers it.
-- An idle leader takes any order to clear before `log/N`, if it has replayed N entries, and nobody
-  else takes one. Until its next order, it asks to delete only entries before `log/N`, and writes no
-  batch and no takeover.
+- No two batches in the history have the same name. An idle leader never turns away a batch whose
+  name it hasn't replayed.
+- What any writer has replayed is a beginning of the history, so it never replays a recreated batch.
+- Whatever has been cleared or recreated, a new server can replay exactly the history from the
+  store. It's sure to finish if the store doesn't change meanwhile, and answers every request.
+- Nothing is deleted unless a checkpoint that's in the store covers it.
+- Only an idle leader that has replayed at least N entries takes an order to clear before `log/N`,
+  and it always does. For that order it deletes only entries before `log/N`, and writes no batch and
+  no takeover. It may publish a checkpoint, though, and the usual clearing after the next batch or
+  takeover can then delete later entries too.
 - Every batch in the history is by the author of the latest takeover before it.
-- From the moment that a leader or a candidate reads a rival's takeover, in the slot of its latest
-  write or a later one, it never sends another create or delete. Nothing else makes it stand down.
+- A leader or a candidate stands down as soon as it reads a rival's takeover, in the slot of its own
+  latest write or a later one, and for no other reason. From then on it sends no create or delete.
   Once it has stopped, it makes no request at all.
-- When a batch or a takeover gets no reply, its writer decides nothing. It asks to read that
-  object, and asks again each time that the read gets no reply.
-- No reply, however late, makes a writer panic, short of overflowing its count of requests.
+- When a write gets no reply, its writer decides nothing. It asks to read that object, and asks
+  again each time that the read gets no reply.
+- No reply from the store, however late, makes a writer panic, short of overflowing its count of
+  requests.
 
-They're claims on `Cluster`, `Witness` and `Writer`, in terms that src/safety.stet defines.
-
-These are claims on `parse` and `Journal`:
-- If a script is read without a mistake, each `write` or `submit` line becomes a step with exactly
-  that line's edits, in their order, with repeats, however many there are. A `submit` keeps its
-  request's name too.
+Those are claims on `Cluster`, `Witness` and `Writer`, in terms that src/safety.stet defines. These
+are claims on `parse` and `Journal`, which read a script and record a run:
+- If a script is read without a mistake, each `write` or `submit` line has a step with exactly that
+  line's edits, in their order, with repeats, however many there are. A `submit` keeps its request's
+  name too.
 - A try that's answered `acknowledged` or `already` is in the history at that slot, with its name
   and exactly its edits. If it's told of a conflict, that slot has its name, with other edits.
-- A write that's noted as having recreated a cleared name has lost its slot to another entry, and is
-  never noted as acknowledged. One that's noted as having a spare copy is in the history, and is
-  never noted as rejected.
+- A write that's recorded as "recreated a cleared name" has lost its slot to another entry, and is
+  never recorded as acknowledged. One that's recorded as having a spare copy is in the history, and
+  is never recorded as rejected.
 
 ### Where the proofs stop
+- They don't say that anything gets written or deleted. A leader is proved to take an order, but not
+  to finish it.
 - They're about the store in src/store.stet, where each request takes effect at one instant.
-- They need each life of a server to have an id that was never used before. `Cluster` counts those
-  out, and a real server's random id only makes a repeat very unlikely.
-- Those on the writers begin at the orders that `Cluster` is given, and end at its history and its
-  verdicts. No claim is about passing a script's steps on as orders or tries, or turning the
-  history, the notes and the answers into text.
-- A writer doesn't read a reply that it has given up on, so a takeover in one doesn't stop it. What
-  it sent before it stood down can still arrive, and the other rules cover that.
-- They don't say that anything gets written.
+- They need each writer to have an id that was never used before. The simulator numbers its writers,
+  but a real server's random id only makes a repeat very unlikely.
+- They don't cover passing a script's steps on to the writers, or turning what was recorded into the
+  printed report.
+- A replaced leader stands down only once it reads the takeover, and it ignores a reply that it has
+  given up on. Until then it can send creates and deletes, and those can arrive even later. The
+  other rules hold all the same.
 
 ## What's only tested
 - Progress: that a standby does take over, that batches get written and old names cleared, that a
-  writer that has stood down does stop, and that every write gets its verdict once the faults end.
+  writer that has stood down does stop, and that every write is acknowledged or rejected once
+  the faults end, unless its writer crashes.
 - That `clear` does delete every entry that it should, lowest first, and publishes a checkpoint only
   when it has to.
 - That an order to take over gives at most one takeover, and that the latest leader never stands
@@ -171,8 +177,8 @@ These are claims on `parse` and `Journal`:
   and that a busy leader starves nobody. The same goes for the clients' timers and their waits.
 - That a script's try gets an answer unless its writer crashes, and that one that's answered
   `rejected` didn't land.
-- The rest of reading a script: the other steps, the N of a `clear`, which server a step names, and
-  what is refused.
+- The rest of reading a script: that a line gives just one step, the order of the steps, the other
+  kinds of step, the N of a `clear`, which server a step names, and what is refused.
 - Playing scripts, with their pauses, and with what a crash and the end of a script do to delayed
   requests.
 - The faults of `simulate`, their rates and its timers.
