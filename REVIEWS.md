@@ -55,3 +55,47 @@ None of these breaks a stated rule, but each could hurt a user. `;` separates a 
    wake ann; release ann; wake ann` tells "sent again; request lost; read its own entry". That's
    true of the second sending, but the report doesn't say that the first one arrived late. The fate
    is right.
+
+## 2027-01-09, at 1011574
+**No bug was found.** This review looked where the one above didn't.
+
+### What was tried
+- 100,000 random scripts, with every step and up to five servers, against a second player of scripts
+  written in Python. It predicts the whole report, with each note, answer and object, or the line of
+  the mistake. All agreed. It was written after reading the code, so the two could share a
+  misreading of the spec.
+- 10,000 runs of `simulate`, with varied seeds and settings, against the program from before `clear`
+  (50c33fa). Each printed the same bytes, as the ticket asks.
+- Two large things at once: up to 10,000 servers with one client, 100 clients through a million
+  ticks of total loss or pauses, 100,000 delayed requests released together, a `clear` after each of
+  100,000 writes, 1,000 standbys on a long log, and 20,000 candidates racing for one slot. All
+  ended, and the slowest took 55 seconds (100 servers for a million ticks).
+- Each story cut short at every byte, and a script given twice, through a link, and through a slow
+  pipe. Also joined emoji, Persian, direction marks, UTF-16, bare CRs, and odd spellings of numbers.
+
+The notes that `simulate` gives for a missing reply were checked only by reading the code.
+
+### For the owner to decide
+None of these breaks a stated rule. They're numbered on from those above.
+
+10. **With few clients, more servers get much less done.** At the default faults, `simulate --ticks
+    100000 --clients 1` acknowledges 2,538 batches. With `--servers 10` it's 1,134, and as many are
+    rejected. With `--servers 30` it's 407, with 973 rejected and 1,352 takeovers. Without clients,
+    30 servers acknowledge 5,398. Every request still lands. NOTES.md gives the timers, but the
+    README's limits don't give this cost.
+11. **The report can say "sent again" of a write that wasn't.** `take-over ann; lose-request ann;
+    pause-after ann list; write ann a; pause-before ann create; wake ann; crash ann` tells "request
+    lost; read nothing there; sent again; writer crashed". But ann paused before sending it again,
+    and the crash dropped it. The fate, "never stored", is right.
+12. **A slip in a server's name turns a fault off, with no warning.** `take-over ann; lose-reply
+    Ann; write ann a` has no uncertain write, and the only sign is a standby called `Ann`. Should a
+    fault or a pause that never struck be reported?
+13. **When a script ends, servers wake in the order that they were first named.** `pause-before ann
+    create; pause-before bob create; take-over ann; take-over bob` makes ann the leader. Swap the
+    first two lines and bob leads, though ann still paused first. No page gives this order.
+14. **A bare CR doesn't end a line.** A script with only those line endings that starts with a
+    comment plays as empty, with exit code 0. After `take-over ann`, the line `write ann a<CR>write
+    ann b` is acknowledged as the one batch `[a write ann b]`. Such files are rare.
+15. **An edit with a direction mark is refused.** Text pasted from Hebrew or Arabic may have one.
+    `write ann a<U+200F>b` gives "an edit can't have a control character", with exit code 1. That
+    looks deliberate, but neither README.md nor NOTES.md says that any edit is refused.
