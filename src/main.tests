@@ -172,6 +172,26 @@ test "a comment starts at a # that begins its line, or is a word by itself" with
     """)
 }
 
+test "a bare CR ends a line, also in a comment and among other endings" with scenarios {
+  story = "# an old file\rtake-over ann\rwrite ann a # a note\rwrite ann b\r\n"
+    + "write ann c\rwrite ann d\n"
+  expect_report(story, """
+    Accepted history
+      log/0  ann's takeover
+      log/1  ann's batch [a]
+      log/2  ann's batch [b]
+      log/3  ann's batch [c]
+      log/4  ann's batch [d]
+    Uncertain writes
+      none
+    At the end
+      batches: 4 acknowledged, 0 rejected
+      writers: ann (leader)
+      store: log/0 log/1 log/2 log/3 log/4
+
+    """)
+}
+
 test "a write step orders all of its edits" with scenarios {
   story = "take-over ann\nwrite ann zoom move move crop blur align tint undo move export\n"
   expect_report(story, """
@@ -533,6 +553,13 @@ test "a script that can't be read, parsed or played" with scenarios {
       == failure(1, "line 2: this isn't a step that a script can have")
     expect run_command("play -", input: "write ann logo")
       == failure(1, "line 1: ann isn't a leader")
+  })
+}
+
+test "a bare CR counts in a mistake's line number" with scenarios {
+  with_tool(() => {
+    expect run_command("play -", input: "take-over ann\r\n\rwrite bob a\n")
+      == failure(1, "line 3: bob isn't a leader")
   })
 }
 
