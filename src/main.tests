@@ -563,6 +563,18 @@ test "a bare CR counts in a mistake's line number" with scenarios {
   })
 }
 
+test "a story gives the same report or mistake, whichever line ending it's saved with"
+    with scenarios {
+  saved = each(lost_replies, long_pause, retry, won_after_all).utf8() else panic("it isn't UTF-8")
+  story = "{saved}{each("", "\nwake ann\n", "\n\ndance")}"
+  with_tool(() => {
+    expected = run_command("play -", input: story)
+    for ending in ["\r\n", "\r"] {
+      expect run_command("play -", input: story.replace("\n", ending)) == expected
+    }
+  })
+}
+
 test "a script can't name a later life of a server" with scenarios {
   with_tool(() => {
     expect run_command("play -", input: "take-over ann\ncrash ann\ntake-over ann#2\n")

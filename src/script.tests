@@ -28,10 +28,12 @@ test "comments and blank lines are skipped, but counted" {
   }
 }
 
-fn problem_in(text: Str) -> Problem? {
-  _ = parse(text) catch mistake { return mistake.problem }
+fn mistake_in(text: Str) -> Mistake? {
+  _ = parse(text) catch mistake { return mistake }
   none
 }
+
+fn problem_in(text: Str) -> Problem? { mistake_in(text)?.problem }
 
 test problem_in {
   "dance ann"                             => :unknown_step
@@ -84,4 +86,46 @@ test "a comment changes nothing, whatever it says" (remark: Text) {
       expect parse("{line}{blank}#\r\n#{said}\n{blank}#{line}") == parse(line)
     }
   }
+}
+
+table Ending | text: Str {
+  lf         | "\n"
+  crlf       | "\r\n"
+  cr         | "\r"
+}
+
+// What other programs take for the end of a line.
+const other_breaks = "\u{b}\u{c}\u{1c}\u{1d}\u{1e}\u{85}\u{2028}\u{2029}"
+
+table Line | text: Str {
+  blank    | ""
+  comment  | "#a{other_breaks}crash ann"
+  wake     | "wake ann"
+  remarked | "pause ann # {other_breaks} a"
+  write    | "write ann a\u{c}b"
+}
+
+table action_of(line: Line) -> Action? {
+  :blank or :comment => none
+  :wake              => :wake
+  :remarked          => :pause
+  :write             => :order(:append(unnamed(["a", "b"])))
+}
+
+test "LF, CRLF and CR each end one line, in any mix, and nothing else does" (
+  lines: List<(Line, Ending)>,
+  has_byte_order_mark: Bool,
+) {
+  var text = if has_byte_order_mark { "\u{feff}" } else { "" }, steps = List<Step>()
+  for index, (line, ending) in lines {
+    // Without a space between them, these two endings would be one CRLF.
+    if text.ends_with("\r") and line is :blank and ending is :lf { text.add(" ") }
+    text.add("{line.text}{ending.text}")
+    if action_of(line) is some(action) {
+      steps.push(Step { line_number: index + 1, server: "ann", action })
+    }
+  }
+
+  expect parse(text) == Script { steps }
+  expect mistake_in("{text}dance")?.line_number == lines.size + 1
 }
