@@ -92,6 +92,9 @@ The rules are in src/writer.stet.
 A script has a step on each line. A server starts when it's first named. After each step, that
 server runs until it's idle or paused. stories/ has four scripts.
 
+LF, CRLF and a bare CR each end one line, also in a comment, and may be mixed. Nothing else ends a
+line.
+
 A comment starts only at a `#` that is the first non-blank character of its line, or that is a whole
 word by itself. Any other `#` is an ordinary character, also at the start of a word. So
 `write ann fill #00ff00 # green` has two edits, and `take-over ann#2` is refused for its name.
@@ -177,8 +180,9 @@ are claims on `parse` and `Journal`, which read a script and record a run:
   and that a busy leader starves nobody. The same goes for the clients' timers and their waits.
 - That a script's try gets an answer unless its writer crashes, and that one that's answered
   `rejected` didn't land.
-- The rest of reading a script: that a line gives just one step, the order of the steps, the other
-  kinds of step, the N of a `clear`, which server a step names, and what is refused.
+- The rest of reading a script: where its lines end, that a line gives just one step, the order of
+  the steps, the other kinds of step, the N of a `clear`, which server a step names, and what is
+  refused.
 - Playing scripts, with their pauses, and with what a crash and the end of a script do to delayed
   requests.
 - The faults of `simulate`, their rates and its timers.

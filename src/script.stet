@@ -84,13 +84,16 @@ spec fn keeps_edits(steps: [Step], line_number: Int, words: [Str]) -> Bool {
 
 pub fn parse(text: Str) -> Script {
   claim if succeeds {
-    every index, line in text.lines() { keeps_edits(result.steps, index + 1, line.words().list()) }
+    every index, line in with_lf_endings(text).lines() {
+      keeps_edits(result.steps, index + 1, line.words().list())
+    }
   }
 
+  lf_text = with_lf_endings(text)
   var script = Script {}
-  for index, line in text.lines() {
+  for index, line in lf_text.lines() {
     // A later line never changes the step of an earlier one.
-    invariant every done, earlier in text.lines()[..index] {
+    invariant every done, earlier in lf_text.lines()[..index] {
       keeps_edits(script.steps, done + 1, earlier.words().list())
     }
 
@@ -102,6 +105,9 @@ pub fn parse(text: Str) -> Script {
 
   script
 }
+
+// A bare CR ends a line of a script, though `lines` doesn't split there.
+fn with_lf_endings(text: Str) -> Text { text.replace("\r\n", "\n").replace("\r", "\n") }
 
 // A comment starts at a `#` that begins the line's first word, or that's a word by itself.
 fn without_comment(words: [Str]) -> [Str] {

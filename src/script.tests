@@ -79,7 +79,7 @@ test "a # in any word of a step isn't a comment, unless it begins the line" {
 }
 
 test "a comment changes nothing, whatever it says" (remark: Text) {
-  said = remark.replace("\n", " ")
+  said = remark.replace("\n", " ").replace("\r", " ")
   for line in steps_without_edits + ["write ann #1 logo c#"] {
     for blank in [" ", "\t", " \t "] {
       expect parse("{line}{blank}#{blank}{said}") == parse(line)
