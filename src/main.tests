@@ -137,6 +137,61 @@ test "simulate tells of a spare copy too" with scenarios {
   })
 }
 
+test "a fault for a misspelled server is listed as never struck" with scenarios {
+  expect_report(
+    "take-over ann\nlose-reply Ann\nwrite ann a\n",
+    """
+      Accepted history
+        log/0  ann's takeover
+        log/1  ann's batch [a]
+      Uncertain writes
+        none
+      At the end
+        batches: 1 acknowledged, 0 rejected
+        writers: ann (leader), Ann (standby)
+        store: log/0 log/1
+        never struck: line 2
+
+      """,
+  )
+}
+
+test "what's waiting at a crash or at the end is listed, in the script's order" with scenarios {
+  story = """
+    # lines 4 and 5 give one pause, which strikes
+    take-over ann
+    lose-reply ann
+    pause-before ann create
+    pause-before ann create
+    write ann a
+    wake ann
+    pause-after bob read
+    delay-request ann
+    crash ann
+    pause-after bob read
+    take-over ann
+    pause-before ann create
+    write ann b
+    lose-request ann
+    """
+  expect_report(story, """
+    Accepted history
+      log/0  ann's takeover
+      log/1  ann's batch [a]
+      log/2  ann#2's takeover
+      log/3  ann#2's batch [b]
+    Uncertain writes
+      log/1  ann's batch [a]: in the history
+        reply lost; read its own entry; acknowledged
+    At the end
+      batches: 2 acknowledged, 0 rejected
+      writers: bob (standby), ann#2 (leader)
+      store: log/0 log/1 log/2 log/3
+      never struck: line 8, line 9, line 11, line 15
+
+    """)
+}
+
 test "a # that's part of a word stays in its edit" with scenarios {
   story = "take-over ann\nwrite ann color-#ff0000 logo\nwrite ann fill #00ff00 font-c#\n"
   expect_report(story, """
