@@ -353,3 +353,110 @@ test "such races give every answer" {
     expect text.contains(": {answer}")
   }
 }
+
+// Plays a script one request at a time. It keeps the faults and the pauses to itself, and works out
+// which of them strike from the requests that it sees.
+type Watcher {
+  record: Journal,
+  servers: Map<Text, Server> = Map(),
+  waiting: List<script.Step> = [],
+  struck_lines: Set<Size> = Set(),
+}
+
+fn watch(story: Script) -> Watcher {
+  var watcher = Watcher { record: Journal.new(story.checkpoint_interval) }
+  for step in story.steps { watcher.take_step(step) }
+
+  watcher.waiting.clear()
+  for name in watcher.servers.keys() {
+    watcher.servers[name].is_paused = false
+    watcher.run(name)
+    watcher.servers[name].release(edit watcher.record)
+  }
+
+  watcher
+}
+
+fn Watcher.take_step(edit self, step: script.Step) {
+  name = step.server
+  if not @servers.has(name) { @servers[name] = Server { name, id: @record.start(name) } }
+  if step.action is :fault(_) | :pause_at(_) { return @waiting.push(step) }
+  if step.action is :crash { @waiting.retain(other => other.server != name) }
+  @servers[name].act(step.action, edit @record)
+  @run(name)
+}
+
+fn Watcher.run(edit self, name: Str) {
+  id = @servers[name].id
+  while not @servers[name].is_paused and @record.cluster.writers[id].task is not :idle {
+    packet = @servers[name].packet
+    if packet is some(next) and copy @record.cluster.packets[next].message is :request(request) {
+      if @pauses_at(name, :before(operation_of(request))) { return }
+      @send(name, next, request)
+      _ = @pauses_at(name, :after(operation_of(request)))
+    } else {
+      if packet is some(reply) { @record.deliver(reply) } else { @record.time_out(id) }
+      @servers[name].pick_up_request(@record)
+    }
+  }
+}
+
+fn Watcher.send(edit self, name: Str, packet: PacketId, request: Request) {
+  first_fault = @waiting.find_where(step => step.server == name and step.action is :fault(_))
+  if request is :create(_, _) and first_fault is some(at) {
+    step = @waiting.remove(at)
+    @struck_lines.add(step.line_number)
+    @servers[name].act(step.action, edit @record)
+  }
+
+  @servers[name].send(packet, request, edit @record)
+}
+
+fn Watcher.pauses_at(edit self, name: Str, point: Breakpoint) -> Bool {
+  pauses = @waiting.filter(step => step.server == name and step.action == :pause_at(point))
+  @waiting.retain(step => not pauses.has(step))
+  for step in pauses { @struck_lines.add(step.line_number) }
+  @servers[name].is_paused = not pauses.is_empty()
+  not pauses.is_empty()
+}
+
+const more_mishaps: List<Text> = [
+  "pause S",
+  "pause-before S OP",
+  "pause-after S OP",
+  "wake S",
+  "wake S",
+  "write S y",
+  "submit S r x",
+  "clear S 1",
+]
+
+// A script for up to three servers, without the steps that they can't take.
+fn any_script(seed: u64) -> Script {
+  var rng = random.new(seed), text = "checkpoint-every {rng.between(1, 6)}"
+  steps = mishaps + more_mishaps
+  server_count = rng.between(1, 3)
+  for _ in 0..rng.below(100) {
+    step = steps[rng.below(steps.size)]
+      .replace("OP", script.Operation.all[rng.below(4)].name)
+      .replace("S", "s{rng.below(server_count)}")
+    if reason_for("{text}\n{step}") is none { text.add("\n{step}") }
+  }
+
+  script.parse(text)
+}
+
+test "each fault and each waiting pause either strikes or is listed as never struck" (seed: u64) {
+  story = any_script(seed)
+  watcher = watch(story)
+  record = play(story)
+  expect record.stories == watcher.record.stories
+  expect record.cluster.next_packet == watcher.record.cluster.next_packet
+
+  unstruck = story.steps
+    .filter(step => step.action is :fault(_) | :pause_at(_))
+    .filter(step => not watcher.struck_lines.has(step.line_number))
+    .map(step => "line {step.line_number}")
+  listed = report.render(record).cut_text("  never struck: ").1
+  expect if unstruck.is_empty() { listed is none } else { listed == "{unstruck.join(", ")}\n" }
+}
