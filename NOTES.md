@@ -30,6 +30,8 @@
 14. `clear S N` deletes only entries, and never `log/N` or a later one. It writes no batch and no
     takeover.
 15. A script gives the same report, or the same mistake, whether its lines end with LF, CRLF or CR.
+16. Each fault, `pause-before` and `pause-after` in a script either strikes or is listed as never
+    struck.
 
 ## Other rules
 - A takeover is "newer" by slot, and not by time: it's a rival's, in the slot of the writer's latest

@@ -113,6 +113,12 @@ word by itself. Any other `#` is an ordinary character, also at the start of a w
 | `pause-before S OP`, `pause-after S OP` | S pauses at its next `create`, `read`, `list` or `delete` |
 | `crash S` | S forgets everything, and starts again as the standby `S#2` |
 
+A `lose-request`, `lose-reply`, `delay-request`, `pause-before` or `pause-after` that's still waiting
+when its server crashes or the script ends never strikes. The report's last line lists these in the
+script's order, as in `never struck: line 8, line 9`, and is left out if there are none. The exit
+code stays 0. Asking again for a pause that's still waiting gives one pause, so either both lines
+are listed or neither is.
+
 ## What's proved
 The *history* is the first entry that was ever created in each slot. A *writer* is one life of a
 server, from its start until it crashes or restarts. A *write* is its attempt to put a batch or a
@@ -184,7 +190,7 @@ are claims on `parse` and `Journal`, which read a script and record a run:
   the steps, the other kinds of step, the N of a `clear`, which server a step names, and what is
   refused.
 - Playing scripts, with their pauses, and with what a crash and the end of a script do to delayed
-  requests.
+  requests. That each fault, `pause-before` and `pause-after` strikes or is listed as never struck.
 - The faults of `simulate`, their rates and its timers.
 - Finding the uncertain writes and their causes, that no note is left out, and printing the report.
   Batches of random edits are followed from a script to each place in the report that shows them.

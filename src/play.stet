@@ -2,7 +2,7 @@
 // script makes two servers overlap by pausing one of them.
 import ./cluster { PacketId }
 import ./journal { Journal }
-import ./script { Action, Breakpoint, Fault, Script, operation_of }
+import ./script { Breakpoint, Fault, Script, Step, operation_of }
 import ./store { Request, WriterId }
 import ./writer { Order }
 
@@ -24,8 +24,9 @@ type Server {
   id: WriterId,
   life: Size = 1,
   is_paused: Bool = false,
-  breakpoints: Set<Breakpoint> = Set(),
-  faults: Deque<Fault> = Deque(),
+  // The pauses and the faults that have yet to strike, each with the lines that asked for it.
+  breakpoints: Map<Breakpoint, List<Size>> = Map(),
+  faults: Deque<(Fault, Size)> = Deque(),
   // The request or the reply that it's waiting on, unless that's lost or delayed.
   packet: PacketId? = none,
   delayed: List<PacketId> = [],
@@ -36,7 +37,7 @@ pub fn play(story: Script) -> Journal {
   for step in story.steps {
     name = step.server
     edit server = servers.get_or_insert_by(name, () => Server { name, id: record.start(name) })
-    server.act(step.action, edit record) catch reason {
+    server.act(step, edit record) catch reason {
       fail Refusal { line_number: step.line_number, server: name, reason }
     }
 
@@ -51,8 +52,8 @@ pub fn play(story: Script) -> Journal {
   record
 }
 
-fn Server.act(edit self, action: Action, edit record: Journal) {
-  match action {
+fn Server.act(edit self, step: Step, edit record: Journal) {
+  match step.action {
     :order(order) => {
       if @is_paused { fail Reason.paused }
       if not record.order(@id, order) { fail @reason_to_refuse(order, record) }
@@ -64,18 +65,19 @@ fn Server.act(edit self, action: Action, edit record: Journal) {
       if not record.submit(try_id, @id) { panic("a server that's awake is busy") }
       @pick_up_request(record)
     }
-    :fault(fault) => @faults.push_back(fault)
+    :fault(fault) => @faults.push_back((fault, step.line_number))
     :release => {
       if @delayed.is_empty() { fail Reason.nothing_to_release }
       @release(edit record)
     }
     :pause => @is_paused = true
-    :pause_at(breakpoint) => @breakpoints.add(breakpoint)
+    :pause_at(breakpoint) => @breakpoints.get_or_insert(breakpoint, []).push(step.line_number)
     :wake => {
       if not @is_paused { fail Reason.awake }
       @is_paused = false
     }
     :crash => {
+      @drop_waiting(edit record)
       if @packet is some(packet) { record.lose(packet) }
       record.remove(@id)
       life = @life + 1
@@ -95,10 +97,16 @@ fn Server.reason_to_refuse(self, order: Order, record: Journal) -> Reason {
 
 fn Server.finish(edit self, edit record: Journal) {
   @is_paused = false
-  @breakpoints.clear()
-  @faults.clear()
+  @drop_waiting(edit record)
   @run(edit record)
   @release(edit record)
+}
+
+fn Server.drop_waiting(edit self, edit record: Journal) {
+  for _, lines in @breakpoints { record.never_struck.extend(lines) }
+  for (_, line) in @faults { record.never_struck.push(line) }
+  @breakpoints.clear()
+  @faults.clear()
 }
 
 // A writer that paused as it sent one of these gets the reply when it wakes. Nothing comes of the
@@ -129,7 +137,7 @@ fn Server.run(edit self, edit record: Journal) {
 fn Server.send(edit self, id: PacketId, request: Request, edit record: Journal) {
   operation = operation_of(request)
   if @pauses_at(:before(operation)) { return }
-  fault = if operation is :create { @faults.pop_front() } else { none }
+  fault = if operation is :create { @faults.pop_front()?.0 } else { none }
   @packet = none
   match fault {
     some(:lose_request) => record.lose(id)
@@ -145,7 +153,7 @@ fn Server.send(edit self, id: PacketId, request: Request, edit record: Journal) 
 }
 
 fn Server.pauses_at(edit self, point: Breakpoint) -> Bool {
-  if not @breakpoints.swap_remove(point) { return false }
+  if @breakpoints.swap_remove(point) is none { return false }
   @is_paused = true
   true
 }

@@ -1,6 +1,7 @@
 import random
 import ./journal { Note }
 import ./report
+import ./script { Action }
 import ./store { unnamed }
 import ./writer
 
@@ -70,6 +71,11 @@ test "the faults that are still waiting when the script ends never strike" {
   expect record.stories[(1, 0)].notes == [:acknowledged]
 }
 
+test "a pause that was asked for twice and never strikes is listed twice, and a plain pause isn't" {
+  steps = "pause-after a list; pause a; pause-after a list; {each("", "crash a")}"
+  expect report.render(played(steps)).ends_with("\n  never struck: line 1, line 3\n")
+}
+
 test "a fault strikes a checkpoint's create too" {
   record = played(
     "checkpoint-every 1; pause-after a create; take-over a; lose-reply a; wake a; " + "write a x"
@@ -104,7 +110,7 @@ test "a server pauses at the operation that was named, just before it or just af
     ("pause-after a list", "log/0 log/1"),
     ("pause-before a delete", "checkpoint/2 log/0 log/1"),
     ("pause-after a delete", "checkpoint/2 log/0"),
-    ("pause-before a read", "checkpoint/2"),
+    ("pause-before a read", "checkpoint/2\n  never struck: line 3"),
   ] {
     record = played("checkpoint-every 2; take-over a; {pause}; write a x; crash a")
     expect report.render(record).ends_with("store: {left}\n")
@@ -117,15 +123,19 @@ test "a server pauses after its next create, even one that's lost or delayed" {
   expect report.render(record).contains("log/1  a's batch [x]: lost to b's takeover\n")
 }
 
+fn Server.act_on(edit self, action: Action, edit record: Journal) {
+  @act(Step { line_number: 0, server: @name, action }, edit record)
+}
+
 test "a paused server does nothing when its request is released, and gets the reply as it wakes" {
   var record = played("take-over a"), server = Server { name: "a", id: 0 }
   for step in script.parse("delay-request a\npause-after a create\nwrite a x\nrelease a").steps {
-    server.act(step.action, edit record)
+    server.act(step, edit record)
     server.run(edit record)
   }
 
   expect record.cluster.recover().size == 2 and record.cluster.writers[0].task is :creating(_)
-  server.act(:wake, edit record)
+  server.act_on(:wake, edit record)
   server.run(edit record)
   expect record.stories[(1, 0)].notes == [:acknowledged]
 }
@@ -140,17 +150,17 @@ test "each pause strikes the next request of its kind, whatever else is waiting"
   faults: List<Fault>,
 ) {
   var record = played("checkpoint-every 1; take-over a"), server = Server { name: "a", id: 0 }
-  for point in points { server.act(:pause_at(point), edit record) }
-  for fault in faults { server.act(:fault(fault), edit record) }
+  for point in points { server.act_on(:pause_at(point), edit record) }
+  for fault in faults { server.act_on(:fault(fault), edit record) }
 
   // The requests that it pauses at, counted from the batch's create.
   first_ticket = record.cluster.writers[0].ticket + 1
   var paused_at = List<Int>()
-  server.act(:order(:append(unnamed(["x"]))), edit record)
+  server.act_on(:order(:append(unnamed(["x"]))), edit record)
   server.run(edit record)
   while server.is_paused {
     paused_at.push(record.cluster.writers[0].ticket - first_ticket)
-    server.act(:wake, edit record)
+    server.act_on(:wake, edit record)
     server.run(edit record)
   }
 
@@ -280,7 +290,7 @@ type Name = a | b | c
 test "any script that's accepted leaves no write pending" (moves: List<(Name, Action)>) {
   var story = script.parse("checkpoint-every 2\ntake-over a")
   for (name, action) in moves {
-    story.steps.push(script.Step { line_number: 0, server: name.name, action })
+    story.steps.push(Step { line_number: 0, server: name.name, action })
     record = play(story) catch _ {
       _ = story.steps.pop()
       continue
@@ -359,7 +369,7 @@ test "such races give every answer" {
 type Watcher {
   record: Journal,
   servers: Map<Text, Server> = Map(),
-  waiting: List<script.Step> = [],
+  waiting: List<Step> = [],
   struck_lines: Set<Size> = Set(),
 }
 
@@ -377,12 +387,12 @@ fn watch(story: Script) -> Watcher {
   watcher
 }
 
-fn Watcher.take_step(edit self, step: script.Step) {
+fn Watcher.take_step(edit self, step: Step) {
   name = step.server
   if not @servers.has(name) { @servers[name] = Server { name, id: @record.start(name) } }
   if step.action is :fault(_) | :pause_at(_) { return @waiting.push(step) }
   if step.action is :crash { @waiting.retain(other => other.server != name) }
-  @servers[name].act(step.action, edit @record)
+  @servers[name].act(step, edit @record)
   @run(name)
 }
 
@@ -406,7 +416,7 @@ fn Watcher.send(edit self, name: Str, packet: PacketId, request: Request) {
   if request is :create(_, _) and first_fault is some(at) {
     step = @waiting.remove(at)
     @struck_lines.add(step.line_number)
-    @servers[name].act(step.action, edit @record)
+    @servers[name].act(step, edit @record)
   }
 
   @servers[name].send(packet, request, edit @record)

@@ -125,6 +125,11 @@ fn summary(record: Journal, history: [Entry], request_count: Size) -> List<Text>
     lines.push("requests: {request_count}, longest wait {ticks} ticks")
   }
 
+  if not record.never_struck.is_empty() {
+    unstruck = record.never_struck.sorted().map(number => "line {number}")
+    lines.push("never struck: {unstruck.join(", ")}")
+  }
+
   lines
 }
 
