@@ -769,6 +769,43 @@ test "clear loses no batch that's past the newest checkpoint" with scenarios {
   )
 }
 
+test "clear doesn't leave an older checkpoint beside its own" with scenarios {
+  expect_report(
+    "take-over ann\n{writes(1, 8)}\nclear ann 9\n",
+    """
+      Accepted history
+        log/0  ann's takeover
+        {written(1, 8)}
+      Uncertain writes
+        none
+      At the end
+        batches: 8 acknowledged, 0 rejected
+        writers: ann (leader)
+        store: checkpoint/9
+
+      """,
+  )
+}
+
+test "clear deletes the entries before any checkpoint" with scenarios {
+  steps = "pause-after ann delete\nclear ann 6\npause-after ann delete\nwake ann\ncrash ann"
+  expect_report(
+    "checkpoint-every 4\ntake-over ann\n{writes(1, 6)}\n{steps}\n",
+    """
+      Accepted history
+        log/0  ann's takeover
+        {written(1, 6)}
+      Uncertain writes
+        none
+      At the end
+        batches: 6 acknowledged, 0 rejected
+        writers: ann#2 (standby)
+        store: checkpoint/4 checkpoint/7 log/6
+
+      """,
+  )
+}
+
 test "a clear that's a mistake is reported with its line" with scenarios {
   with_tool(() => {
     for (steps, message) in [
