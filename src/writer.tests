@@ -284,6 +284,45 @@ test "an order to clear past the newest checkpoint publishes one first, and keep
   expect shared.objects.has(:checkpoint(20))
 }
 
+type Count = Int where 1 <= it <= 19
+
+fn number_of(name: Name) -> Size {
+  match name {
+    :entry(number) | :checkpoint(number) => number
+  }
+}
+
+test "whatever the store holds, a clear leaves just what's numbered from its slot on" (
+  count: Count,
+  left_behind: List<Count>,
+  recreated: List<Count>,
+) {
+  var shared = Store.new()
+  var ann = leader_with_entries(count, edit shared)
+  for size in left_behind.filter(size => size <= count) {
+    _ = shared.serve(:create(:checkpoint(size), :checkpoint(Frozen.of(copy ann.log[..size]))))
+  }
+
+  // These move to the end of the listing.
+  covered = shared.objects.keys().filter(name => name is :checkpoint(_)).map(number_of).max() else 0
+  for slot in recreated.filter(slot => slot < covered) {
+    _ = shared.serve(:delete(:entry(slot)))
+    _ = shared.serve(:create(:entry(slot), :entry(takeover(9))))
+  }
+
+  end = each(0..=count)
+  names = shared.objects.keys() + if covered < end { [Name.checkpoint(count)] } else { [] }
+  expect ann.obey(:clear(end))
+  deleted = ann.requests_to_finish(edit shared)
+    .filter_map(request => if request is :delete(name) { name } else { none })
+  expect Set.of(shared.objects.keys()) == Set.of(names.filter(name => number_of(name) >= end))
+
+  // The entries go first, and then the checkpoints, each lowest first.
+  expect deleted == names
+    .filter(name => number_of(name) < end)
+    .sorted_by(name => (name is :checkpoint(_), number_of(name)))
+}
+
 test "an order to clear deletes nothing while its checkpoint is lost on its way" {
   var shared = Store.new()
   var ann = leader_with_entries(3, edit shared)
