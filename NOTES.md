@@ -1,10 +1,7 @@
 # Notes
 
 ## Open questions
-- `clear S N` may name entries that no checkpoint covers yet, and deleting those would lose them
-  (rule 6). Should it add a checkpoint, stop at the newest one, or be refused? For now S first
-  publishes a checkpoint of all that it has replayed, since only that deletes every entry before
-  `log/N` and keeps the rule. It costs one more object, as `clear` deletes no older checkpoint.
+None.
 
 ## Rules that must always hold
 1. An acknowledged batch is never lost, changed or moved, whatever is cleared.
@@ -27,8 +24,8 @@
 12. A try that's answered `acknowledged` or `already` is in the history at that slot, with exactly
     its edits.
 13. Every request of a simulated client ends up in the history, in that client's order.
-14. `clear S N` deletes only entries, and never `log/N` or a later one. It writes no batch and no
-    takeover.
+14. `clear S N` never deletes anything that's numbered N or higher, and never the newest checkpoint.
+    It writes no batch and no takeover.
 15. A script gives the same report, or the same mistake, whether its lines end with LF, CRLF or CR.
 16. Each fault, `pause-before` and `pause-after` in a script either strikes or is listed as never
     struck.
@@ -48,8 +45,9 @@
 - A leader clears at most 8 names after each batch or takeover, so some may be left when a run ends,
   unless a script's `clear` deletes them.
 - `clear S N` publishes a checkpoint only if its listing has none that covers every slot before N.
-  It then lists again before it deletes. That checkpoint is like any other: faults and pauses strike
-  its create, the next one is due an interval after it, and later batches clear what it covers.
+  That holds all that S has replayed. It then lists again, and deletes by that listing. The
+  checkpoint is like any other: faults and pauses strike its create, the next one is due an interval
+  after it, and later batches clear what it covers.
 - `clear` reads no object. So a leader that has been replaced clears like any other, and doesn't
   find out, even if it lists a checkpoint that's past its own log.
 - A write is uncertain if its create got no reply in time, it recreated a cleared name, a spare copy

@@ -59,7 +59,7 @@ The rules are in src/writer.stet.
 - **Lost replies.** The writer reads the object. If nothing is there, it sends the same write again.
 - **Clearing.** A leader publishes `checkpoint/N`, which holds the first N entries, and only then
   deletes those entries and older checkpoints, at most 8 after each batch. A script's `clear` has no
-  such limit, and deletes only entries. It too waits for a checkpoint that covers them.
+  such limit. It too waits for a checkpoint that covers what it deletes.
 - **Cleared names.** A writer that slept through a clearing can create its name again. So after
   creating or reading an entry, a writer lists the store before it acknowledges or replays it. If a
   checkpoint covers the slot, it believes that checkpoint and not the entry.
@@ -105,7 +105,7 @@ word by itself. Any other `#` is an ordinary character, also at the start of a w
 | `take-over S` | S replays the log, and races for the next slot |
 | `write S EDIT...` | S, which believes that it leads, writes a batch |
 | `submit S NAME EDIT...` | S gets one try of a request. NAME is spelled like a server's name |
-| `clear S N` | S, which believes that it leads, deletes every entry before `log/N`, lowest first. N is from 0 up to the number of entries that S has replayed. If no checkpoint covers them all, S publishes one first |
+| `clear S N` | S, which believes that it leads, deletes every entry before `log/N`, and then every checkpoint numbered below N, each lowest first. N is from 0 up to the number of entries that S has replayed. If no checkpoint covers those entries, S publishes one first |
 | `follow S` | S, a standby, replays what's new |
 | `lose-request S`, `lose-reply S` | S's next create never arrives, or is never answered |
 | `delay-request S`, `release S` | S's next create stays in the network until it's released |
@@ -137,11 +137,12 @@ and whenever they pause, time out or crash:
 - What any writer has replayed is a beginning of the history, so it never replays a recreated batch.
 - Whatever has been cleared or recreated, a new server can replay exactly the history from the
   store. It's sure to finish if the store doesn't change meanwhile, and answers every request.
-- Nothing is deleted unless a checkpoint that's in the store covers it.
+- Nothing is deleted unless the store has a checkpoint with a higher number, which covers it. So the
+  newest checkpoint is never deleted.
 - Only an idle leader that has replayed at least N entries takes an order to clear before `log/N`,
-  and it always does. For that order it deletes only entries before `log/N`, and writes no batch and
-  no takeover. It may publish a checkpoint, though, and the usual clearing after the next batch or
-  takeover can then delete later entries too.
+  and it always does. For that order it deletes no entry or checkpoint that's numbered N or higher,
+  and writes no batch and no takeover. It may publish a checkpoint, though, and the usual clearing
+  after the next batch or takeover can then delete later entries too.
 - Every batch in the history is by the author of the latest takeover before it.
 - A leader or a candidate stands down as soon as it reads a rival's takeover, in the slot of its own
   latest write or a later one, and for no other reason. From then on it sends no create or delete.
@@ -178,8 +179,8 @@ are claims on `parse` and `Journal`, which read a script and record a run:
 - Progress: that a standby does take over, that batches get written and old names cleared, that a
   writer that has stood down does stop, and that every write is acknowledged or rejected once
   the faults end, unless its writer crashes.
-- That `clear` does delete every entry that it should, lowest first, and publishes a checkpoint only
-  when it has to.
+- That `clear` does delete every entry and checkpoint that it should, in the order given above, and
+  publishes a checkpoint only when it has to.
 - That an order to take over gives at most one takeover, and that the latest leader never stands
   down. A model checks these, and most of the rules above, on random runs of four writers.
 - That every request of a simulated client lands, in that client's order, that its client hears so,

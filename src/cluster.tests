@@ -31,8 +31,8 @@ fn Model.watch(edit self, cluster: Cluster, packet: Packet) {
     :request(:create(:entry(slot), :entry(entry))) if not objects.has(:entry(slot)) => {
       if @first_created.has(slot) { @recreated += 1 } else { @first_created[slot] = entry }
     }
-    :request(:delete(:entry(slot))) => {
-      expect objects.any((name, _) => name is :checkpoint(size) and size > slot)
+    :request(:delete(:entry(number) | :checkpoint(number))) => {
+      expect objects.any((name, _) => name is :checkpoint(size) and size > number)
     }
     :reply(:found(object)) => {
       receiver = cluster.writers.get(packet.writer) else return
@@ -62,8 +62,8 @@ fn Model.watch_request(edit self, cluster: Cluster, id: WriterId) {
   if @deposed.has(id) { expect request is not some(:create(_, _) | :delete(_)) }
   if @clearing.get(id) is some(end) {
     match request {
-      some(:delete(:entry(slot))) => {
-        expect slot < end
+      some(:delete(:entry(number) | :checkpoint(number))) => {
+        expect number < end
         @cleared_on_demand += 1
       }
       else => expect request is none | some(:list | :create(:checkpoint(_), _))

@@ -209,6 +209,19 @@ test "pauses strike each request of a clear, and it goes on when its server wake
   }
 }
 
+test "a pause strikes a clear's delete of a checkpoint, as it does any other" {
+  // Only checkpoint/3 is left to delete.
+  start = "{three_entries}; clear a 3; write a z; pause-after a delete; clear a 4"
+  for (pause, left) in [
+    ("pause-before a delete", "checkpoint/3 checkpoint/4"),
+    ("pause-after a delete", "checkpoint/4"),
+  ] {
+    paused = "{start}; {pause}; wake a"
+    expect store_after("{paused}; crash a") == left
+    expect store_after("{paused}; wake a; crash a") == "checkpoint/4"
+  }
+}
+
 test "a fault strikes the checkpoint of a clear, which still finishes" {
   steps = "{three_entries}; {each("lose-request", "lose-reply", "delay-request")} a; clear a 3"
   expect store_after("{steps}; crash a") == "checkpoint/3"
@@ -219,7 +232,7 @@ test "later batches go by the checkpoint of a clear, as by any other" {
   cleared = "{three_entries}; clear a 1"
   expect store_after("{cleared}; clear a 2") == "checkpoint/3 log/2"
   expect store_after("{cleared}; write a z") == "checkpoint/3 log/3"
-  expect store_after("{cleared}; write a z; clear a 4") == "checkpoint/3 checkpoint/4"
+  expect store_after("{cleared}; write a z; clear a 4") == "checkpoint/4"
   expect store_after("{cleared}{"; write a z".repeat(4)}") == "checkpoint/7"
 }
 

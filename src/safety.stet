@@ -62,10 +62,10 @@ pub spec fn is_index_of(slots_by_name: Map<RequestName, Slot>, entries: [Entry])
     }
 }
 
-pub spec fn is_obsolete(name: Name, covered: Int) -> Bool {
+pub spec fn is_numbered_below(name: Name, limit: Int) -> Bool {
   match name {
-    :entry(slot) => slot < covered
-    :checkpoint(size) => size < covered
+    :entry(slot) => slot < limit
+    :checkpoint(size) => size < limit
   }
 }
 
@@ -81,7 +81,7 @@ pub spec fn is_harmless(request: Request, history: [Entry], covered: Int) -> Boo
     :create(:checkpoint(size), :checkpoint(entries)) =>
       is_checkpoint_of(entries.value, size, history)
     :create(_, _) => false
-    :delete(name) => is_obsolete(name, covered)
+    :delete(name) => is_numbered_below(name, covered)
     :read(_) | :list => true
   }
 }
@@ -201,19 +201,17 @@ pub spec fn is_sound(node: Writer, history: [Entry], covered: Int) -> Bool {
       may_occupy(write.entry, write.slot, history)
         and repeats_no_name(write.entry, write.slot, history)
     })
-    and (if node.task is :clearing(name) { is_obsolete(name, covered) })
-    and every name in node.garbage { is_obsolete(name, covered) }
+    and (if node.task is :clearing(name) { is_numbered_below(name, covered) })
+    and every name in node.garbage { is_numbered_below(name, covered) }
 }
 
-pub spec fn is_entry_before(name: Name, end: Slot) -> Bool { name is :entry(slot) and slot < end }
-
-// The writer is carrying out an order to clear the entries before `end`, or has finished it.
+// The writer is carrying out an order to clear what's numbered below `end`, or has finished it.
 pub spec fn is_clearing_before(node: Writer, end: Slot) -> Bool {
   match node.task {
     :idle => true
     :surveying(ordered) | :covering(ordered) => ordered == end
     :clearing(name) => {
-      is_entry_before(name, end) and every later in node.garbage { is_entry_before(later, end) }
+      is_numbered_below(name, end) and every later in node.garbage { is_numbered_below(later, end) }
     }
     else => false
   }

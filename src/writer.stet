@@ -8,8 +8,8 @@
 must only panic explicitly
 
 import ./safety {
-  asks, fits_role, has_heeded, has_stood_down, is_clearing_before, is_entry_before, is_fenced,
-  is_harmless, is_index_of, is_name_free, is_overtaken, is_sound, is_true, may_believe,
+  asks, fits_role, has_heeded, has_stood_down, is_clearing_before, is_fenced, is_harmless,
+  is_index_of, is_name_free, is_numbered_below, is_overtaken, is_sound, is_true, may_believe,
   shows_newer_takeover,
 }
 import ./store { Batch, Content, Entry, Name, Reply, Request, RequestName, Slot, WriterId }
@@ -111,11 +111,11 @@ pub fn Writer.request(self) -> Request? {
     }
   }
 
-  // An order to clear deletes only entries before its slot, and writes no batch and no takeover.
+  // An order to clear deletes only what's numbered below its slot, and writes no entry.
   claim every end: Slot {
     if is_clearing_before(self, end) {
       match result {
-        some(:delete(name)) => is_entry_before(name, end)
+        some(:delete(name)) => is_numbered_below(name, end)
         else => result is none | some(:list | :create(:checkpoint(_), _))
       }
     }
@@ -155,7 +155,7 @@ pub type Order =
   | follow                 // replay what's new in the log
   | take_over              // replay it, and then race for the next slot
   | append(Frozen<Batch>)  // write a batch of edits
-  | clear(Slot)            // delete every entry before this slot
+  | clear(Slot)            // delete every entry and checkpoint that's numbered below this slot
 
 // Returns false, and does nothing, if the writer is busy or doesn't have the role for this order,
 // if it has replayed a batch with the same name, or if it hasn't replayed all that it would clear.
@@ -365,7 +365,7 @@ fn Writer.clear_before(edit self, end: Slot, names: [Name]) {
   if newest_checkpoint(names) < end {
     @begin(:covering(end))
   } else {
-    @garbage = entries_before(end, names)
+    @garbage = names_to_clear(end, names)
     @clear_next()
   }
 }
@@ -464,15 +464,20 @@ fn newest_checkpoint(names: [Name]) -> Size {
   newest
 }
 
-// The lowest slot comes last, since garbage is cleared from its end.
-fn entries_before(end: Slot, names: [Name]) -> List<Name> {
-  claim every name in result { is_entry_before(name, end) }
+// Entries go before checkpoints, each lowest first. The list is in reverse, since garbage is
+// cleared from its end.
+fn names_to_clear(end: Slot, names: [Name]) -> List<Name> {
+  claim every name in result { is_numbered_below(name, end) }
   claim every name in names {
-    if is_entry_before(name, end) { result.has(name) }
+    if is_numbered_below(name, end) { result.has(name) }
   }
 
-  slots = names.filter_map(name => if name is :entry(slot) and slot < end { slot } else { none })
-  slots.sorted().reversed().map(slot => Name.entry(slot))
+  in_order = names.filter(name => is_covered(name, end)).sorted_by(name => match name {
+    :entry(slot) => (0, slot)
+    :checkpoint(size) => (1, size)
+  })
+
+  in_order.reversed()
 }
 
 fn is_covered(name: Name, checkpoint: Size) -> Bool {

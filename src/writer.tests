@@ -274,14 +274,14 @@ test "an order to clear lists once, and deletes the entries before its slot, low
   expect ann.requests_to_finish(edit shared) == [Request.list] + deletes(min(end, 8), end)
 }
 
-test "an order to clear past the newest checkpoint publishes one first, and keeps the old one" {
+test "an order to clear past the newest checkpoint publishes one first, and deletes the old one" {
   var shared = Store.new()
   var ann = leader_with_entries(23, edit shared)
   end = each(21..=23)
   publish = Request.create(:checkpoint(23), :checkpoint(Frozen.of(ann.log)))
   expect ann.obey(:clear(end))
-  expect ann.requests_to_finish(edit shared) == [Request.list, publish, :list] + deletes(20, end)
-  expect shared.objects.has(:checkpoint(20))
+  expect ann.requests_to_finish(edit shared)
+    == [Request.list, publish, :list] + deletes(20, end) + [Request.delete(:checkpoint(20))]
 }
 
 type Count = Int where 1 <= it <= 19

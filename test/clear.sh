@@ -21,4 +21,4 @@ check_store() {
 
 check_store 20000 '' 'clear ann 19999' 'checkpoint/20000 log/19999'
 check_store 1000000 '' 'clear ann 19999' 'checkpoint/20000 log/19999'
-check_store 8 'clear ann N' '' 'checkpoint/19999 checkpoint/20000'
+check_store 8 'clear ann N' '' 'checkpoint/20000'
