@@ -130,6 +130,42 @@ test "a takeover that won has a spare copy, and a batch that lost recreates a na
     """)
 }
 
+test "a write whose writer crashed before sending it again isn't told as sent again"
+    with scenarios {
+  story = "take-over ann\nlose-request ann\npause-after ann list\nwrite ann a\n"
+    + "pause-before ann create\nwake ann\ncrash ann\n"
+  expect_report(story, """
+    Accepted history
+      log/0  ann's takeover
+    Uncertain writes
+      log/1  ann's batch [a]: never stored
+        request lost; read nothing there; writer crashed
+    At the end
+      batches: 0 acknowledged, 0 rejected
+      writers: ann#2 (standby)
+      store: log/0
+
+    """)
+}
+
+test "sent again comes after what happened while the writer was paused" with scenarios {
+  story = "checkpoint-every 2\ntake-over ann\ndelay-request ann\npause-after ann list\n"
+    + "write ann a\npause-before ann create\nwake ann\ntake-over bob\nrelease ann\nwake ann\n"
+  expect_report(story, """
+    Accepted history
+      log/0  ann's takeover
+      log/1  bob's takeover
+    Uncertain writes
+      log/1  ann's batch [a]: lost to bob's takeover
+        no reply in time; read nothing there; recreated a cleared name; sent again; read its own entry; judged by a checkpoint; rejected
+    At the end
+      batches: 0 acknowledged, 1 rejected
+      writers: ann (stopped), bob (leader)
+      store: checkpoint/2 log/1
+
+    """)
+}
+
 test "simulate tells of a spare copy too" with scenarios {
   with_tool(() => {
     expect run_command("simulate --seed 2").stdout
