@@ -378,12 +378,14 @@ test "such races give every answer" {
 }
 
 // Plays a script one request at a time. It keeps the faults and the pauses to itself, and works out
-// which of them strike from the requests that it sees.
+// from the requests that it sees which of them strike, and when a write is sent again.
 type Watcher {
   record: Journal,
   servers: Map<Text, Server> = Map(),
   waiting: List<Step> = [],
   struck_lines: Set<Size> = Set(),
+  // How much had happened to a write as each of its sendings left its server.
+  sendings: Map<(Size, WriterId), List<Size>> = Map(),
 }
 
 fn watch(story: Script) -> Watcher {
@@ -432,8 +434,15 @@ fn Watcher.send(edit self, name: Str, packet: PacketId, request: Request) {
     @servers[name].act(step, edit @record)
   }
 
+  if request is :create(:entry(slot), :entry(entry)) {
+    notes = @record.stories.get((slot, entry.author))?.notes else []
+    @sendings.get_or_insert((slot, entry.author), []).push(count_events(notes))
+  }
+
   @servers[name].send(packet, request, edit @record)
 }
+
+fn count_events(notes: [Note]) -> Size { notes.count(note => note is not :sent_again) }
 
 fn Watcher.pauses_at(edit self, name: Str, point: Breakpoint) -> Bool {
   pauses = @waiting.filter(step => step.server == name and step.action == :pause_at(point))
@@ -442,6 +451,9 @@ fn Watcher.pauses_at(edit self, name: Str, point: Breakpoint) -> Bool {
   @servers[name].is_paused = not pauses.is_empty()
   not pauses.is_empty()
 }
+
+// After a fault, these steps pause a server just before it sends its write again.
+const pause_before_repeat = "pause-after S list\nwrite S z\npause-before S create\nwake S"
 
 const more_mishaps: List<Text> = [
   "pause S",
@@ -452,11 +464,15 @@ const more_mishaps: List<Text> = [
   "write S y",
   "submit S r x",
   "clear S 1",
+  "crash S\ntake-over S",
+  "lose-request S\n{pause_before_repeat}",
+  "delay-request S\n{pause_before_repeat}",
+  "delay-request S\n{pause_before_repeat}\ncrash s2\ntake-over s2\nrelease S",
 ]
 
 // A script for up to three servers, without the steps that they can't take.
 fn any_script(seed: u64) -> Script {
-  var rng = random.new(seed), text = "checkpoint-every {rng.between(1, 6)}"
+  var rng = random.new(seed), text = "checkpoint-every {rng.between(1, 4)}"
   steps = mishaps + more_mishaps
   server_count = rng.between(1, 3)
   for _ in 0..rng.below(100) {
@@ -482,4 +498,28 @@ test "each fault and each waiting pause either strikes or is listed as never str
     .map(step => "line {step.line_number}")
   listed = report.render(record).cut_text("  never struck: ").1
   expect if unstruck.is_empty() { listed is none } else { listed == "{unstruck.join(", ")}\n" }
+}
+
+test "sent again is told once for each later sending of a write, just as it leaves" (seed: u64) {
+  story = any_script(seed)
+  watcher = watch(story)
+  record = play(story)
+  expect watcher.sendings.all((key, _) => record.stories.has(key))
+  for key, told in record.stories {
+    var places = List<Size>()
+    for at, note in told.notes {
+      if note is :sent_again { places.push(count_events(told.notes[..at])) }
+    }
+
+    sendings = watcher.sendings.get(key) else []
+    expect places == sendings[min(sendings.size, 1)..]
+  }
+}
+
+test "in such scripts, a crash or a late request does come before a write can be sent again" {
+  var text = ""
+  for seed in 0..60 { text.add(report.render(play(any_script(u64(seed))))) }
+  for told in ["read nothing there; writer crashed", "recreated a cleared name; sent again"] {
+    expect text.contains(told)
+  }
 }
