@@ -29,6 +29,7 @@ None.
 15. A script gives the same report, or the same mistake, whether its lines end with LF, CRLF or CR.
 16. Each fault, `pause-before` and `pause-after` in a script either strikes or is listed as never
     struck.
+17. "sent again" is told exactly once for each sending of a write after its first.
 
 ## Other rules
 - A takeover is "newer" by slot, and not by time: it's a rival's, in the slot of the writer's latest
@@ -53,8 +54,12 @@ None.
 - A write is uncertain if its create got no reply in time, it recreated a cleared name, a spare copy
   of it arrived after clearing, a checkpoint had to decide it, or its writer crashed first. One that
   simply lost a race isn't.
-- The report says "request lost" only if no copy of the request arrives, and "reply lost" only if
-  one arrived and nothing is still on its way. Otherwise it says "no reply in time".
+- "request lost", "reply lost" and "no reply in time" each speak of one sending of a write. The
+  report says "request lost" only if no copy of that sending arrives, and "reply lost" only if one
+  arrived and nothing of it is still on its way. Otherwise it says "no reply in time". So an earlier
+  sending may still land after "request lost".
+- In `simulate`, a request leaves its server as soon as its writer makes it, so a pause or a crash
+  in that tick comes after "sent again".
 - When a run ends, the faults stop, paused servers wake and delayed requests arrive. So every fate
   that's printed is final.
 - In `simulate`, the first server takes over at once. A standby takes over when it finds that the

@@ -57,6 +57,9 @@ The rules are in src/writer.stet.
   batch needs that very slot, so it finds the takeover. From then on it only reads, until it knows
   the fate of its batch, and then it stops.
 - **Lost replies.** The writer reads the object. If nothing is there, it sends the same write again.
+  The report says "sent again" when that request leaves its server, even if it's then lost or
+  delayed. That's after whatever happened to the write during a pause, and before whatever this
+  sending causes. "request lost", "reply lost" and "no reply in time" each speak of one sending.
 - **Clearing.** A leader publishes `checkpoint/N`, which holds the first N entries, and only then
   deletes those entries and older checkpoints, at most 8 after each batch. A script's `clear` has no
   such limit. It too waits for a checkpoint that covers what it deletes.
@@ -195,6 +198,8 @@ are claims on `parse` and `Journal`, which read a script and record a run:
 - The faults of `simulate`, their rates and its timers.
 - Finding the uncertain writes and their causes, that no note is left out, and printing the report.
   Batches of random edits are followed from a script to each place in the report that shows them.
+- That "sent again" is told once for each sending of a write after its first, and in its place.
+  Random scripts check this.
 
 It's checked at run time that `play` and `simulate` name only writers, packets and tries that
 exist, that a note never joins the story of another write, that a script's try never meets a busy

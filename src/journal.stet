@@ -73,6 +73,8 @@ pub type Journal {
   pub readonly stories: Map<(Slot, WriterId), Story> = Map(),
   // The trip of the write that each writer is waiting on, once something has happened to it.
   trips: Map<WriterId, Trip> = Map(),
+  // The write that each writer has decided to send again, until that request leaves its server.
+  repeats: Map<WriterId, Write> = Map(),
   // These two are in the order in which they were made, and an id is a position.
   pub readonly tries: List<Try> = [],
   pub readonly responses: List<Response> = [],
@@ -127,6 +129,7 @@ pub fn Journal.start(edit self, name: Str) -> WriterId {
 pub fn Journal.remove(edit self, id: WriterId) {
   if @cluster.writers[id].pending is some(write) { @note(write, :crashed) }
   @trips.swap_remove(id)
+  @repeats.swap_remove(id)
   @serving.swap_remove(id)
   @cluster.remove(id)
 }
@@ -163,6 +166,11 @@ pub fn Journal.hear(edit self, id: ResponseId) -> Bool {
   true
 }
 
+// Call this when the writer's request leaves its server, before anything happens to it.
+pub fn Journal.send(edit self, id: WriterId) {
+  if @repeats.swap_remove(id) is some(write) { @note(write, :sent_again) }
+}
+
 pub fn Journal.time_out(edit self, id: WriterId) {
   if @cluster.writers[id].task is :creating(write) {
     trip = @trips.swap_remove(id) else Trip {}
@@ -196,9 +204,7 @@ pub fn Journal.deliver(edit self, id: PacketId) {
   sender = packet.writer
   was_checking = @cluster.writers.get(sender)?.task is some(:checking)
   outcome = @cluster.deliver(id)
-  if was_checking and @cluster.writers[sender].task is :creating(write) {
-    @note(write, :sent_again)
-  }
+  if was_checking and @cluster.writers[sender].task is :creating(write) { @repeats[sender] = write }
 
   verdict = outcome else return
   if @serving.swap_remove(sender) is some(try_id) {

@@ -36,6 +36,7 @@ test "a write's story has each loss, and what its writer did about it" {
     journal.deliver(journal.oldest_packet())
   }
 
+  journal.send(ann)
   journal.deliver(journal.oldest_packet())
   journal.lose(journal.oldest_packet())
   journal.time_out(ann)

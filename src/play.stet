@@ -137,6 +137,7 @@ fn Server.run(edit self, edit record: Journal) {
 fn Server.send(edit self, id: PacketId, request: Request, edit record: Journal) {
   operation = operation_of(request)
   if @pauses_at(:before(operation)) { return }
+  record.send(@id)
   fault = if operation is :create { @faults.pop_front()?.0 } else { none }
   @packet = none
   match fault {
