@@ -21,9 +21,11 @@ grep -q 'server1000' wide
 awk 'BEGIN {
   print "take-over ann"
   for (i = 1; i <= 20000; i++) print "lose-reply ann\nwrite ann edit-" i
-}' | "$PROGRAM" play - > played
+}' > story
+"$PROGRAM" play - < story > played
 grep -qF "log/20000  ann's batch [edit-20000]: in the history" played
 grep -qF 'batches: 20000 acknowledged, 0 rejected' played
+tr '\n' '\r' < story | "$PROGRAM" play - | cmp - played
 
 # A batch of a million edits is printed whole, also after it has gone through a checkpoint.
 awk 'BEGIN {

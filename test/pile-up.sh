@@ -23,4 +23,5 @@ play_repeated 'pause-after sN read; follow sN' 's200000 (standby)'
 play_repeated 'delay-request ann; write ann edit-N' 'batches: 200000 acknowledged, 0 rejected'
 play_repeated 'delay-request bob; pause-after bob create; take-over bob; crash bob' 'bob#200001'
 play_repeated 'lose-request bob' 'bob (standby)'
+play_repeated 'pause-after bob read; lose-reply cy; crash cy' 'line 600000, line 600001'
 play_repeated 'submit ann rN logo; submit ann r1 logo; submit bob rN logo' 'r200000: at log/200000'
