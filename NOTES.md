@@ -46,9 +46,9 @@ None.
 - A leader clears at most 8 names after each batch or takeover, so some may be left when a run ends,
   unless a script's `clear` deletes them.
 - `clear S N` publishes a checkpoint only if its listing has none that covers every slot before N.
-  That holds all that S has replayed. It then lists again, and deletes by that listing. The
-  checkpoint is like any other: faults and pauses strike its create, the next one is due an interval
-  after it, and later batches clear what it covers.
+  It then lists again, and deletes by that listing. The new checkpoint holds all that S has
+  replayed, and is like any other: faults and pauses strike its create, the next one is due an
+  interval after it, and later batches clear what it covers.
 - `clear` reads no object. So a leader that has been replaced clears like any other, and doesn't
   find out, even if it lists a checkpoint that's past its own log.
 - A write is uncertain if its create got no reply in time, it recreated a cleared name, a spare copy
@@ -87,5 +87,8 @@ None.
 - Several pauses can wait at once. Each strikes the next request of its kind, even one that's lost
   or delayed, so asking for the same pause twice gives one. If a delayed request is released while
   its writer is still paused just after sending it, the writer gets the reply when it wakes.
+- When a script ends, servers wake in the order that they were first named, which can decide who
+  leads.
+- An edit with a control character or a direction mark is a mistake in the script.
 - A step that a server can't take, such as a write by one that has stopped, is a mistake in the
   script, and no report is printed.

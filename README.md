@@ -116,11 +116,11 @@ word by itself. Any other `#` is an ordinary character, also at the start of a w
 | `pause-before S OP`, `pause-after S OP` | S pauses at its next `create`, `read`, `list` or `delete` |
 | `crash S` | S forgets everything, and starts again as the standby `S#2` |
 
-A `lose-request`, `lose-reply`, `delay-request`, `pause-before` or `pause-after` that's still waiting
-when its server crashes or the script ends never strikes. The report's last line lists these in the
-script's order, as in `never struck: line 8, line 9`, and is left out if there are none. The exit
-code stays 0. Asking again for a pause that's still waiting gives one pause, so either both lines
-are listed or neither is.
+A `lose-request`, `lose-reply`, `delay-request`, `pause-before` or `pause-after` that's still
+waiting when its server crashes or the script ends never strikes. The report's last line lists these
+in the script's order, as in `never struck: line 8, line 9`, and is left out if there are none. The
+exit code stays 0. Asking again for a pause that's still waiting gives one pause, so either both
+lines are listed or neither is.
 
 ## What's proved
 The *history* is the first entry that was ever created in each slot. A *writer* is one life of a
