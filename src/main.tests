@@ -228,6 +228,54 @@ test "what's waiting at a crash or at the end is listed, in the script's order" 
     """)
 }
 
+test "when a script ends, servers wake in the order that they were first named" with scenarios {
+  script = """
+    pause-before bob create
+    pause-before ann create
+    take-over ann
+    take-over bob
+    """
+  expect_report(script, """
+    Accepted history
+      log/0  bob's takeover
+    Uncertain writes
+      none
+    At the end
+      batches: 0 acknowledged, 0 rejected
+      writers: bob (leader), ann (stopped)
+      store: log/0
+
+    """)
+}
+
+test "a candidate that loses to a batch after a lost reply goes on to the next slot"
+    with scenarios {
+  script = """
+    take-over ann
+    pause-before bob create
+    take-over bob
+    write ann a
+    lose-reply bob
+    wake bob
+    write bob b
+    """
+  expect_report(script, """
+    Accepted history
+      log/0  ann's takeover
+      log/1  ann's batch [a]
+      log/2  bob's takeover
+      log/3  bob's batch [b]
+    Uncertain writes
+      log/1  bob's takeover: lost to ann's batch [a]
+        reply lost; read a rival's entry; rejected
+    At the end
+      batches: 2 acknowledged, 0 rejected
+      writers: ann (replaced, and unaware), bob (leader)
+      store: log/0 log/1 log/2 log/3
+
+    """)
+}
+
 test "a # that's part of a word stays in its edit" with scenarios {
   story = "take-over ann\nwrite ann color-#ff0000 logo\nwrite ann fill #00ff00 font-c#\n"
   expect_report(story, """
@@ -647,6 +695,21 @@ test "a script that can't be read, parsed or played" with scenarios {
   })
 }
 
+test "a line that can't be read is reported before an earlier step that can't be taken"
+    with scenarios {
+  with_tool(() => {
+    expect run_command("play -", input: "write ann a\ndance ann\n")
+      == failure(1, "line 2: this isn't a step that a script can have")
+  })
+}
+
+test "an edit can't have a direction mark" with scenarios {
+  with_tool(() => {
+    expect run_command("play -", input: "take-over ann\nwrite ann a\u{200f}b\n")
+      == failure(1, "line 2: an edit can't have a control character")
+  })
+}
+
 test "a bare CR counts in a mistake's line number" with scenarios {
   with_tool(() => {
     expect run_command("play -", input: "take-over ann\r\n\rwrite bob a\n")
@@ -842,6 +905,62 @@ test "clear deletes the entries before any checkpoint" with scenarios {
   )
 }
 
+test "the batch after a clear clears all that its checkpoint covers" with scenarios {
+  script = """
+    take-over ann
+    write ann a
+    write ann b
+    write ann c
+    clear ann 1
+    write ann d
+    """
+  expect_report(script, """
+    Accepted history
+      log/0  ann's takeover
+      log/1  ann's batch [a]
+      log/2  ann's batch [b]
+      log/3  ann's batch [c]
+      log/4  ann's batch [d]
+    Uncertain writes
+      none
+    At the end
+      batches: 4 acknowledged, 0 rejected
+      writers: ann (leader)
+      store: checkpoint/4 log/4
+
+    """)
+}
+
+test "a replaced leader clears, and finds out only when it next writes" with scenarios {
+  script = """
+    take-over ann
+    write ann a
+    take-over bob
+    lose-request ann
+    clear ann 2
+    submit ann r1 b
+    submit ann r1 b
+    submit bob r1 b
+    """
+  expect_report(script, """
+    Accepted history
+      log/0  ann's takeover
+      log/1  ann's batch [a]
+      log/2  bob's takeover
+      log/3  bob's batch r1 [b]
+    Uncertain writes
+      none
+    Requests
+      r1: at log/3
+        ann: rejected; ann: not the leader; bob: acknowledged at log/3
+    At the end
+      batches: 2 acknowledged, 1 rejected
+      writers: ann (stopped), bob (leader)
+      store: checkpoint/2 log/2 log/3
+
+    """)
+}
+
 test "a clear that's a mistake is reported with its line" with scenarios {
   with_tool(() => {
     for (steps, message) in [
@@ -852,6 +971,10 @@ test "a clear that's a mistake is reported with its line" with scenarios {
       ("take-over bob\nclear ann 2", "line 3: ann hasn't replayed that many entries"),
       (
         "take-over bob\nwrite ann x\nclear ann 0",
+        "line 4: ann has stopped, and can only crash and start again",
+      ),
+      (
+        "take-over bob\nwrite ann a\nclear ann 9",
         "line 4: ann has stopped, and can only crash and start again",
       ),
       (
@@ -929,6 +1052,44 @@ test "a seed without clients prints what it did before there were any" with scen
       """
     expect run_command("simulate --seed 23 --checkpoint-every 4 --ticks 400 --clients 0")
       == CommandResult { stdout }
+  })
+}
+
+test "a seed with clients always prints the same report" with scenarios {
+  with_tool(() => {
+    stdout = """
+      Accepted history
+        log/0  ann's takeover
+        log/1  ann's batch c1-1 [resize-photo color-title]
+        log/2  ann's batch c1-2 [resize-button resize-button]
+        log/3  bob#2's takeover
+        log/4  bob#2's batch c2-1 [add-menu]
+        log/5  bob#2's batch c1-3 [resize-menu add-title]
+        log/6  bob#2's batch c2-2 [move-logo]
+        log/7  bob#2's batch c1-4 [hide-logo move-title]
+      Uncertain writes
+        log/0  ann's takeover: in the history
+          request lost; read nothing there; sent again; acknowledged
+        log/2  ann's batch c1-2 [resize-button resize-button]: in the history
+          no reply in time; read its own entry; acknowledged
+        log/3  ann's batch c2-1 [add-menu]: lost to bob#2's takeover
+          recreated a cleared name; judged by a checkpoint; rejected
+      Requests
+        c1-1: at log/1
+          cy: not the leader; ann: not the leader; bob: not the leader; cy: not the leader; ann: acknowledged at log/1
+        c2-1: at log/4
+          ann: not the leader; bob: no answer; cy: no answer; ann: rejected; bob#2: acknowledged at log/4
+        c1-2: at log/2
+          ann: no answer; bob#2: not the leader; cy#2: not the leader; ann: already at log/2; bob#2: already at log/2
+      At the end
+        batches: 6 acknowledged, 1 rejected
+        writers: bob#2 (leader), cy#2 (standby), ann#2 (standby)
+        store: checkpoint/8
+        requests: 6, longest wait 189 ticks
+
+      """
+    options = "--seed 4 --clients 2 --ticks 200 --checkpoint-every 4 --pauses 10 --crashes 5"
+    expect run_command("simulate {options}") == CommandResult { stdout }
   })
 }
 
