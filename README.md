@@ -7,7 +7,7 @@ uncertain write.
 
     stet build
     tmp/main simulate --seed 23 --checkpoint-every 4 --ticks 400
-    tmp/main play stories/long-pause.txt
+    tmp/main play scripts/long-pause.txt
 
 `simulate` takes its faults from a seed, and `simulate --help` lists the rates. `play` takes them
 from a script, or from standard input for `-`. The last command above prints this:
@@ -30,7 +30,7 @@ The exit code is 1 for a mistake in a script, 2 for a wrong option or a file tha
 
 ## Requests
 A client that names its request can try it again at any server, and it lands only once.
-`tmp/main play stories/retry.txt` prints this section, after the uncertain writes:
+`tmp/main play scripts/retry.txt` prints this section, after the uncertain writes:
 
     Requests
       r1: at log/1
@@ -93,7 +93,7 @@ The rules are in src/writer.stet.
 
 ## Scripts
 A script has a step on each line. A server starts when it's first named. After each step, that
-server runs until it's idle or paused. stories/ has four scripts.
+server runs until it's idle or paused. scripts/ has four scripts.
 
 LF, CRLF and a bare CR each end one line, also in a comment, and may be mixed. Nothing else ends a
 line.

@@ -24,11 +24,11 @@ fn play_file(file: cli.FileOrDash) -> Text {
   }
 
   text = bytes.utf8() else fail Failure { exit_code: 1, message: "the script isn't UTF-8" }
-  story = script.parse(text) catch e {
+  script = script.parse(text) catch e {
     fail Failure { exit_code: 1, message: "line {e.line_number}: {e.problem.message}" }
   }
 
-  record = play.play(story) catch e {
+  record = play.play(script) catch e {
     fail Failure { exit_code: 1, message: "line {e.line_number}: {e.server} {e.reason.message}" }
   }
 

@@ -1,17 +1,17 @@
 // These tests run the real main on a simulated machine.
 import server/scenarios { CommandResult, run_command, start_command }
 
-const lost_replies: [u8] = embed "../stories/lost-replies.txt"
-const long_pause: [u8] = embed "../stories/long-pause.txt"
-const retry: [u8] = embed "../stories/retry.txt"
-const won_after_all: [u8] = embed "../stories/won-after-all.txt"
+const lost_replies: [u8] = embed "../scripts/lost-replies.txt"
+const long_pause: [u8] = embed "../scripts/long-pause.txt"
+const retry: [u8] = embed "../scripts/retry.txt"
+const won_after_all: [u8] = embed "../scripts/won-after-all.txt"
 
 fn with_tool(scene: fn()) { scenarios.run(main, autostart: false, scene) }
 
-fn expect_report(story: [u8], expected: Str) {
+fn expect_report(script: [u8], expected: Str) {
   with_tool(() => {
-    scenarios.write_file("story", story)
-    expect run_command("play story") == CommandResult { stdout: expected }
+    scenarios.write_file("script", script)
+    expect run_command("play script") == CommandResult { stdout: expected }
   })
 }
 
@@ -74,9 +74,9 @@ test "a batch that won is acknowledged after its name is recreated" with scenari
 }
 
 test "a late copy of a batch that won is told as a spare copy" with scenarios {
-  story =
+  script =
     "checkpoint-every 2\ntake-over ann\ndelay-request ann\n" + "write ann draw-logo\nrelease ann\n"
-  expect_report(story, """
+  expect_report(script, """
     Accepted history
       log/0  ann's takeover
       log/1  ann's batch [draw-logo]
@@ -92,9 +92,9 @@ test "a late copy of a batch that won is told as a spare copy" with scenarios {
 }
 
 test "a batch that won is told as a spare copy when it's sent again" with scenarios {
-  story = "checkpoint-every 3\ntake-over ann\ndelay-request ann\npause-after ann list\n"
+  script = "checkpoint-every 3\ntake-over ann\ndelay-request ann\npause-after ann list\n"
     + "write ann draw-logo\nrelease ann\ntake-over bob\nwake ann\n"
-  expect_report(story, """
+  expect_report(script, """
     Accepted history
       log/0  ann's takeover
       log/1  ann's batch [draw-logo]
@@ -111,9 +111,9 @@ test "a batch that won is told as a spare copy when it's sent again" with scenar
 }
 
 test "a takeover that won has a spare copy, and a batch that lost recreates a name" with scenarios {
-  story = "checkpoint-every 2\ndelay-request ann\ntake-over ann\ndelay-request ann\n"
+  script = "checkpoint-every 2\ndelay-request ann\ntake-over ann\ndelay-request ann\n"
     + "pause-after ann create\nwrite ann draw-logo\ntake-over bob\nrelease ann\nwake ann\n"
-  expect_report(story, """
+  expect_report(script, """
     Accepted history
       log/0  ann's takeover
       log/1  bob's takeover
@@ -132,9 +132,9 @@ test "a takeover that won has a spare copy, and a batch that lost recreates a na
 
 test "a write whose writer crashed before sending it again isn't told as sent again"
     with scenarios {
-  story = "take-over ann\nlose-request ann\npause-after ann list\nwrite ann a\n"
+  script = "take-over ann\nlose-request ann\npause-after ann list\nwrite ann a\n"
     + "pause-before ann create\nwake ann\ncrash ann\n"
-  expect_report(story, """
+  expect_report(script, """
     Accepted history
       log/0  ann's takeover
     Uncertain writes
@@ -149,9 +149,9 @@ test "a write whose writer crashed before sending it again isn't told as sent ag
 }
 
 test "sent again comes after what happened while the writer was paused" with scenarios {
-  story = "checkpoint-every 2\ntake-over ann\ndelay-request ann\npause-after ann list\n"
+  script = "checkpoint-every 2\ntake-over ann\ndelay-request ann\npause-after ann list\n"
     + "write ann a\npause-before ann create\nwake ann\ntake-over bob\nrelease ann\nwake ann\n"
-  expect_report(story, """
+  expect_report(script, """
     Accepted history
       log/0  ann's takeover
       log/1  bob's takeover
@@ -193,7 +193,7 @@ test "a fault for a misspelled server is listed as never struck" with scenarios 
 }
 
 test "what's waiting at a crash or at the end is listed, in the script's order" with scenarios {
-  story = """
+  script = """
     # lines 4 and 5 give one pause, which strikes
     take-over ann
     lose-reply ann
@@ -210,7 +210,7 @@ test "what's waiting at a crash or at the end is listed, in the script's order" 
     write ann b
     lose-request ann
     """
-  expect_report(story, """
+  expect_report(script, """
     Accepted history
       log/0  ann's takeover
       log/1  ann's batch [a]
@@ -277,8 +277,8 @@ test "a candidate that loses to a batch after a lost reply goes on to the next s
 }
 
 test "a # that's part of a word stays in its edit" with scenarios {
-  story = "take-over ann\nwrite ann color-#ff0000 logo\nwrite ann fill #00ff00 font-c#\n"
-  expect_report(story, """
+  script = "take-over ann\nwrite ann color-#ff0000 logo\nwrite ann fill #00ff00 font-c#\n"
+  expect_report(script, """
     Accepted history
       log/0  ann's takeover
       log/1  ann's batch [color-#ff0000 logo]
@@ -294,9 +294,9 @@ test "a # that's part of a word stays in its edit" with scenarios {
 }
 
 test "a comment starts at a # that begins its line, or is a word by itself" with scenarios {
-  story = "#no space\n  ## indented\ntake-over ann\t# she leads\n"
+  script = "#no space\n  ## indented\ntake-over ann\t# she leads\n"
     + "write ann #1 logo # then #2 title\nwrite ann title #\n"
-  expect_report(story, """
+  expect_report(script, """
     Accepted history
       log/0  ann's takeover
       log/1  ann's batch [#1 logo]
@@ -312,9 +312,9 @@ test "a comment starts at a # that begins its line, or is a word by itself" with
 }
 
 test "a bare CR ends a line, also in a comment and among other endings" with scenarios {
-  story = "# an old file\rtake-over ann\rwrite ann a # a note\rwrite ann b\r\n"
+  script = "# an old file\rtake-over ann\rwrite ann a # a note\rwrite ann b\r\n"
     + "write ann c\rwrite ann d\n"
-  expect_report(story, """
+  expect_report(script, """
     Accepted history
       log/0  ann's takeover
       log/1  ann's batch [a]
@@ -332,8 +332,8 @@ test "a bare CR ends a line, also in a comment and among other endings" with sce
 }
 
 test "a write step orders all of its edits" with scenarios {
-  story = "take-over ann\nwrite ann zoom move move crop blur align tint undo move export\n"
-  expect_report(story, """
+  script = "take-over ann\nwrite ann zoom move move crop blur align tint undo move export\n"
+  expect_report(script, """
     Accepted history
       log/0  ann's takeover
       log/1  ann's batch [zoom move move crop blur align tint undo move export]
@@ -348,8 +348,8 @@ test "a write step orders all of its edits" with scenarios {
 }
 
 test "the report prints a batch's edits in their order" with scenarios {
-  story = "take-over ann\nlose-reply ann\nwrite ann zoom crop zoom align\n"
-  expect_report(story, """
+  script = "take-over ann\nlose-reply ann\nwrite ann zoom crop zoom align\n"
+  expect_report(script, """
     Accepted history
       log/0  ann's takeover
       log/1  ann's batch [zoom crop zoom align]
@@ -364,10 +364,10 @@ test "the report prints a batch's edits in their order" with scenarios {
     """)
 }
 
-test "the story of a retry has the answers that the README shows" with scenarios {
+test "the sample of a retry has the answers that the README shows" with scenarios {
   with_tool(() => {
-    scenarios.write_file("story", retry)
-    expect run_command("play story").stdout.contains(
+    scenarios.write_file("script", retry)
+    expect run_command("play script").stdout.contains(
       "  r1: at log/1\n    ann: no answer; ann#2: not the leader; bob: already at log/1\n"
     )
   })
@@ -375,7 +375,7 @@ test "the story of a retry has the answers that the README shows" with scenarios
 
 test "a request whose writer crashed lands once, though it's tried again after a failover"
     with scenarios {
-  story = """
+  script = """
     take-over ann
     pause-after ann create
     submit ann r1 move-logo
@@ -386,7 +386,7 @@ test "a request whose writer crashed lands once, though it's tried again after a
     submit bob r2 move-logo
     write bob move-logo
     """
-  expect_report(story, """
+  expect_report(script, """
     Accepted history
       log/0  ann's takeover
       log/1  ann's batch r1 [move-logo]
@@ -410,7 +410,7 @@ test "a request whose writer crashed lands once, though it's tried again after a
 }
 
 test "a rejected request leaves its name free, even for other edits" with scenarios {
-  story = """
+  script = """
     take-over ann
     submit ann logo draw #f00
     take-over bob
@@ -420,7 +420,7 @@ test "a rejected request leaves its name free, even for other edits" with scenar
     submit cy title add
     submit bob title add bold
     """
-  expect_report(story, """
+  expect_report(script, """
     Accepted history
       log/0  ann's takeover
       log/1  ann's batch logo [draw #f00]
@@ -445,7 +445,7 @@ test "a rejected request leaves its name free, even for other edits" with scenar
 
 test "a name stays used through a checkpoint and a crash, and other edits conflict with it"
     with scenarios {
-  story = """
+  script = """
     checkpoint-every 2
     take-over ann
     submit ann r1 zoom crop
@@ -458,7 +458,7 @@ test "a name stays used through a checkpoint and a crash, and other edits confli
     submit ann r2 tint tint
     submit ann R1 zoom crop
     """
-  expect_report(story, """
+  expect_report(script, """
     Accepted history
       log/0  ann's takeover
       log/1  ann's batch r1 [zoom crop]
@@ -484,7 +484,7 @@ test "a name stays used through a checkpoint and a crash, and other edits confli
 }
 
 test "a request that recreated a cleared name can still land" with scenarios {
-  story = """
+  script = """
     checkpoint-every 3
     take-over ann
     pause-before ann create
@@ -497,7 +497,7 @@ test "a request that recreated a cleared name can still land" with scenarios {
     take-over cy
     submit cy r1 delete-logo
     """
-  expect_report(story, """
+  expect_report(script, """
     Accepted history
       log/0  ann's takeover
       log/1  bob's takeover
@@ -521,7 +521,7 @@ test "a request that recreated a cleared name can still land" with scenarios {
 }
 
 test "a request lands once, whatever is lost or delayed" with scenarios {
-  story = """
+  script = """
     take-over ann
     delay-request ann
     pause-after ann create
@@ -535,7 +535,7 @@ test "a request lands once, whatever is lost or delayed" with scenarios {
     submit bob r1 draw-logo
     submit bob r2 add-title
     """
-  expect_report(story, """
+  expect_report(script, """
     Accepted history
       log/0  ann's takeover
       log/1  bob's takeover
@@ -599,7 +599,7 @@ fn Edit.word(self) -> Text {
 // Has a batch printed in each place that can show one: in the history, as a write that won, as one
 // that lost, as the winner that another lost to, and as one that was never stored.
 fn expect_edits_kept(won: Str, lost: Str) {
-  story = """
+  script = """
     take-over ann
     pause-before cy create
     take-over cy
@@ -615,7 +615,7 @@ fn expect_edits_kept(won: Str, lost: Str) {
     write bob {lost}
     crash bob
     """
-  expect_report(story, """
+  expect_report(script, """
     Accepted history
       log/0  ann's takeover
       log/1  ann's batch [{won}]
@@ -653,10 +653,10 @@ test "a request keeps exactly its edits, and any others conflict with it" (
 ) with scenarios {
   landed = first.map(each_edit => each_edit.word()).join(" ")
   other = second.map(each_edit => each_edit.word()).join(" ")
-  story =
+  script =
     "take-over ann\nsubmit ann r {landed}\nsubmit ann r {other}\nsubmit ann r {landed} # again"
   answer = if other == landed { "already at" } else { "conflicts with" }
-  expect_report(story, """
+  expect_report(script, """
     Accepted history
       log/0  ann's takeover
       log/1  ann's batch r [{landed}]
@@ -717,14 +717,14 @@ test "a bare CR counts in a mistake's line number" with scenarios {
   })
 }
 
-test "a story gives the same report or mistake, whichever line ending it's saved with"
+test "a script gives the same report or mistake, whichever line ending it's saved with"
     with scenarios {
   saved = each(lost_replies, long_pause, retry, won_after_all).utf8() else panic("it isn't UTF-8")
-  story = "{saved}{each("", "\nwake ann\n", "\n\ndance")}"
+  script = "{saved}{each("", "\nwake ann\n", "\n\ndance")}"
   with_tool(() => {
-    expected = run_command("play -", input: story)
+    expected = run_command("play -", input: script)
     for ending in ["\r\n", "\r"] {
-      expect run_command("play -", input: story.replace("\n", ending)) == expected
+      expect run_command("play -", input: script.replace("\n", ending)) == expected
     }
   })
 }
@@ -1108,8 +1108,8 @@ test "simulate takes up to 100 clients, and tells of their requests even if ther
 
 test "a reader that goes away ends the tool with 141" with scenarios {
   with_tool(() => {
-    scenarios.write_file("story", long_pause)
-    process = start_command("play story")
+    scenarios.write_file("script", long_pause)
+    process = start_command("play script")
     process.close_output()
     expect process.wait_for_exit(1m) == 141
   })

@@ -32,9 +32,9 @@ type Server {
   delayed: List<PacketId> = [],
 }
 
-pub fn play(story: Script) -> Journal {
-  var record = Journal.new(story.checkpoint_interval), servers = Map<Text, Server>()
-  for step in story.steps {
+pub fn play(script: Script) -> Journal {
+  var record = Journal.new(script.checkpoint_interval), servers = Map<Text, Server>()
+  for step in script.steps {
     name = step.server
     edit server = servers.get_or_insert_by(name, () => Server { name, id: record.start(name) })
     server.act(step, edit record) catch reason {

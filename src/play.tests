@@ -301,11 +301,11 @@ test reason_for {
 type Name = a | b | c
 
 test "any script that's accepted leaves no write pending" (moves: List<(Name, Action)>) {
-  var story = script.parse("checkpoint-every 2\ntake-over a")
+  var script = script.parse("checkpoint-every 2\ntake-over a")
   for (name, action) in moves {
-    story.steps.push(Step { line_number: 0, server: name.name, action })
-    record = play(story) catch _ {
-      _ = story.steps.pop()
+    script.steps.push(Step { line_number: 0, server: name.name, action })
+    record = play(script) catch _ {
+      _ = script.steps.pop()
       continue
     }
 
@@ -388,9 +388,9 @@ type Watcher {
   sendings: Map<(Size, WriterId), List<Size>> = Map(),
 }
 
-fn watch(story: Script) -> Watcher {
-  var watcher = Watcher { record: Journal.new(story.checkpoint_interval) }
-  for step in story.steps { watcher.take_step(step) }
+fn watch(script: Script) -> Watcher {
+  var watcher = Watcher { record: Journal.new(script.checkpoint_interval) }
+  for step in script.steps { watcher.take_step(step) }
 
   watcher.waiting.clear()
   for name in watcher.servers.keys() {
@@ -486,13 +486,13 @@ fn any_script(seed: u64) -> Script {
 }
 
 test "each fault and each waiting pause either strikes or is listed as never struck" (seed: u64) {
-  story = any_script(seed)
-  watcher = watch(story)
-  record = play(story)
+  script = any_script(seed)
+  watcher = watch(script)
+  record = play(script)
   expect record.stories == watcher.record.stories
   expect record.cluster.next_packet == watcher.record.cluster.next_packet
 
-  unstruck = story.steps
+  unstruck = script.steps
     .filter(step => step.action is :fault(_) | :pause_at(_))
     .filter(step => not watcher.struck_lines.has(step.line_number))
     .map(step => "line {step.line_number}")
@@ -501,9 +501,9 @@ test "each fault and each waiting pause either strikes or is listed as never str
 }
 
 test "sent again is told once for each later sending of a write, just as it leaves" (seed: u64) {
-  story = any_script(seed)
-  watcher = watch(story)
-  record = play(story)
+  script = any_script(seed)
+  watcher = watch(script)
+  record = play(script)
   expect watcher.sendings.all((key, _) => record.stories.has(key))
   for key, told in record.stories {
     var places = List<Size>()

@@ -22,7 +22,7 @@ expect parse("wake Ann-2_b").steps[0].server == "Ann-2_b"
 
 test "comments and blank lines are skipped, but counted" {
   expect parse("") == Script { checkpoint_interval: 8, steps: [] }
-  expect parse("# A story\r\ncheckpoint-every 2\r\n\r\n\twake ann  # at last") == Script {
+  expect parse("# A script\r\ncheckpoint-every 2\r\n\r\n\twake ann  # at last") == Script {
     checkpoint_interval: 2,
     steps: [Step { line_number: 4, server: "ann", action: :wake }],
   }

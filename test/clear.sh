@@ -13,8 +13,8 @@ check_store() {
       print "write ann edit-" i "\n" step
     }
     print last
-  }' > story
-  timeout 60 "$PROGRAM" play story > played
+  }' > script
+  timeout 60 "$PROGRAM" play script > played
   [ "$(grep -c "^  log/\([0-9]*\)  ann's batch \[edit-\1\]$" played)" = 19999 ]
   [ "$(tail -n 1 played)" = "  store: $4" ] || { echo "expected the store to be $4"; exit 1; }
 }

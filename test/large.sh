@@ -21,17 +21,17 @@ grep -q 'server1000' wide
 awk 'BEGIN {
   print "take-over ann"
   for (i = 1; i <= 20000; i++) print "lose-reply ann\nwrite ann edit-" i
-}' > story
-"$PROGRAM" play - < story > played
+}' > script
+"$PROGRAM" play - < script > played
 grep -qF "log/20000  ann's batch [edit-20000]: in the history" played
 grep -qF 'batches: 20000 acknowledged, 0 rejected' played
-tr '\n' '\r' < story | "$PROGRAM" play - | cmp - played
+tr '\n' '\r' < script | "$PROGRAM" play - | cmp - played
 
 # A batch of a million edits is printed whole, also after it has gone through a checkpoint.
 awk 'BEGIN {
   for (i = 0; i < 1000000; i++) printf "%s#%d", i ? " " : "", int(i / 2) * 7 % 1000
 }' > edits
-printf 'checkpoint-every 2\ntake-over ann\nlose-reply ann\nwrite ann %s\n' "$(cat edits)" > story
-"$PROGRAM" play story > played
+printf 'checkpoint-every 2\ntake-over ann\nlose-reply ann\nwrite ann %s\n' "$(cat edits)" > script
+"$PROGRAM" play script > played
 sed -n "s/^  log\/1  ann's batch \[\(.*\)\].*/\1/p" played > printed
 printf '%s\n%s\n' "$(cat edits)" "$(cat edits)" | cmp - printed

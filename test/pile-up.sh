@@ -13,8 +13,8 @@ play_repeated() {
       for (j = 1; j < count; j++) printf "%s%d", parts[j], i
       print parts[count]
     }
-  }' > story
-  timeout 30 "$PROGRAM" play story > played || { echo "$1: ended with code $?"; exit 1; }
+  }' > script
+  timeout 30 "$PROGRAM" play script > played || { echo "$1: ended with code $?"; exit 1; }
   grep -qF "$2" played || { echo "$1: expected '$2'"; exit 1; }
 }
 

@@ -18,15 +18,15 @@ expect_text() {
   grep -qF -- "$2" "$1" || { echo "expected '$2' in $1, but got: $(cat "$1")"; exit 1; }
 }
 
-printf 'take-over ann\nlose-reply ann\nwrite ann logo\n' > story
-expect_exit 0 "$PROGRAM" play story
+printf 'take-over ann\nlose-reply ann\nwrite ann logo\n' > script
+expect_exit 0 "$PROGRAM" play script
 expect_text out "log/1  ann's batch [logo]: in the history"
 
 expect_exit 2 "$PROGRAM" play missing
 expect_text err 'no such file or folder'
 
 if [ -w /dev/full ]; then
-  expect_exit 3 sh -c '"$PROGRAM" play story > /dev/full'
+  expect_exit 3 sh -c '"$PROGRAM" play script > /dev/full'
   expect_text err 'the output is incomplete'
 fi
 
