@@ -1,169 +1,18 @@
 // These tests run the real main on a simulated machine.
 import server/scenarios { CommandResult, run_command, start_command }
 
-const lost_replies: [u8] = embed "../scripts/lost-replies.txt"
-const long_pause: [u8] = embed "../scripts/long-pause.txt"
-const retry: [u8] = embed "../scripts/retry.txt"
-const won_after_all: [u8] = embed "../scripts/won-after-all.txt"
+pub const lost_replies: [u8] = embed "../scripts/lost-replies.txt"
+pub const long_pause: [u8] = embed "../scripts/long-pause.txt"
+pub const retry: [u8] = embed "../scripts/retry.txt"
+pub const won_after_all: [u8] = embed "../scripts/won-after-all.txt"
 
-fn with_tool(scene: fn()) { scenarios.run(main, autostart: false, scene) }
+pub fn with_tool(scene: fn()) { scenarios.run(main, autostart: false, scene) }
 
-fn expect_report(script: [u8], expected: Str) {
+pub fn expect_report(script: [u8], expected: Str) {
   with_tool(() => {
     scenarios.write_file("script", script)
     expect run_command("play script") == CommandResult { stdout: expected }
   })
-}
-
-test "after a lost reply, the object says whose write won" with scenarios {
-  expect_report(lost_replies, """
-    Accepted history
-      log/0  ann's takeover
-      log/1  ann's batch [draw-logo]
-      log/2  bob's takeover
-      log/3  bob's batch [add-title]
-    Uncertain writes
-      log/1  ann's batch [draw-logo]: in the history
-        reply lost; read its own entry; acknowledged
-      log/2  ann's batch [move-logo]: lost to bob's takeover
-        reply lost; read a rival's entry; rejected
-    At the end
-      batches: 2 acknowledged, 1 rejected
-      writers: ann (stopped), bob (leader)
-      store: log/0 log/1 log/2 log/3
-
-    """)
-}
-
-test "a batch under a cleared name is neither acknowledged nor replayed" with scenarios {
-  expect_report(long_pause, """
-    Accepted history
-      log/0  ann's takeover
-      log/1  ann's batch [draw-logo]
-      log/2  bob's takeover
-      log/3  bob's batch [add-title]
-    Uncertain writes
-      log/2  ann's batch [delete-logo]: lost to bob's takeover
-        recreated a cleared name; judged by a checkpoint; rejected
-    At the end
-      batches: 2 acknowledged, 1 rejected
-      writers: ann (stopped), cy (standby), bob (leader)
-      store: checkpoint/4 log/2
-
-    """)
-}
-
-test "a batch that won is acknowledged after its name is recreated" with scenarios {
-  expect_report(won_after_all, """
-    Accepted history
-      log/0  ann's takeover
-      log/1  ann's batch [draw-logo]
-      log/2  bob's takeover
-      log/3  bob's batch [add-title]
-    Uncertain writes
-      log/1  ann's batch [draw-logo]: in the history
-        reply lost; read a rival's entry; judged by a checkpoint; acknowledged
-      log/1  cy's takeover: lost to ann's batch [draw-logo]
-        recreated a cleared name; judged by a checkpoint; rejected
-    At the end
-      batches: 2 acknowledged, 0 rejected
-      writers: ann (stopped), cy (stopped), bob (leader)
-      store: checkpoint/4 log/1
-
-    """)
-}
-
-test "a late copy of a batch that won is told as a spare copy" with scenarios {
-  script =
-    "checkpoint-every 2\ntake-over ann\ndelay-request ann\n" + "write ann draw-logo\nrelease ann\n"
-  expect_report(script, """
-    Accepted history
-      log/0  ann's takeover
-      log/1  ann's batch [draw-logo]
-    Uncertain writes
-      log/1  ann's batch [draw-logo]: in the history
-        no reply in time; read nothing there; sent again; acknowledged; a spare copy arrived after clearing
-    At the end
-      batches: 1 acknowledged, 0 rejected
-      writers: ann (leader)
-      store: checkpoint/2 log/1
-
-    """)
-}
-
-test "a batch that won is told as a spare copy when it's sent again" with scenarios {
-  script = "checkpoint-every 3\ntake-over ann\ndelay-request ann\npause-after ann list\n"
-    + "write ann draw-logo\nrelease ann\ntake-over bob\nwake ann\n"
-  expect_report(script, """
-    Accepted history
-      log/0  ann's takeover
-      log/1  ann's batch [draw-logo]
-      log/2  bob's takeover
-    Uncertain writes
-      log/1  ann's batch [draw-logo]: in the history
-        no reply in time; read nothing there; sent again; a spare copy arrived after clearing; judged by a checkpoint; acknowledged
-    At the end
-      batches: 1 acknowledged, 0 rejected
-      writers: ann (stopped), bob (leader)
-      store: checkpoint/3 log/1
-
-    """)
-}
-
-test "a takeover that won has a spare copy, and a batch that lost recreates a name" with scenarios {
-  script = "checkpoint-every 2\ndelay-request ann\ntake-over ann\ndelay-request ann\n"
-    + "pause-after ann create\nwrite ann draw-logo\ntake-over bob\nrelease ann\nwake ann\n"
-  expect_report(script, """
-    Accepted history
-      log/0  ann's takeover
-      log/1  bob's takeover
-    Uncertain writes
-      log/0  ann's takeover: in the history
-        no reply in time; read nothing there; sent again; acknowledged; a spare copy arrived after clearing
-      log/1  ann's batch [draw-logo]: lost to bob's takeover
-        recreated a cleared name; judged by a checkpoint; rejected
-    At the end
-      batches: 0 acknowledged, 1 rejected
-      writers: ann (stopped), bob (leader)
-      store: checkpoint/2 log/0 log/1
-
-    """)
-}
-
-test "a write whose writer crashed before sending it again isn't told as sent again"
-    with scenarios {
-  script = "take-over ann\nlose-request ann\npause-after ann list\nwrite ann a\n"
-    + "pause-before ann create\nwake ann\ncrash ann\n"
-  expect_report(script, """
-    Accepted history
-      log/0  ann's takeover
-    Uncertain writes
-      log/1  ann's batch [a]: never stored
-        request lost; read nothing there; writer crashed
-    At the end
-      batches: 0 acknowledged, 0 rejected
-      writers: ann#2 (standby)
-      store: log/0
-
-    """)
-}
-
-test "sent again comes after what happened while the writer was paused" with scenarios {
-  script = "checkpoint-every 2\ntake-over ann\ndelay-request ann\npause-after ann list\n"
-    + "write ann a\npause-before ann create\nwake ann\ntake-over bob\nrelease ann\nwake ann\n"
-  expect_report(script, """
-    Accepted history
-      log/0  ann's takeover
-      log/1  bob's takeover
-    Uncertain writes
-      log/1  ann's batch [a]: lost to bob's takeover
-        no reply in time; read nothing there; recreated a cleared name; sent again; read its own entry; judged by a checkpoint; rejected
-    At the end
-      batches: 0 acknowledged, 1 rejected
-      writers: ann (stopped), bob (leader)
-      store: checkpoint/2 log/1
-
-    """)
 }
 
 test "simulate tells of a spare copy too" with scenarios {
@@ -171,109 +20,6 @@ test "simulate tells of a spare copy too" with scenarios {
     expect run_command("simulate --seed 2").stdout
       .contains(": in the history\n    acknowledged; a spare copy arrived after clearing\n")
   })
-}
-
-test "a fault for a misspelled server is listed as never struck" with scenarios {
-  expect_report(
-    "take-over ann\nlose-reply Ann\nwrite ann a\n",
-    """
-      Accepted history
-        log/0  ann's takeover
-        log/1  ann's batch [a]
-      Uncertain writes
-        none
-      At the end
-        batches: 1 acknowledged, 0 rejected
-        writers: ann (leader), Ann (standby)
-        store: log/0 log/1
-        never struck: line 2
-
-      """,
-  )
-}
-
-test "what's waiting at a crash or at the end is listed, in the script's order" with scenarios {
-  script = """
-    # lines 4 and 5 give one pause, which strikes
-    take-over ann
-    lose-reply ann
-    pause-before ann create
-    pause-before ann create
-    write ann a
-    wake ann
-    pause-after bob read
-    delay-request ann
-    crash ann
-    pause-after bob read
-    take-over ann
-    pause-before ann create
-    write ann b
-    lose-request ann
-    """
-  expect_report(script, """
-    Accepted history
-      log/0  ann's takeover
-      log/1  ann's batch [a]
-      log/2  ann#2's takeover
-      log/3  ann#2's batch [b]
-    Uncertain writes
-      log/1  ann's batch [a]: in the history
-        reply lost; read its own entry; acknowledged
-    At the end
-      batches: 2 acknowledged, 0 rejected
-      writers: bob (standby), ann#2 (leader)
-      store: log/0 log/1 log/2 log/3
-      never struck: line 8, line 9, line 11, line 15
-
-    """)
-}
-
-test "when a script ends, servers wake in the order that they were first named" with scenarios {
-  script = """
-    pause-before bob create
-    pause-before ann create
-    take-over ann
-    take-over bob
-    """
-  expect_report(script, """
-    Accepted history
-      log/0  bob's takeover
-    Uncertain writes
-      none
-    At the end
-      batches: 0 acknowledged, 0 rejected
-      writers: bob (leader), ann (stopped)
-      store: log/0
-
-    """)
-}
-
-test "a candidate that loses to a batch after a lost reply goes on to the next slot"
-    with scenarios {
-  script = """
-    take-over ann
-    pause-before bob create
-    take-over bob
-    write ann a
-    lose-reply bob
-    wake bob
-    write bob b
-    """
-  expect_report(script, """
-    Accepted history
-      log/0  ann's takeover
-      log/1  ann's batch [a]
-      log/2  bob's takeover
-      log/3  bob's batch [b]
-    Uncertain writes
-      log/1  bob's takeover: lost to ann's batch [a]
-        reply lost; read a rival's entry; rejected
-    At the end
-      batches: 2 acknowledged, 0 rejected
-      writers: ann (replaced, and unaware), bob (leader)
-      store: log/0 log/1 log/2 log/3
-
-    """)
 }
 
 test "a # that's part of a word stays in its edit" with scenarios {
@@ -679,7 +425,7 @@ test "a batch with many edits, and a long one, is printed whole" with scenarios 
   expect_edits_kept(long, "{long} undo")
 }
 
-fn failure(exit_code: u8, message: Str) -> CommandResult {
+pub fn failure(exit_code: u8, message: Str) -> CommandResult {
   CommandResult { exit_code, stderr: "plainlog: {message}\n" }
 }
 
