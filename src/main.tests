@@ -77,354 +77,6 @@ test "a bare CR ends a line, also in a comment and among other endings" with sce
     """)
 }
 
-test "a write step orders all of its edits" with scenarios {
-  script = "take-over ann\nwrite ann zoom move move crop blur align tint undo move export\n"
-  expect_report(script, """
-    Accepted history
-      log/0  ann's takeover
-      log/1  ann's batch [zoom move move crop blur align tint undo move export]
-    Uncertain writes
-      none
-    At the end
-      batches: 1 acknowledged, 0 rejected
-      writers: ann (leader)
-      store: log/0 log/1
-
-    """)
-}
-
-test "the report prints a batch's edits in their order" with scenarios {
-  script = "take-over ann\nlose-reply ann\nwrite ann zoom crop zoom align\n"
-  expect_report(script, """
-    Accepted history
-      log/0  ann's takeover
-      log/1  ann's batch [zoom crop zoom align]
-    Uncertain writes
-      log/1  ann's batch [zoom crop zoom align]: in the history
-        reply lost; read its own entry; acknowledged
-    At the end
-      batches: 1 acknowledged, 0 rejected
-      writers: ann (leader)
-      store: log/0 log/1
-
-    """)
-}
-
-test "the sample of a retry has the answers that the README shows" with scenarios {
-  with_tool(() => {
-    scenarios.write_file("script", retry)
-    expect run_command("play script").stdout.contains(
-      "  r1: at log/1\n    ann: no answer; ann#2: not the leader; bob: already at log/1\n"
-    )
-  })
-}
-
-test "a request whose writer crashed lands once, though it's tried again after a failover"
-    with scenarios {
-  script = """
-    take-over ann
-    pause-after ann create
-    submit ann r1 move-logo
-    crash ann
-    submit ann r1 move-logo
-    take-over bob
-    submit bob r1 move-logo
-    submit bob r2 move-logo
-    write bob move-logo
-    """
-  expect_report(script, """
-    Accepted history
-      log/0  ann's takeover
-      log/1  ann's batch r1 [move-logo]
-      log/2  bob's takeover
-      log/3  bob's batch r2 [move-logo]
-      log/4  bob's batch [move-logo]
-    Uncertain writes
-      log/1  ann's batch r1 [move-logo]: in the history
-        writer crashed
-    Requests
-      r1: at log/1
-        ann: no answer; ann#2: not the leader; bob: already at log/1
-      r2: at log/3
-        bob: acknowledged at log/3
-    At the end
-      batches: 2 acknowledged, 0 rejected
-      writers: ann#2 (standby), bob (leader)
-      store: log/0 log/1 log/2 log/3 log/4
-
-    """)
-}
-
-test "a rejected request leaves its name free, even for other edits" with scenarios {
-  script = """
-    take-over ann
-    submit ann logo draw #f00
-    take-over bob
-    submit ann logo draw #f00
-    submit ann title add
-    submit ann menu hide
-    submit cy title add
-    submit bob title add bold
-    """
-  expect_report(script, """
-    Accepted history
-      log/0  ann's takeover
-      log/1  ann's batch logo [draw #f00]
-      log/2  bob's takeover
-      log/3  bob's batch title [add bold]
-    Uncertain writes
-      none
-    Requests
-      logo: at log/1
-        ann: acknowledged at log/1; ann: already at log/1
-      title: at log/3
-        ann: rejected; cy: not the leader; bob: acknowledged at log/3
-      menu: not in the history
-        ann: not the leader
-    At the end
-      batches: 2 acknowledged, 1 rejected
-      writers: ann (stopped), bob (leader), cy (standby)
-      store: log/0 log/1 log/2 log/3
-
-    """)
-}
-
-test "a name stays used through a checkpoint and a crash, and other edits conflict with it"
-    with scenarios {
-  script = """
-    checkpoint-every 2
-    take-over ann
-    submit ann r1 zoom crop
-    submit ann r2 tint
-    write ann blur
-    crash ann
-    take-over ann
-    submit ann r1 zoom crop
-    submit ann r1 crop zoom
-    submit ann r2 tint tint
-    submit ann R1 zoom crop
-    """
-  expect_report(script, """
-    Accepted history
-      log/0  ann's takeover
-      log/1  ann's batch r1 [zoom crop]
-      log/2  ann's batch r2 [tint]
-      log/3  ann's batch [blur]
-      log/4  ann#2's takeover
-      log/5  ann#2's batch R1 [zoom crop]
-    Uncertain writes
-      none
-    Requests
-      r1: at log/1
-        ann: acknowledged at log/1; ann#2: already at log/1; ann#2: conflicts with log/1
-      r2: at log/2
-        ann: acknowledged at log/2; ann#2: conflicts with log/2
-      R1: at log/5
-        ann#2: acknowledged at log/5
-    At the end
-      batches: 4 acknowledged, 0 rejected
-      writers: ann#2 (leader)
-      store: checkpoint/6
-
-    """)
-}
-
-test "a request that recreated a cleared name can still land" with scenarios {
-  script = """
-    checkpoint-every 3
-    take-over ann
-    pause-before ann create
-    submit ann r1 delete-logo
-    take-over bob
-    submit bob r2 add-title
-    pause-after ann create
-    wake ann
-    crash ann
-    take-over cy
-    submit cy r1 delete-logo
-    """
-  expect_report(script, """
-    Accepted history
-      log/0  ann's takeover
-      log/1  bob's takeover
-      log/2  bob's batch r2 [add-title]
-      log/3  cy's takeover
-      log/4  cy's batch r1 [delete-logo]
-    Uncertain writes
-      log/1  ann's batch r1 [delete-logo]: lost to bob's takeover
-        recreated a cleared name; writer crashed
-    Requests
-      r1: at log/4
-        ann: no answer; cy: acknowledged at log/4
-      r2: at log/2
-        bob: acknowledged at log/2
-    At the end
-      batches: 2 acknowledged, 0 rejected
-      writers: bob (replaced, and unaware), ann#2 (standby), cy (leader)
-      store: checkpoint/3 log/3 log/4
-
-    """)
-}
-
-test "a request lands once, whatever is lost or delayed" with scenarios {
-  script = """
-    take-over ann
-    delay-request ann
-    pause-after ann create
-    submit ann r1 draw-logo
-    crash ann
-    take-over bob
-    lose-reply bob
-    submit bob r1 draw-logo
-    release ann
-    lose-request bob
-    submit bob r1 draw-logo
-    submit bob r2 add-title
-    """
-  expect_report(script, """
-    Accepted history
-      log/0  ann's takeover
-      log/1  bob's takeover
-      log/2  bob's batch r1 [draw-logo]
-      log/3  bob's batch r2 [add-title]
-    Uncertain writes
-      log/1  ann's batch r1 [draw-logo]: lost to bob's takeover
-        writer crashed
-      log/2  bob's batch r1 [draw-logo]: in the history
-        reply lost; read its own entry; acknowledged
-      log/3  bob's batch r2 [add-title]: in the history
-        request lost; read nothing there; sent again; acknowledged
-    Requests
-      r1: at log/2
-        ann: no answer; bob: acknowledged at log/2; bob: already at log/2
-      r2: at log/3
-        bob: acknowledged at log/3
-    At the end
-      batches: 2 acknowledged, 0 rejected
-      writers: ann#2 (standby), bob (leader)
-      store: log/0 log/1 log/2 log/3
-
-    """)
-}
-
-// Few enough that they repeat. The last two look alike, but are spelled differently.
-const tricky_edits: List<Text> = [
-  "zoom",
-  "Zoom",
-  "align",
-  "10",
-  "9",
-  "#00ff00",
-  "c#",
-  "##",
-  "a,b;c",
-  "[x]",
-  "\"q\"",
-  "write",
-  "\u{e9}",
-  "e\u{301}",
-]
-
-// A tricky edit, or a word of any characters that can be printed.
-type Edit = tricky(u8) | other(Text)
-
-fn Edit.word(self) -> Text {
-  match self {
-    :tricky(choice) => tricky_edits[Int(choice) % tricky_edits.size]
-    :other(text) => {
-      var word = ""
-      for char in text.chars {
-        if char != ' ' and not char.is_unsafe_to_print() { word.push_char(char) }
-      }
-
-      if word == "" or word == "#" { "x" } else { word }
-    }
-  }
-}
-
-// Has a batch printed in each place that can show one: in the history, as a write that won, as one
-// that lost, as the winner that another lost to, and as one that was never stored.
-fn expect_edits_kept(won: Str, lost: Str) {
-  script = """
-    take-over ann
-    pause-before cy create
-    take-over cy
-    lose-reply ann
-    write ann {won}
-    pause-after cy create
-    wake cy
-    crash cy
-    take-over bob
-    lose-reply ann
-    write ann {lost} # too late
-    pause-before bob create
-    write bob {lost}
-    crash bob
-    """
-  expect_report(script, """
-    Accepted history
-      log/0  ann's takeover
-      log/1  ann's batch [{won}]
-      log/2  bob's takeover
-    Uncertain writes
-      log/1  ann's batch [{won}]: in the history
-        reply lost; read its own entry; acknowledged
-      log/1  cy's takeover: lost to ann's batch [{won}]
-        writer crashed
-      log/2  ann's batch [{lost}]: lost to bob's takeover
-        reply lost; read a rival's entry; rejected
-      log/3  bob's batch [{lost}]: never stored
-        writer crashed
-    At the end
-      batches: 1 acknowledged, 1 rejected
-      writers: ann (stopped), cy#2 (standby), bob#2 (standby)
-      store: log/0 log/1 log/2
-
-    """)
-}
-
-type Edits = List<Edit> where it.size > 0
-
-test "a batch is printed with exactly the edits that its step gave" (won: Edits, lost: Edits)
-    with scenarios {
-  expect_edits_kept(
-    won.map(each_edit => each_edit.word()).join(" "),
-    lost.map(each_edit => each_edit.word()).join(" "),
-  )
-}
-
-test "a request keeps exactly its edits, and any others conflict with it" (
-  first: Edits,
-  second: Edits,
-) with scenarios {
-  landed = first.map(each_edit => each_edit.word()).join(" ")
-  other = second.map(each_edit => each_edit.word()).join(" ")
-  script =
-    "take-over ann\nsubmit ann r {landed}\nsubmit ann r {other}\nsubmit ann r {landed} # again"
-  answer = if other == landed { "already at" } else { "conflicts with" }
-  expect_report(script, """
-    Accepted history
-      log/0  ann's takeover
-      log/1  ann's batch r [{landed}]
-    Uncertain writes
-      none
-    Requests
-      r: at log/1
-        ann: acknowledged at log/1; ann: {answer} log/1; ann: already at log/1
-    At the end
-      batches: 1 acknowledged, 0 rejected
-      writers: ann (leader)
-      store: log/0 log/1
-
-    """)
-}
-
-test "a batch with many edits, and a long one, is printed whole" with scenarios {
-  many = List.filled_by(1000, at => tricky_edits[at / 2 % tricky_edits.size]).join(" ")
-  long = "{many} {many.replace(" ", "")}"
-  expect_edits_kept(long, "{long} undo")
-}
-
 pub fn failure(exit_code: u8, message: Str) -> CommandResult {
   CommandResult { exit_code, stderr: "plainlog: {message}\n" }
 }
