@@ -5,30 +5,35 @@ fn Journal.oldest_packet(self) -> PacketId {
   @cluster.packets.keys().min() else panic("the network is empty")
 }
 
-fn Journal.drain(edit self) {
-  while not @cluster.packets.is_empty() { @deliver(@oldest_packet()) }
+// Delivers every packet, oldest first, until the network is empty.
+pub fn drain(edit journal: Journal) {
+  while not journal.cluster.packets.is_empty() { journal.deliver(journal.oldest_packet()) }
 }
 
-fn Journal.start_leader(edit self, name: Str) -> WriterId {
-  id = @start(name)
-  expect @order(id, :take_over)
-  @drain()
+pub fn start_leader(edit journal: Journal, name: Str) -> WriterId {
+  id = journal.start(name)
+  expect journal.order(id, :take_over)
+  drain(edit journal)
   id
+}
+
+pub fn notes_on(journal: Journal, slot: Slot, id: WriterId) -> List<Note> {
+  journal.stories[(slot, id)].notes
 }
 
 test "a write that meets no fault isn't uncertain, even if it loses" {
   var journal = Journal.new(8)
-  ann = journal.start_leader("ann")
-  _ = journal.start_leader("bob")
+  ann = start_leader(edit journal, "ann")
+  _ = start_leader(edit journal, "bob")
   expect journal.order(ann, :append(unnamed(["logo"])))
-  journal.drain()
-  expect journal.stories[(1, ann)].notes == [:read_rival, :rejected]
+  drain(edit journal)
+  expect notes_on(journal, 1, ann) == [:read_rival, :rejected]
   expect journal.stories.all((_, story) => not story.is_uncertain())
 }
 
 test "a write's story has each loss, and what its writer did about it" {
   var journal = Journal.new(8)
-  ann = journal.start_leader("ann")
+  ann = start_leader(edit journal, "ann")
   expect journal.order(ann, :append(unnamed(["logo"])))
   journal.lose(journal.oldest_packet())
   journal.time_out(ann)
@@ -40,32 +45,32 @@ test "a write's story has each loss, and what its writer did about it" {
   journal.deliver(journal.oldest_packet())
   journal.lose(journal.oldest_packet())
   journal.time_out(ann)
-  journal.drain()
-  expect journal.stories[(1, ann)].notes
+  drain(edit journal)
+  expect notes_on(journal, 1, ann)
     == [:request_lost, :read_nothing, :sent_again, :reply_lost, :read_own, :acknowledged]
 }
 
 test "a write under a cleared name is uncertain" {
   var journal = Journal.new(2)
-  ann = journal.start_leader("ann")
-  _ = journal.start_leader("bob")
+  ann = start_leader(edit journal, "ann")
+  _ = start_leader(edit journal, "bob")
   expect journal.order(ann, :append(unnamed(["stale"])))
-  journal.drain()
-  expect journal.stories[(1, ann)].notes == [:recreated, :used_checkpoint, :rejected]
+  drain(edit journal)
+  expect notes_on(journal, 1, ann) == [:recreated, :used_checkpoint, :rejected]
 }
 
 test "a write whose writer crashes is uncertain" {
   var journal = Journal.new(8)
-  ann = journal.start_leader("ann")
+  ann = start_leader(edit journal, "ann")
   expect journal.order(ann, :append(unnamed(["logo"])))
   journal.remove(ann)
-  journal.drain()
-  expect journal.stories[(1, ann)].notes == [:crashed]
+  drain(edit journal)
+  expect notes_on(journal, 1, ann) == [:crashed]
 }
 
 test "a copy of a create makes its write uncertain only if it recreates the name" {
   var journal = Journal.new(2)
-  ann = journal.start_leader("ann")
+  ann = start_leader(edit journal, "ann")
   expect journal.order(ann, :append(unnamed(["logo"])))
   request = journal.oldest_packet()
   for _ in 0..2 { journal.duplicate(request) }
@@ -79,22 +84,22 @@ test "a copy of a create makes its write uncertain only if it recreates the name
     journal.deliver(newest)
   }
 
-  expect journal.stories[(1, ann)].notes == [:read_own, :acknowledged]
+  expect notes_on(journal, 1, ann) == [:read_own, :acknowledged]
   expect not journal.stories[(1, ann)].is_uncertain()
-  journal.drain()
-  expect journal.stories[(1, ann)].notes == [:read_own, :acknowledged, :spare_copy]
+  drain(edit journal)
+  expect notes_on(journal, 1, ann) == [:read_own, :acknowledged, :spare_copy]
   expect journal.stories[(1, ann)].is_uncertain()
 }
 
 test "a request isn't called lost if only a copy of it was" {
   var journal = Journal.new(8)
-  ann = journal.start_leader("ann")
+  ann = start_leader(edit journal, "ann")
   expect journal.order(ann, :append(unnamed(["logo"])))
   journal.duplicate(journal.oldest_packet())
   journal.lose(journal.oldest_packet())
   journal.time_out(ann)
-  journal.drain()
-  expect journal.stories[(1, ann)].notes == [:timed_out, :read_own, :acknowledged]
+  drain(edit journal)
+  expect notes_on(journal, 1, ann) == [:timed_out, :read_own, :acknowledged]
 }
 
 type Mishap = lose | duplicate | serve
@@ -103,7 +108,7 @@ test "the cause that's given for a missing reply is true, whatever became of the
   mishaps: List<(Mishap, u8)>,
 ) {
   var journal = Journal.new(8)
-  ann = journal.start_leader("ann")
+  ann = start_leader(edit journal, "ann")
   expect journal.order(ann, :append(unnamed(["logo"])))
   for (mishap, choice) in mishaps {
     ids = journal.cluster.packets.keys()
@@ -126,7 +131,7 @@ test "the cause that's given for a missing reply is true, whatever became of the
   }
 
   journal.time_out(ann)
-  expect journal.stories[(1, ann)].notes == [cause]
+  expect notes_on(journal, 1, ann) == [cause]
 }
 
 const spare_copy_text = "a spare copy arrived after clearing"
@@ -211,14 +216,14 @@ fn Journal.answers(self) -> List<Answer> { @responses.map(response => response.a
 
 test "a try is answered when its write is decided, and another waits until then" {
   var journal = Journal.new(8)
-  ann = journal.start_leader("ann")
+  ann = start_leader(edit journal, "ann")
   first = journal.add_try(Submission("r1", ["logo"]), ann)
   second = journal.add_try(Submission("r1", ["logo"]), ann)
   expect journal.submit(first, ann)
   expect not journal.submit(second, ann)
   expect journal.answers() == []
 
-  journal.drain()
+  drain(edit journal)
   expect journal.submit(second, ann)
   expect journal.answers() == [:acknowledged(1), :already(1)]
   expect journal.responses.map(response => response.try_id) == [first, second]
@@ -228,10 +233,10 @@ test "a try is answered when its write is decided, and another waits until then"
 test "a try keeps the first answer that reaches its client, and the writer that gave it" {
   var journal = Journal.new(8)
   ann = journal.start("ann")
-  bob = journal.start_leader("bob")
+  bob = start_leader(edit journal, "bob")
   copied = journal.add_try(Submission("r1", ["logo"]), ann)
   for id in [ann, bob] { expect journal.submit(copied, id) }
-  journal.drain()
+  drain(edit journal)
   expect journal.answers() == [:not_leader, :acknowledged(1)]
   expect journal.tries[copied].answer is none
 
@@ -241,9 +246,9 @@ test "a try keeps the first answer that reaches its client, and the writer that 
 
 test "a try whose writer crashes gets no answer, though its batch lands" {
   var journal = Journal.new(8)
-  ann = journal.start_leader("ann")
+  ann = start_leader(edit journal, "ann")
   expect journal.submit(journal.add_try(Submission("r1", ["logo"]), ann), ann)
   journal.remove(ann)
-  journal.drain()
+  drain(edit journal)
   expect journal.answers() == [] and store.name_of(journal.cluster.recover()[1])?.value == "r1"
 }

@@ -1,48 +1,51 @@
 import random
-import ./journal { Note }
+import ./journal { Note, notes_on }
 import ./report
 import ./script { Action }
 import ./store { unnamed }
 import ./writer
 
-fn notes_on(slot: Size, id: WriterId, text: Str) -> List<Note> {
-  play(script.parse(text)).stories[(slot, id)].notes
-}
+// In these tests, semicolons separate a script's steps.
+fn parsed(steps: Str) -> Script { script.parse(steps.replace(";", "\n")) }
+
+pub fn played(steps: Str) -> Journal { play(parsed(steps)) }
+
+pub fn report_on(steps: Str) -> Text { report.render(played(steps)) }
 
 test "each fault strikes one create, in order" {
-  expect notes_on(1, 0, "take-over a\nlose-request a\nlose-reply a\nwrite a x")
+  expect notes_on(played("take-over a; lose-request a; lose-reply a; write a x"), 1, 0)
     == [:request_lost, :read_nothing, :sent_again, :reply_lost, :read_own, :acknowledged]
 }
 
 test "a late copy of an acknowledged batch is a spare, and isn't acknowledged again" {
-  expect notes_on(1, 0, "checkpoint-every 2\ntake-over a\ndelay-request a\nwrite a x\nrelease a")
-    == [:timed_out, :read_nothing, :sent_again, :acknowledged, :spare_copy]
+  expect notes_on(
+    played("checkpoint-every 2; take-over a; delay-request a; write a x; release a"),
+    1,
+    0,
+  ) == [:timed_out, :read_nothing, :sent_again, :acknowledged, :spare_copy]
 }
 
 test "a crash takes an unsent request with it, but not one that was served" {
   for (pause, size) in [("pause-before", 1), ("pause-after", 2)] {
-    record = play(script.parse("take-over a\n{pause} a create\nwrite a x\ncrash a"))
+    record = played("take-over a; {pause} a create; write a x; crash a")
     expect record.cluster.recover().size == size
     expect record.names == ["a", "a#2"]
   }
 }
-
-// Plays a script whose steps are between semicolons.
-fn played(steps: Str) -> Journal { play(script.parse(steps.replace(";", "\n"))) }
 
 // The request for x is still in the network when its writer crashes.
 const crash_in_flight = "take-over a; delay-request a; pause-before a read; write a x; crash a"
 
 test "a delayed request outlives a crash, and arrives when it's released or the script ends" {
   ending = each("", "crash a", "release a", "crash a; release a")
-  expect report.render(played("{crash_in_flight}; {ending}"))
+  expect report_on("{crash_in_flight}; {ending}")
     .contains("log/1  a's batch [x]: in the history\n    no reply in time; writer crashed\n")
 }
 
 test "a delayed request doesn't arrive before then" {
-  expect report.render(played("{crash_in_flight}; take-over b; {each("", "release a")}"))
+  expect report_on("{crash_in_flight}; take-over b; {each("", "release a")}")
     .contains("log/1  a's batch [x]: lost to b's takeover\n")
-  expect report.render(played("{crash_in_flight}; release a; take-over b"))
+  expect report_on("{crash_in_flight}; release a; take-over b")
     .contains("log/1  a's batch [x]\n  log/2  b's takeover\n")
 }
 
@@ -50,7 +53,7 @@ test "every delayed request arrives when the script ends, though its writer has 
   record = played(
     "checkpoint-every 3; take-over a; delay-request a; write a x; " + "delay-request a; write a y"
   )
-  for slot in [1, 2] { expect record.stories[(slot, 0)].notes.last() == :spare_copy }
+  for slot in [1, 2] { expect notes_on(record, slot, 0).last() == :spare_copy }
 }
 
 test "a crash drops the faults and the pause that were waiting" {
@@ -63,24 +66,24 @@ test "a crash drops the faults and the pause that were waiting" {
     "pause-after a list",
   )
   record = played("{waiting}; crash a; take-over a; write a x")
-  expect record.stories[(0, 1)].notes == [:acknowledged]
+  expect notes_on(record, 0, 1) == [:acknowledged]
 }
 
 test "the faults that are still waiting when the script ends never strike" {
   record = played("take-over a; pause-before a create; write a x; lose-reply a; pause-after a list")
-  expect record.stories[(1, 0)].notes == [:acknowledged]
+  expect notes_on(record, 1, 0) == [:acknowledged]
 }
 
 test "a pause that was asked for twice and never strikes is listed twice, and a plain pause isn't" {
   steps = "pause-after a list; pause a; pause-after a list; {each("", "crash a")}"
-  expect report.render(played(steps)).ends_with("\n  never struck: line 1, line 3\n")
+  expect report_on(steps).ends_with("\n  never struck: line 1, line 3\n")
 }
 
 test "a fault strikes a checkpoint's create too" {
   record = played(
     "checkpoint-every 1; pause-after a create; take-over a; lose-reply a; wake a; " + "write a x"
   )
-  expect record.stories[(1, 0)].notes == [:acknowledged]
+  expect notes_on(record, 1, 0) == [:acknowledged]
 }
 
 test "a leader whose checkpoint loses to its own late first try writes nothing more" {
@@ -129,7 +132,7 @@ fn Server.act_on(edit self, action: Action, edit record: Journal) {
 
 test "a paused server does nothing when its request is released, and gets the reply as it wakes" {
   var record = played("take-over a"), server = Server { name: "a", id: 0 }
-  for step in script.parse("delay-request a\npause-after a create\nwrite a x\nrelease a").steps {
+  for step in parsed("delay-request a; pause-after a create; write a x; release a").steps {
     server.act(step, edit record)
     server.run(edit record)
   }
@@ -137,12 +140,12 @@ test "a paused server does nothing when its request is released, and gets the re
   expect record.cluster.recover().size == 2 and record.cluster.writers[0].task is :creating(_)
   server.act_on(:wake, edit record)
   server.run(edit record)
-  expect record.stories[(1, 0)].notes == [:acknowledged]
+  expect notes_on(record, 1, 0) == [:acknowledged]
 }
 
 test "a second pause doesn't cancel the first" {
   steps = "take-over a; pause-before a create; pause-before a delete; write a x; take-over b"
-  expect played(steps).stories[(1, 0)].notes == [:read_rival, :rejected]
+  expect notes_on(played(steps), 1, 0) == [:read_rival, :rejected]
 }
 
 test "each pause strikes the next request of its kind, whatever else is waiting" (
@@ -183,12 +186,12 @@ test "each pause strikes the next request of its kind, whatever else is waiting"
 }
 
 test "whoever is still paused at the end is woken" {
-  expect notes_on(0, 0, "pause-before a create\ntake-over a\ntake-over b")
+  expect notes_on(played("pause-before a create; take-over a; take-over b"), 0, 0)
     == [:read_rival, :rejected]
 }
 
 fn store_after(steps: Str) -> Text {
-  (_, names) = report.render(played(steps)).cut_text("store: ")
+  (_, names) = report_on(steps).cut_text("store: ")
   (names else panic("the report doesn't show the store")).trim()
 }
 
@@ -225,7 +228,7 @@ test "a pause strikes a clear's delete of a checkpoint, as it does any other" {
 test "a fault strikes the checkpoint of a clear, which still finishes" {
   steps = "{three_entries}; {each("lose-request", "lose-reply", "delay-request")} a; clear a 3"
   expect store_after("{steps}; crash a") == "checkpoint/3"
-  expect played("{steps}; write a z").stories[(3, 0)].notes == [:acknowledged]
+  expect notes_on(played("{steps}; write a z"), 3, 0) == [:acknowledged]
 }
 
 test "later batches go by the checkpoint of a clear, as by any other" {
@@ -243,7 +246,7 @@ test "a replaced leader clears like any other, and doesn't find out" {
     ("take-over b; clear a 10", "checkpoint/12 log/10 log/11"),
   ] {
     expect store_after("{replaced}; {steps}") == left
-    expect report.render(played("{replaced}; {steps}")).contains("a (replaced, and unaware)")
+    expect report_on("{replaced}; {steps}").contains("a (replaced, and unaware)")
     expect answers_in("{replaced}; {steps}; submit a r y") == [:rejected]
   }
 }
@@ -279,20 +282,19 @@ test "an answer from memory asks nothing of the store" {
   expect record.cluster.next_packet == played(start).cluster.next_packet
 }
 
-fn reason_for(text: Str) -> Reason? {
-  steps = script.parse(text)
-  _ = play(steps) catch refusal { return refusal.reason }
+fn reason_for(steps: Str) -> Reason? {
+  _ = played(steps) catch Refusal(refusal) { return refusal.reason }
   none
 }
 
 test reason_for {
   "write a x"                                      => :not_leader
-  "take-over a\nfollow a"                          => :leader
-  "take-over a\ntake-over b\nwrite a x\nwrite a y" => :stopped
-  "pause a\ntake-over a"                           => :paused
-  "pause a\npause a\ntake-over a"                  => :paused
-  "pause a\nsubmit a r x"                          => :paused
-  "take-over a\npause a\nsubmit a r x"             => :paused
+  "take-over a; follow a"                          => :leader
+  "take-over a; take-over b; write a x; write a y" => :stopped
+  "pause a; take-over a"                           => :paused
+  "pause a; pause a; take-over a"                  => :paused
+  "pause a; submit a r x"                          => :paused
+  "take-over a; pause a; submit a r x"             => :paused
   "submit a r x"                                   => none
   "wake a"                                         => :awake
   "release a"                                      => :nothing_to_release
@@ -301,7 +303,7 @@ test reason_for {
 type Name = a | b | c
 
 test "any script that's accepted leaves no write pending" (moves: List<(Name, Action)>) {
-  var script = script.parse("checkpoint-every 2\ntake-over a")
+  var script = parsed("checkpoint-every 2; take-over a")
   for (name, action) in moves {
     script.steps.push(Step { line_number: 0, server: name.name, action })
     record = play(script) catch _ {
@@ -343,7 +345,7 @@ fn race_to_submit(seed: u64) -> Journal {
     }
 
     longer = "{steps};{step.replace("S", "s{rng.below(3)}")}"
-    if reason_for(longer.replace(";", "\n")) is none { steps = longer }
+    if reason_for(longer) is none { steps = longer }
   }
 
   played(steps)

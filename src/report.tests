@@ -1,12 +1,6 @@
-import ./play
-import ./script
+import ./journal { drain, start_leader }
+import ./play { played, report_on }
 import ./store { named, unnamed }
-import ./writer { Order }
-
-fn carry_out(edit record: Journal, id: Size, order: Order) {
-  expect record.order(id, order)
-  while record.cluster.packets.keys().min() is some(packet) { record.deliver(packet) }
-}
 
 test "a run in which nothing happened" {
   expect render(Journal.new(4)) == """
@@ -24,14 +18,13 @@ test "a run in which nothing happened" {
 
 test "each fate that an uncertain write can have" {
   var record = Journal.new(3)
-  ann = record.start("ann")
-  bob = record.start("bob")
-  carry_out(edit record, ann, :take_over)
-  carry_out(edit record, bob, :take_over)
+  ann = start_leader(edit record, "ann")
+  bob = start_leader(edit record, "bob")
   expect record.order(bob, :append(unnamed(["logo", "menu"])))
   record.time_out(bob)
-  while record.cluster.packets.keys().min() is some(packet) { record.deliver(packet) }
-  carry_out(edit record, ann, :append(unnamed(["stale"])))
+  drain(edit record)
+  expect record.order(ann, :append(unnamed(["stale"])))
+  drain(edit record)
   expect record.order(bob, :append(unnamed(["font"])))
   record.lose(record.cluster.packets.keys()[0])
   record.remove(bob)
@@ -58,11 +51,10 @@ test "each fate that an uncertain write can have" {
 
 test "a batch's name is printed wherever the batch is" {
   var record = Journal.new(8)
-  ann = record.start("ann")
-  carry_out(edit record, ann, :take_over)
+  ann = start_leader(edit record, "ann")
   expect record.order(ann, :append(named("r1", ["logo", "menu"])))
   record.remove(ann)
-  while record.cluster.packets.keys().min() is some(packet) { record.deliver(packet) }
+  drain(edit record)
   expect render(record).contains("""
       log/1  ann's batch r1 [logo menu]
     Uncertain writes
@@ -72,16 +64,9 @@ test "a batch's name is printed wherever the batch is" {
 
 test "a leader that has been replaced isn't shown as a second leader" {
   var record = Journal.new(8)
-  for name in ["ann", "bob"] {
-    id = record.start(name)
-    carry_out(edit record, id, :take_over)
-  }
-
+  for name in ["ann", "bob"] { _ = start_leader(edit record, name) }
   expect render(record).contains("writers: ann (replaced, and unaware), bob (leader)\n")
 }
-
-// Plays a script whose steps are between semicolons.
-fn report_on(steps: Str) -> Text { render(play.play(script.parse(steps.replace(";", "\n")))) }
 
 fn uncertain_in(steps: Str) -> Text {
   rest = report_on(steps).cut_text("Uncertain writes\n").1 else panic("the section is missing")
@@ -128,15 +113,10 @@ test object_names {
 }
 
 test "a run with clients leaves out a request only if its only try was acknowledged" {
-  var record = play.play(script.parse("""
-    take-over a
-    submit a smooth x
-    submit a twice x
-    submit a twice x
-    submit b refused x
-    submit b moved x
-    submit a moved x
-    """))
+  var record = played(
+    "take-over a; submit a smooth x; submit a twice x; submit a twice x; "
+      + "submit b refused x; submit b moved x; submit a moved x"
+  )
   record.longest_wait = 312
   expect render(record).ends_with("""
     Requests
@@ -156,7 +136,7 @@ test "a run with clients leaves out a request only if its only try was acknowled
 }
 
 test "a run with clients says none if it leaves out every request" {
-  var record = play.play(script.parse("take-over a\nsubmit a smooth x"))
+  var record = played("take-over a; submit a smooth x")
   record.longest_wait = 9
   expect render(record).contains("Requests\n  none\nAt the end\n")
 }
