@@ -317,6 +317,16 @@ test "any script that's accepted leaves no write pending" (moves: List<(Name, Ac
   }
 }
 
+// What a kind of random script is made of. A step is drawn as often as it's listed. In it, S stands
+// for any server, OP for any operation, and NAME for one of the two request names of the moment.
+data Recipe {
+  steps: List<Text>,
+  max_interval: Int,
+  // These two are each drawn from the first number up to the second.
+  server_count: (Int, Int),
+  step_count: (Int, Int),
+}
+
 const mishaps: List<Text> = [
   "take-over S",
   "take-over S",
@@ -333,26 +343,54 @@ const mishaps: List<Text> = [
   "write S x",
 ]
 
-// Three servers race to write a few names, each with one of two lists of edits. The steps that a
-// server can't take are left out.
-fn race_to_submit(seed: u64) -> Journal {
-  var rng = random.new(seed), steps = "checkpoint-every {rng.between(1, 6)}"
-  for at in 0..80 {
-    step = if rng.below(3) > 0 {
-      mishaps[rng.below(mishaps.size)]
-    } else {
-      "submit S r{at / 20 + rng.below(2)} {if rng.below(3) > 0 { "x y" } else { "y x" }}"
-    }
+// Three servers race to write a few names, each with one of two lists of edits.
+const racing_tries = Recipe {
+  steps: mishaps + List.filled(5, "submit S NAME x y") + List.filled(2, "submit S NAME y x"),
+  max_interval: 6,
+  server_count: (3, 3),
+  step_count: (80, 80),
+}
 
-    longer = "{steps};{step.replace("S", "s{rng.below(3)}")}"
-    if reason_for(longer) is none { steps = longer }
+// After a fault, these steps pause a server just before it sends its write again.
+const pause_before_repeat = "pause-after S list; write S z; pause-before S create; wake S"
+
+const many_pauses = Recipe {
+  steps: mishaps + [
+    "pause S",
+    "pause-before S OP",
+    "pause-after S OP",
+    "wake S",
+    "wake S",
+    "write S y",
+    "submit S r x",
+    "clear S 1",
+    "crash S; take-over S",
+    "lose-request S; {pause_before_repeat}",
+    "delay-request S; {pause_before_repeat}",
+    "delay-request S; {pause_before_repeat}; crash s2; take-over s2; release S",
+  ],
+  max_interval: 4,
+  server_count: (1, 3),
+  step_count: (0, 99),
+}
+
+// Draws a script, and leaves out the steps that a server can't take.
+fn Recipe.script(self, seed: u64) -> Script {
+  var rng = random.new(seed), steps = "checkpoint-every {rng.between(1, @max_interval)}"
+  server_count = rng.between(@server_count.0, @server_count.1)
+  for at in 0..rng.between(@step_count.0, @step_count.1) {
+    step = @steps[rng.below(@steps.size)]
+      .replace("OP", script.Operation.all[rng.below(4)].name)
+      .replace("NAME", "r{at / 20 + rng.below(2)}")
+      .replace("S", "s{rng.below(server_count)}")
+    if reason_for("{steps}; {step}") is none { steps.add("; {step}") }
   }
 
-  played(steps)
+  parsed(steps)
 }
 
 test "however tries race, a name lands once, and each answer agrees with the history" (seed: u64) {
-  record = race_to_submit(seed)
+  record = play(racing_tries.script(seed))
   history = record.cluster.recover()
   for made in record.tries {
     own = store.entry_by(made.writer, :batch(made.submission.batch))
@@ -371,7 +409,10 @@ test "however tries race, a name lands once, and each answer agrees with the his
 
 test "such races give every answer" {
   var text = ""
-  for seed in 0..40 { text.add(report.render(race_to_submit(u64(seed)))) }
+  for seed in 0..40 {
+    text.add(report.render(play(racing_tries.script(u64(seed)))))
+  }
+
   for answer in [
     "no answer", "not the leader", "already", "conflicts", "acknowledged", "rejected",
   ] {
@@ -454,41 +495,8 @@ fn Watcher.pauses_at(edit self, name: Str, point: Breakpoint) -> Bool {
   not pauses.is_empty()
 }
 
-// After a fault, these steps pause a server just before it sends its write again.
-const pause_before_repeat = "pause-after S list\nwrite S z\npause-before S create\nwake S"
-
-const more_mishaps: List<Text> = [
-  "pause S",
-  "pause-before S OP",
-  "pause-after S OP",
-  "wake S",
-  "wake S",
-  "write S y",
-  "submit S r x",
-  "clear S 1",
-  "crash S\ntake-over S",
-  "lose-request S\n{pause_before_repeat}",
-  "delay-request S\n{pause_before_repeat}",
-  "delay-request S\n{pause_before_repeat}\ncrash s2\ntake-over s2\nrelease S",
-]
-
-// A script for up to three servers, without the steps that they can't take.
-fn any_script(seed: u64) -> Script {
-  var rng = random.new(seed), text = "checkpoint-every {rng.between(1, 4)}"
-  steps = mishaps + more_mishaps
-  server_count = rng.between(1, 3)
-  for _ in 0..rng.below(100) {
-    step = steps[rng.below(steps.size)]
-      .replace("OP", script.Operation.all[rng.below(4)].name)
-      .replace("S", "s{rng.below(server_count)}")
-    if reason_for("{text}\n{step}") is none { text.add("\n{step}") }
-  }
-
-  script.parse(text)
-}
-
 test "each fault and each waiting pause either strikes or is listed as never struck" (seed: u64) {
-  script = any_script(seed)
+  script = many_pauses.script(seed)
   watcher = watch(script)
   record = play(script)
   expect record.stories == watcher.record.stories
@@ -503,7 +511,7 @@ test "each fault and each waiting pause either strikes or is listed as never str
 }
 
 test "sent again is told once for each later sending of a write, just as it leaves" (seed: u64) {
-  script = any_script(seed)
+  script = many_pauses.script(seed)
   watcher = watch(script)
   record = play(script)
   expect watcher.sendings.all((key, _) => record.stories.has(key))
@@ -520,7 +528,7 @@ test "sent again is told once for each later sending of a write, just as it leav
 
 test "in such scripts, a crash or a late request does come before a write can be sent again" {
   var text = ""
-  for seed in 0..60 { text.add(report.render(play(any_script(u64(seed))))) }
+  for seed in 0..60 { text.add(report.render(play(many_pauses.script(u64(seed))))) }
   for told in ["read nothing there; writer crashed", "recreated a cleared name; sent again"] {
     expect text.contains(told)
   }
