@@ -80,10 +80,6 @@ pub type Journal {
   pub readonly responses: List<Response> = [],
   // The try that each writer is writing a batch for.
   serving: Map<WriterId, TryId> = Map(),
-  // In ticks. Only a run with simulated clients has one.
-  pub longest_wait: Int? = none,
-  // The lines of a script whose fault or pause was dropped while it was waiting, in any order.
-  pub never_struck: List<Size> = [],
 }
   // No note contradicts the history, so none contradicts another about who won.
   claim every _, story in @stories {

@@ -28,11 +28,11 @@ fn play_file(file: cli.FileOrDash) -> Text {
     fail Failure { exit_code: 1, message: "line {e.line_number}: {e.problem.message}" }
   }
 
-  record = play.play(script) catch e {
+  played = play.play(script) catch e {
     fail Failure { exit_code: 1, message: "line {e.line_number}: {e.server} {e.reason.message}" }
   }
 
-  report.render(record)
+  report.render(played)
 }
 
 fn run(options: Options) {

@@ -2,6 +2,7 @@
 // script makes two servers overlap by pausing one of them.
 import ./cluster { PacketId }
 import ./journal { Journal }
+import ./run { Run }
 import ./script { Breakpoint, Fault, Script, Step, operation_of }
 import ./store { Request, WriterId }
 import ./writer { Order }
@@ -30,9 +31,11 @@ type Server {
   // The request or the reply that it's waiting on, unless that's lost or delayed.
   packet: PacketId? = none,
   delayed: List<PacketId> = [],
+  // The lines of the pauses and the faults that it has dropped, in any of its lives.
+  never_struck: List<Size> = [],
 }
 
-pub fn play(script: Script) -> Journal {
+pub fn play(script: Script) -> Run {
   var record = Journal.new(script.checkpoint_interval), servers = Map<Text, Server>()
   for step in script.steps {
     name = step.server
@@ -49,7 +52,10 @@ pub fn play(script: Script) -> Journal {
 
   // No fault in a script strikes an answer.
   for id in 0..record.responses.size { _ = record.hear(id) }
-  record
+
+  var never_struck = List<Size>()
+  for _, server in servers { never_struck.extend(server.never_struck) }
+  Run { record, driver: :script(never_struck.sorted()) }
 }
 
 fn Server.act(edit self, step: Step, edit record: Journal) {
@@ -76,15 +82,18 @@ fn Server.act(edit self, step: Step, edit record: Journal) {
       if not @is_paused { fail Reason.awake }
       @is_paused = false
     }
-    :crash => {
-      @drop_waiting(edit record)
-      if @packet is some(packet) { record.lose(packet) }
-      record.remove(@id)
-      life = @life + 1
-      id = record.start(journal.writer_name(@name, life))
-      self = Server { name: @name, id, life, delayed: @delayed }
-    }
+    :crash => @crash(edit record)
   }
+}
+
+// Only its delayed requests outlive it.
+fn Server.crash(edit self, edit record: Journal) {
+  @drop_waiting()
+  if @packet.take() is some(packet) { record.lose(packet) }
+  record.remove(@id)
+  @life += 1
+  @id = record.start(journal.writer_name(@name, @life))
+  @is_paused = false
 }
 
 fn Server.reason_to_refuse(self, order: Order, record: Journal) -> Reason {
@@ -97,14 +106,14 @@ fn Server.reason_to_refuse(self, order: Order, record: Journal) -> Reason {
 
 fn Server.finish(edit self, edit record: Journal) {
   @is_paused = false
-  @drop_waiting(edit record)
+  @drop_waiting()
   @run(edit record)
   @release(edit record)
 }
 
-fn Server.drop_waiting(edit self, edit record: Journal) {
-  for _, lines in @breakpoints { record.never_struck.extend(lines) }
-  for (_, line) in @faults { record.never_struck.push(line) }
+fn Server.drop_waiting(edit self) {
+  for _, lines in @breakpoints { @never_struck.extend(lines) }
+  for (_, line) in @faults { @never_struck.push(line) }
   @breakpoints.clear()
   @faults.clear()
 }

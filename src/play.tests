@@ -8,9 +8,9 @@ import ./writer
 // In these tests, semicolons separate a script's steps.
 fn parsed(steps: Str) -> Script { script.parse(steps.replace(";", "\n")) }
 
-pub fn played(steps: Str) -> Journal { play(parsed(steps)) }
+pub fn played(steps: Str) -> Journal { play(parsed(steps)).record }
 
-pub fn report_on(steps: Str) -> Text { report.render(played(steps)) }
+pub fn report_on(steps: Str) -> Text { report.render(play(parsed(steps))) }
 
 test "each fault strikes one create, in order" {
   expect notes_on(played("take-over a; lose-request a; lose-reply a; write a x"), 1, 0)
@@ -87,11 +87,11 @@ test "a fault strikes a checkpoint's create too" {
 }
 
 test "a leader whose checkpoint loses to its own late first try writes nothing more" {
-  record = played(
+  text = report_on(
     "checkpoint-every 2; take-over a; pause-after a create; write a x; "
       + "delay-request a; pause-after a list; wake a; pause-after a list; wake a; release a; wake a"
   )
-  expect report.render(record) == """
+  expect text == """
     Accepted history
       log/0  a's takeover
       log/1  a's batch [x]
@@ -115,15 +115,15 @@ test "a server pauses at the operation that was named, just before it or just af
     ("pause-after a delete", "checkpoint/2 log/0"),
     ("pause-before a read", "checkpoint/2\n  never struck: line 3"),
   ] {
-    record = played("checkpoint-every 2; take-over a; {pause}; write a x; crash a")
-    expect report.render(record).ends_with("store: {left}\n")
+    expect report_on("checkpoint-every 2; take-over a; {pause}; write a x; crash a")
+      .ends_with("store: {left}\n")
   }
 }
 
 test "a server pauses after its next create, even one that's lost or delayed" {
   fault = each("lose-request a", "delay-request a")
-  record = played("take-over a; {fault}; pause-after a create; write a x; take-over b; wake a")
-  expect report.render(record).contains("log/1  a's batch [x]: lost to b's takeover\n")
+  expect report_on("take-over a; {fault}; pause-after a create; write a x; take-over b; wake a")
+    .contains("log/1  a's batch [x]: lost to b's takeover\n")
 }
 
 fn Server.act_on(edit self, action: Action, edit record: Journal) {
@@ -306,14 +306,15 @@ test "any script that's accepted leaves no write pending" (moves: List<(Name, Ac
   var script = parsed("checkpoint-every 2; take-over a")
   for (name, action) in moves {
     script.steps.push(Step { line_number: 0, server: name.name, action })
-    record = play(script) catch _ {
+    run = play(script) catch _ {
       _ = script.steps.pop()
       continue
     }
 
+    record = run.record
     expect record.cluster.writers.all((_, each_writer) => each_writer.pending is none)
     expect record.cluster.recover() == record.cluster.witness.history
-    expect report.render(record).starts_with("Accepted history\n  log/0  a's takeover\n")
+    expect report.render(run).starts_with("Accepted history\n  log/0  a's takeover\n")
   }
 }
 
@@ -390,7 +391,7 @@ fn Recipe.script(self, seed: u64) -> Script {
 }
 
 test "however tries race, a name lands once, and each answer agrees with the history" (seed: u64) {
-  record = play(racing_tries.script(seed))
+  record = play(racing_tries.script(seed)).record
   history = record.cluster.recover()
   for made in record.tries {
     own = store.entry_by(made.writer, :batch(made.submission.batch))
@@ -498,22 +499,22 @@ fn Watcher.pauses_at(edit self, name: Str, point: Breakpoint) -> Bool {
 test "each fault and each waiting pause either strikes or is listed as never struck" (seed: u64) {
   script = many_pauses.script(seed)
   watcher = watch(script)
-  record = play(script)
-  expect record.stories == watcher.record.stories
-  expect record.cluster.next_packet == watcher.record.cluster.next_packet
+  run = play(script)
+  expect run.record.stories == watcher.record.stories
+  expect run.record.cluster.next_packet == watcher.record.cluster.next_packet
 
   unstruck = script.steps
     .filter(step => step.action is :fault(_) | :pause_at(_))
     .filter(step => not watcher.struck_lines.has(step.line_number))
     .map(step => "line {step.line_number}")
-  listed = report.render(record).cut_text("  never struck: ").1
+  listed = report.render(run).cut_text("  never struck: ").1
   expect if unstruck.is_empty() { listed is none } else { listed == "{unstruck.join(", ")}\n" }
 }
 
 test "sent again is told once for each later sending of a write, just as it leaves" (seed: u64) {
   script = many_pauses.script(seed)
   watcher = watch(script)
-  record = play(script)
+  record = play(script).record
   expect watcher.sendings.all((key, _) => record.stories.has(key))
   for key, told in record.stories {
     var places = List<Size>()

@@ -1,11 +1,14 @@
 // What the simulator prints when a run is over.
-import ./journal { Journal, Story, Try }
+import ./journal { Story, Try }
+import ./run { Run }
 import ./store { Entry, Name, RequestName, Slot }
 import ./writer { Answer, Writer }
 
 // Call this once the network is empty, since until then a write's fate can change.
-pub fn render(record: Journal) -> Text {
-  require record.cluster.packets.is_empty()
+pub fn render(run: Run) -> Text {
+  require run.record.cluster.packets.is_empty()
+
+  record = run.record
 
   // The history that's printed comes from the store alone, as it would after a real failover.
   history = record.cluster.recover()
@@ -15,17 +18,17 @@ pub fn render(record: Journal) -> Text {
     .sorted_by(story => (story.write.slot, story.write.entry.author))
 
   requests = record.tries.group_by(made => made.submission.name())
-  has_requests = not requests.is_empty() or has_clients(record)
+  has_requests = not requests.is_empty() or run.driver is :clients(_)
 
   var lines = List<Text>()
   for slot, entry in history { lines.push("log/{slot}  {describe(entry, record.names)}") }
   var text = section("Accepted history", lines)
     + section("Uncertain writes", uncertain.flat_map(story => tell(story, history, record.names)))
   if has_requests {
-    text.add(section("Requests", tell_requests(requests, record, history)))
+    text.add(section("Requests", tell_requests(requests, run, history)))
   }
 
-  text + section("At the end", summary(record, history, requests.size))
+  text + section("At the end", summary(run, history, requests.size))
 }
 
 fn section(title: Str, lines: [Text]) -> Text {
@@ -77,21 +80,15 @@ fn tell(story: Story, history: [Entry], names: [Text]) -> List<Text> {
   ]
 }
 
-fn has_clients(record: Journal) -> Bool { record.longest_wait is not none }
-
 // Where a request is comes from the history, and not from what its tries were told.
-fn tell_requests(
-  requests: Map<RequestName, List<Try>>,
-  record: Journal,
-  history: [Entry],
-) -> List<Text> {
+fn tell_requests(requests: Map<RequestName, List<Try>>, run: Run, history: [Entry]) -> List<Text> {
   var slots = Map<RequestName, Slot>(), lines = List<Text>()
   writer.add_names(edit slots, history, 0)
   for name, tries in requests {
     was_smooth = tries is [only] and only.answer is some(:acknowledged(_))
-    if was_smooth and has_clients(record) { continue }
+    if was_smooth and run.driver is :clients(_) { continue }
     place = if slots.get(name) is some(slot) { "at log/{slot}" } else { "not in the history" }
-    answers = tries.map(made => "{record.names[made.writer]}: {answer_text(made.answer)}")
+    answers = tries.map(made => "{run.record.names[made.writer]}: {answer_text(made.answer)}")
     lines.push("{name.value}: {place}")
     lines.push("  {answers.join("; ")}")
   }
@@ -110,7 +107,8 @@ fn answer_text(answer: Answer?) -> Text {
   }
 }
 
-fn summary(record: Journal, history: [Entry], request_count: Size) -> List<Text> {
+fn summary(run: Run, history: [Entry], request_count: Size) -> List<Text> {
+  record = run.record
   writers = record.cluster.writers
   roles = writers.keys().sorted().map(id => "{record.names[id]} ({standing(writers[id], history)})")
   batches = record.cluster.verdicts.filter(verdict => verdict.write.entry.content is :batch(_))
@@ -121,13 +119,12 @@ fn summary(record: Journal, history: [Entry], request_count: Size) -> List<Text>
     "store: {object_names(record.cluster.witness.store.objects.keys())}",
   ]
 
-  if record.longest_wait is some(ticks) {
-    lines.push("requests: {request_count}, longest wait {ticks} ticks")
-  }
-
-  if not record.never_struck.is_empty() {
-    unstruck = record.never_struck.sorted().map(number => "line {number}")
-    lines.push("never struck: {unstruck.join(", ")}")
+  match run.driver {
+    :clients(ticks) => lines.push("requests: {request_count}, longest wait {ticks} ticks")
+    :script(numbers) => if not numbers.is_empty() {
+      lines.push("never struck: {numbers.map(number => "line {number}").join(", ")}")
+    }
+    :busy_leaders => {}
   }
 
   lines

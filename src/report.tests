@@ -1,9 +1,11 @@
-import ./journal { drain, start_leader }
+import ./journal { Journal, drain, start_leader }
 import ./play { played, report_on }
 import ./store { named, unnamed }
 
+fn report_of(record: Journal) -> Text { render(Run { record, driver: :busy_leaders }) }
+
 test "a run in which nothing happened" {
-  expect render(Journal.new(4)) == """
+  expect report_of(Journal.new(4)) == """
     Accepted history
       none
     Uncertain writes
@@ -29,7 +31,7 @@ test "each fate that an uncertain write can have" {
   record.lose(record.cluster.packets.keys()[0])
   record.remove(bob)
 
-  expect render(record) == """
+  expect report_of(record) == """
     Accepted history
       log/0  ann's takeover
       log/1  bob's takeover
@@ -55,7 +57,7 @@ test "a batch's name is printed wherever the batch is" {
   expect record.order(ann, :append(named("r1", ["logo", "menu"])))
   record.remove(ann)
   drain(edit record)
-  expect render(record).contains("""
+  expect report_of(record).contains("""
       log/1  ann's batch r1 [logo menu]
     Uncertain writes
       log/1  ann's batch r1 [logo menu]: in the history
@@ -65,7 +67,7 @@ test "a batch's name is printed wherever the batch is" {
 test "a leader that has been replaced isn't shown as a second leader" {
   var record = Journal.new(8)
   for name in ["ann", "bob"] { _ = start_leader(edit record, name) }
-  expect render(record).contains("writers: ann (replaced, and unaware), bob (leader)\n")
+  expect report_of(record).contains("writers: ann (replaced, and unaware), bob (leader)\n")
 }
 
 fn uncertain_in(steps: Str) -> Text {
@@ -113,12 +115,11 @@ test object_names {
 }
 
 test "a run with clients leaves out a request only if its only try was acknowledged" {
-  var record = played(
+  record = played(
     "take-over a; submit a smooth x; submit a twice x; submit a twice x; "
       + "submit b refused x; submit b moved x; submit a moved x"
   )
-  record.longest_wait = 312
-  expect render(record).ends_with("""
+  expect render(Run { record, driver: :clients(312) }).ends_with("""
     Requests
       twice: at log/2
         a: acknowledged at log/2; a: already at log/2
@@ -136,7 +137,6 @@ test "a run with clients leaves out a request only if its only try was acknowled
 }
 
 test "a run with clients says none if it leaves out every request" {
-  var record = played("take-over a; submit a smooth x")
-  record.longest_wait = 9
-  expect render(record).contains("Requests\n  none\nAt the end\n")
+  record = played("take-over a; submit a smooth x")
+  expect render(Run { record, driver: :clients(9) }).contains("Requests\n  none\nAt the end\n")
 }

@@ -4,6 +4,7 @@ import random { Rng }
 import ./client { Client }
 import ./cluster { PacketId }
 import ./journal { Journal, ResponseId, TryId }
+import ./run { Driver, Run }
 import ./store { WriterId, unnamed }
 import ./writer { Interval, default_interval }
 
@@ -80,12 +81,13 @@ type Simulation {
   now: Int = 0,
 }
 
-pub fn simulate(settings: Settings) -> Journal {
+pub fn simulate(settings: Settings) -> Run {
   var simulation = Simulation.new(settings)
   for _ in 0..settings.ticks { simulation.tick() }
   if settings.clients > 0 { simulation.finish_requests() }
   simulation.finish()
-  simulation.record
+  driver = simulation.driver()
+  Run { record: simulation.record, driver }
 }
 
 fn Simulation.new(settings: Settings) -> Simulation {
@@ -298,7 +300,6 @@ fn Simulation.finish_requests(edit self) {
   for edit posted in @mail { posted.0 = min(posted.0, @now + 1) }
 
   while @clients.any(each_client => each_client.is_waiting()) { @tick() }
-  @record.longest_wait = @clients.map(each_client => each_client.longest_wait).max()
 }
 
 // The faults and the orders end, and everyone wakes, so that every write meets its fate.
@@ -312,4 +313,9 @@ fn Simulation.finish(edit self) {
     if waiting.is_empty() { return }
     for server in waiting { @record.time_out(server.id) }
   }
+}
+
+fn Simulation.driver(self) -> Driver {
+  longest_wait = @clients.map(each_client => each_client.longest_wait).max()
+  if longest_wait is some(ticks) { :clients(ticks) } else { :busy_leaders }
 }

@@ -1,8 +1,8 @@
 import ./journal { Note }
 import ./report
 
-fn batch_count(record: Journal) -> Int {
-  record.cluster.recover().count(entry => entry.content is :batch(_))
+fn batch_count(run: Run) -> Int {
+  run.record.cluster.recover().count(entry => entry.content is :batch(_))
 }
 
 type Few = Int where 1 <= it <= 5
@@ -26,7 +26,7 @@ test "whatever the faults, what the writers say agrees with what the store holds
       late: late / scale,
       pauses: pauses / scale,
       crashes: crashes / scale,
-    })
+    }).record
 
     history = record.cluster.recover()
     expect history == record.cluster.witness.history
@@ -54,7 +54,8 @@ test "a seed repeats its run, and another seed doesn't" {
 }
 
 test "without faults, one leader keeps its place and the store stays small" {
-  record = simulate(Settings { seed: u64(each(0..10)), loss: 0, late: 0, pauses: 0, crashes: 0 })
+  record =
+    simulate(Settings { seed: u64(each(0..10)), loss: 0, late: 0, pauses: 0, crashes: 0 }).record
   batches = record.cluster.recover().filter(entry => entry.content is :batch(_))
   expect batches.size >= 50
   expect batches.all(entry => entry.author == batches[0].author)
@@ -63,8 +64,9 @@ test "without faults, one leader keeps its place and the store stays small" {
 }
 
 test "a long run fails over, keeps writing, and meets every kind of doubt" {
-  record = simulate(Settings { ticks: 20_000 })
-  expect batch_count(record) >= 500
+  run = simulate(Settings { ticks: 20_000 })
+  record = run.record
+  expect batch_count(run) >= 500
   expect record.cluster.recover().count(entry => entry.content is :takeover) >= 20
   for note in Note.all {
     expect record.stories.any((_, story) => story.notes.has(note))
@@ -101,7 +103,7 @@ test "messages are lost, held and copied at the rates that were asked for" {
 }
 
 test "a spare copy arrives of a batch that was sent once, and acknowledged" {
-  record = simulate(Settings { ..calm, servers: 1, late: 10, ticks: 3000 })
+  record = simulate(Settings { ..calm, servers: 1, late: 10, ticks: 3000 }).record
   expect record.stories.any((_, story) => story.notes == [:acknowledged, :spare_copy])
 }
 
@@ -198,18 +200,18 @@ test "a request that's still on its way arrives when the run ends, though its wr
   expect simulation.record.cluster.recover() == []
 
   simulation.finish()
-  expect report.render(simulation.record)
+  expect report.render(Run { record: simulation.record, driver: simulation.driver() })
     .contains("log/0  ann's takeover: in the history\n    writer crashed\n")
 }
 
 test "a run lasts as many ticks as it was asked to, and names each life of a server" {
-  expect simulate(Settings { ..calm, servers: 1, crashes: 1000, ticks: 2 }).names
+  expect simulate(Settings { ..calm, servers: 1, crashes: 1000, ticks: 2 }).record.names
     == ["ann", "ann#2", "ann#3"]
 }
 
 test "a leader publishes checkpoints as often as it was asked to" {
   for interval in [7, 30] {
-    record = simulate(Settings { ..calm, servers: 1, checkpoint_every: interval })
+    record = simulate(Settings { ..calm, servers: 1, checkpoint_every: interval }).record
     size = record.cluster.recover().size
     expect record.cluster.witness.store.objects.has(:checkpoint(size - size % interval))
   }
@@ -263,29 +265,29 @@ test "whatever the faults, each request lands once, in its client's order, and i
       late: late / scale,
       pauses: pauses / scale,
       crashes: crashes / scale,
-    })
+    }).record
 
     expect check_requests(record, clients).all(count => count >= 1)
   }
 }
 
 test "in a long run, clients get every answer but a conflict, and keep going through failovers" {
-  record = simulate(Settings { clients: 5, ticks: 20_000 })
-  expect check_requests(record, 5).all(count => count >= 150)
-  text = report.render(record)
+  run = simulate(Settings { clients: 5, ticks: 20_000 })
+  expect check_requests(run.record, 5).all(count => count >= 150)
+  text = report.render(run)
   for answer in ["no answer", "not the leader", "already at", "acknowledged at", "rejected"] {
     expect text.contains(": {answer}")
   }
 }
 
 test "a busy leader starves none of a hundred clients" {
-  record = simulate(Settings { ..calm, seed: u64(each(0..3)), clients: 100, ticks: 5000 })
-  expect check_requests(record, 100).all(count => count >= 5)
-  expect record.longest_wait is some(900..=1200)
+  run = simulate(Settings { ..calm, seed: u64(each(0..3)), clients: 100, ticks: 5000 })
+  expect check_requests(run.record, 100).all(count => count >= 5)
+  expect run.driver is :clients(900..=1200)
 
   // Between two of a client's batches, each other client gets one turn at most.
   var latest = Map<Text, Int>()
-  for slot, entry in record.cluster.recover() {
+  for slot, entry in run.record.cluster.recover() {
     name = store.name_of(entry) else continue
     client = name.value.cut('-').0
     expect slot - (latest.get(client) else slot) <= 100
@@ -300,9 +302,9 @@ test "requests that got nowhere land once the ticks are up, and no new one start
     Settings { pauses: 1000 },
     Settings { crashes: 1000 },
   )
-  record = simulate(Settings { ..hopeless, clients: 3 })
-  expect check_requests(record, 3) == [1, 1, 1]
-  expect record.longest_wait is some(600..=800)
+  run = simulate(Settings { ..hopeless, clients: 3 })
+  expect check_requests(run.record, 3) == [1, 1, 1]
+  expect run.driver is :clients(600..=800)
 }
 
 test "the longest wait is from a request's first try until its client hears that it landed" {
@@ -362,7 +364,7 @@ test "a paused server keeps tries waiting, and a crash drops them" {
 }
 
 test "in a large cluster, the leader stays long enough for a client to find it" {
-  record = simulate(Settings { ..calm, seed: u64(each(0..5)), servers: 100, clients: 1 })
-  expect record.cluster.recover().count(entry => entry.content is :takeover) == 1
-  expect record.longest_wait is some(0..=450)
+  run = simulate(Settings { ..calm, seed: u64(each(0..5)), servers: 100, clients: 1 })
+  expect run.record.cluster.recover().count(entry => entry.content is :takeover) == 1
+  expect run.driver is :clients(0..=450)
 }
