@@ -1,8 +1,8 @@
 // A simulated client, which has one request at a time, and tries it at one server after another
 // until it hears that it has landed. It knows how many servers there are, and nothing else of them.
 import random { Rng }
-import ./journal { TryId }
 import ./store { Submission }
+import ./tries { TryId }
 import ./writer { Answer }
 
 // These are in ticks. A client doesn't wait longer and longer, since after a failover that would

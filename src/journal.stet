@@ -1,9 +1,9 @@
 // Drives a cluster, and notes what happens to each write and each try of a request on the way. It
 // only watches: nothing that a writer decides depends on it.
 import ./cluster { Cluster, Packet, PacketId }
-import ./safety { conflicts_at, has_landed_at }
 import ./store { Entry, Reply, Slot, Submission, WriterId }
-import ./writer { Answer, Interval, Order, Verdict, Write }
+import ./tries { ResponseId, Tries, TryId, is_true_answer }
+import ./writer { Interval, Order, Write }
 
 // Something that happened to a write. One that `raises_doubt` leaves the store's answer to its
 // create missing, or not to be believed.
@@ -47,24 +47,6 @@ fn Trip.cause(self) -> Note {
   if @underway > 0 { :timed_out } else if @is_served { :reply_lost } else { :request_lost }
 }
 
-pub type TryId = Size
-pub type ResponseId = Size
-
-// One try of a request, with the first answer that reached its client. `writer` is the one that
-// gave that answer, or until then the one that the try was sent to.
-pub data Try { submission: Submission, writer: WriterId, answer: Answer? = none }
-
-// An answer that a writer has given. It may never reach the client.
-pub data Response { try_id: TryId, writer: WriterId, answer: Answer }
-
-spec fn is_true_answer(answer: Answer, submission: Submission, history: [Entry]) -> Bool {
-  match answer {
-    :acknowledged(slot) | :already(slot) => has_landed_at(submission.batch, slot, history)
-    :conflicts(slot) => conflicts_at(submission.batch, slot, history)
-    :not_leader | :rejected => true
-  }
-}
-
 pub type Journal {
   pub readonly cluster: Cluster,
   // Each writer's name, by its id.
@@ -75,11 +57,7 @@ pub type Journal {
   trips: Map<WriterId, Trip> = Map(),
   // The write that each writer has decided to send again, until that request leaves its server.
   repeats: Map<WriterId, Write> = Map(),
-  // These two are in the order in which they were made, and an id is a position.
-  pub readonly tries: List<Try> = [],
-  pub readonly responses: List<Response> = [],
-  // The try that each writer is writing a batch for.
-  serving: Map<WriterId, TryId> = Map(),
+  pub readonly tries: Tries = Tries.new(),
 }
   // No note contradicts the history, so none contradicts another about who won.
   claim every _, story in @stories {
@@ -87,25 +65,25 @@ pub type Journal {
   }
   // A try that's answered `acknowledged` or `already` is in the history at that slot, with exactly
   // its edits. One that's told of a conflict has its name there, with other edits.
-  claim every made in @tries {
+  claim every made in @tries.made {
     if made.answer is some(answer) {
       is_true_answer(answer, made.submission, @cluster.witness.history)
     }
   }
   // So is an answer that's still on its way, or was lost.
-  claim every response in @responses {
-    response.try_id < @tries.size
+  claim every response in @tries.responses {
+    response.try_id < @tries.made.size
       and is_true_answer(
         response.answer,
-        @tries[response.try_id].submission,
+        @tries.made[response.try_id].submission,
         @cluster.witness.history,
       )
   }
   // A writer's next verdict is on the very batch of the try that it's serving.
-  claim every id, try_id in @serving {
-    try_id < @tries.size
+  claim every id, try_id in @tries.serving {
+    try_id < @tries.made.size
       and @cluster.pending_of(id) is some(write)
-      and write.entry.content == :batch(@tries[try_id].submission.batch)
+      and write.entry.content == :batch(@tries.made[try_id].submission.batch)
   }
 
 pub fn Journal.new(checkpoint_interval: Interval) -> Journal {
@@ -126,7 +104,7 @@ pub fn Journal.remove(edit self, id: WriterId) {
   if @cluster.writers[id].pending is some(write) { @note(write, :crashed) }
   @trips.swap_remove(id)
   @repeats.swap_remove(id)
-  @serving.swap_remove(id)
+  @tries.forget_writer(id)
   @cluster.remove(id)
 }
 
@@ -134,33 +112,25 @@ pub fn Journal.order(edit self, id: WriterId, order: Order) -> Bool { @cluster.o
 
 // Notes that a client has sent a try. It hasn't arrived yet.
 pub fn Journal.add_try(edit self, submission: Submission, id: WriterId) -> TryId {
-  @tries.push(Try { submission, writer: id })
-  @tries.size - 1
+  @tries.add(submission, id)
 }
 
 // Hands a try to a writer, which responds at once or when its write gets a verdict. Returns false,
 // and does nothing, if the try has to wait for a busy leader.
 pub fn Journal.submit(edit self, try_id: TryId, id: WriterId) -> Bool {
-  batch = @tries[try_id].submission.batch
+  batch = @tries.made[try_id].submission.batch
   if @cluster.writers[id].answer_without_writing(batch) is some(answer) {
-    @responses.push(Response { try_id, writer: id, answer })
+    @tries.respond(try_id, id, answer)
     return true
   }
 
   if not @cluster.order(id, :append(batch)) { return false }
-  @serving[id] = try_id
+  @tries.start_serving(try_id, id)
   true
 }
 
 // A response reaches its client. Returns false, and does nothing, if its try already has an answer.
-pub fn Journal.hear(edit self, id: ResponseId) -> Bool {
-  response = @responses[id]
-  edit answered = @tries[response.try_id]
-  if answered.answer is not none { return false }
-  answered.writer = response.writer
-  answered.answer = response.answer
-  true
-}
+pub fn Journal.hear(edit self, id: ResponseId) -> Bool { @tries.hear(id) }
 
 // Call this when the writer's request leaves its server, before anything happens to it.
 pub fn Journal.send(edit self, id: WriterId) {
@@ -203,10 +173,7 @@ pub fn Journal.deliver(edit self, id: PacketId) {
   if was_checking and @cluster.writers[sender].task is :creating(write) { @repeats[sender] = write }
 
   verdict = outcome else return
-  if @serving.swap_remove(sender) is some(try_id) {
-    @responses.push(Response { try_id, writer: sender, answer: answer_for(verdict) })
-  }
-
+  @tries.finish_serving(sender, verdict)
   if is_checkpoint { @note(verdict.write, :used_checkpoint) }
   @note(verdict.write, if verdict.is_accepted { :acknowledged } else { :rejected })
 }
@@ -239,10 +206,6 @@ fn Journal.note_for(self, packet: Packet) -> (Write, Note)? {
       (write, note_on_reading(write, reply))
     }
   }
-}
-
-fn answer_for(verdict: Verdict) -> Answer {
-  if verdict.is_accepted { :acknowledged(verdict.write.slot) } else { :rejected }
 }
 
 fn note_on_reading(write: Write, reply: Reply) -> Note {

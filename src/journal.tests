@@ -1,5 +1,6 @@
 import random
 import ./store { unnamed }
+import ./writer
 
 fn Journal.oldest_packet(self) -> PacketId {
   @cluster.packets.keys().min() else panic("the network is empty")
@@ -212,7 +213,9 @@ test "in such races, batches and takeovers do that more than once, both winners 
   expect seen.size == 4
 }
 
-fn Journal.answers(self) -> List<Answer> { @responses.map(response => response.answer) }
+fn Journal.answers(self) -> List<writer.Answer> {
+  @tries.responses.map(response => response.answer)
+}
 
 test "a try is answered when its write is decided, and another waits until then" {
   var journal = Journal.new(8)
@@ -226,7 +229,7 @@ test "a try is answered when its write is decided, and another waits until then"
   drain(edit journal)
   expect journal.submit(second, ann)
   expect journal.answers() == [:acknowledged(1), :already(1)]
-  expect journal.responses.map(response => response.try_id) == [first, second]
+  expect journal.tries.responses.map(response => response.try_id) == [first, second]
   expect journal.cluster.packets.is_empty()
 }
 
@@ -238,10 +241,11 @@ test "a try keeps the first answer that reaches its client, and the writer that 
   for id in [ann, bob] { expect journal.submit(copied, id) }
   drain(edit journal)
   expect journal.answers() == [:not_leader, :acknowledged(1)]
-  expect journal.tries[copied].answer is none
+  expect journal.tries.made[copied].answer is none
 
   expect journal.hear(1) and not journal.hear(0)
-  expect journal.tries[copied].answer == :acknowledged(1) and journal.tries[copied].writer == bob
+  expect journal.tries.made[copied].answer == :acknowledged(1)
+    and journal.tries.made[copied].writer == bob
 }
 
 test "a try whose writer crashes gets no answer, though its batch lands" {

@@ -51,7 +51,7 @@ pub fn play(script: Script) -> Run {
   for name in servers.keys() { servers[name].finish(edit record) }
 
   // No fault in a script strikes an answer.
-  for id in 0..record.responses.size { _ = record.hear(id) }
+  for id in 0..record.tries.responses.size { _ = record.hear(id) }
 
   var never_struck = List<Size>()
   for _, server in servers { never_struck.extend(server.never_struck) }

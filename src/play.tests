@@ -265,7 +265,9 @@ test "a clear goes by slot, and not by when an entry was created" {
     == "checkpoint/3 checkpoint/4 log/3"
 }
 
-fn answers_in(steps: Str) -> List<writer.Answer?> { played(steps).tries.map(made => made.answer) }
+fn answers_in(steps: Str) -> List<writer.Answer?> {
+  played(steps).tries.made.map(made => made.answer)
+}
 
 test "a try that's paused gets its answer later, unless its server crashes before it knows" {
   paused = "checkpoint-every 2; take-over a; pause-before a create; submit a r x"
@@ -278,7 +280,8 @@ test "a try that's paused gets its answer later, unless its server crashes befor
 test "an answer from memory asks nothing of the store" {
   start = "take-over a; submit a r x; follow b"
   record = played("{start}; submit a r x; submit a r y; submit b r x")
-  expect record.tries[1..].map(made => made.answer) == [:already(1), :conflicts(1), :not_leader]
+  expect record.tries.made[1..].map(made => made.answer)
+    == [:already(1), :conflicts(1), :not_leader]
   expect record.cluster.next_packet == played(start).cluster.next_packet
 }
 
@@ -393,7 +396,7 @@ fn Recipe.script(self, seed: u64) -> Script {
 test "however tries race, a name lands once, and each answer agrees with the history" (seed: u64) {
   record = play(racing_tries.script(seed)).record
   history = record.cluster.recover()
-  for made in record.tries {
+  for made in record.tries.made {
     own = store.entry_by(made.writer, :batch(made.submission.batch))
     holders = history.filter(entry => store.name_of(entry) == made.submission.name())
     expect holders.size <= 1

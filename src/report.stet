@@ -1,7 +1,8 @@
 // What the simulator prints when a run is over.
-import ./journal { Story, Try }
+import ./journal { Story }
 import ./run { Run }
 import ./store { Entry, Name, RequestName, Slot }
+import ./tries { Try }
 import ./writer { Answer, Writer }
 
 // Call this once the network is empty, since until then a write's fate can change.
@@ -17,7 +18,7 @@ pub fn render(run: Run) -> Text {
     .values()
     .sorted_by(story => (story.write.slot, story.write.entry.author))
 
-  requests = record.tries.group_by(made => made.submission.name())
+  requests = record.tries.made.group_by(made => made.submission.name())
   has_requests = not requests.is_empty() or run.driver is :clients(_)
 
   var lines = List<Text>()

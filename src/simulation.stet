@@ -3,9 +3,10 @@ import cli
 import random { Rng }
 import ./client { Client }
 import ./cluster { PacketId }
-import ./journal { Journal, ResponseId, TryId }
+import ./journal { Journal }
 import ./run { Driver, Run }
 import ./store { WriterId, unnamed }
+import ./tries { ResponseId, TryId }
 import ./writer { Interval, default_interval }
 
 pub type ServerCount = Int where it >= 1
@@ -171,8 +172,8 @@ fn Simulation.post(edit self, letter: Letter) {
 }
 
 fn Simulation.post_responses(edit self) {
-  for id in @next_response..@record.responses.size { @post(:response(id)) }
-  @next_response = @record.responses.size
+  for id in @next_response..@record.tries.responses.size { @post(:response(id)) }
+  @next_response = @record.tries.responses.size
 }
 
 fn Simulation.deliver_mail(edit self) {
@@ -183,7 +184,7 @@ fn Simulation.deliver_mail(edit self) {
     match letter {
       :request(try_id, server) => @servers[server].inbox.push_back(try_id)
       :response(id) => if @record.hear(id) {
-        response = @record.responses[id]
+        response = @record.tries.responses[id]
         @clients[@senders[response.try_id]].hear(response.try_id, response.answer, @now)
       }
     }

@@ -231,7 +231,7 @@ fn check_requests(record: Journal, client_count: Int) -> List<Int> {
   }
 
   var heard = Set<Text>()
-  for made in record.tries {
+  for made in record.tries.made {
     name = made.submission.name().value
     expect history[slots[name]].content == :batch(made.submission.batch)
     expect made.answer is not some(:conflicts(_))
@@ -312,7 +312,7 @@ test "the longest wait is from a request's first try until its client hears that
   var started = Map<Text, Int>(), waits = Map<Text, Int>()
   for now in 0..600 {
     simulation.tick()
-    for made in simulation.record.tries {
+    for made in simulation.record.tries.made {
       name = made.submission.name().value
       first = started.get_or_insert(name, now)
       has_landed = made.answer is some(:acknowledged(_) | :already(_))
@@ -331,14 +331,19 @@ test "tries and answers are lost, held and copied like any other message" {
   for _ in 0..3000 {
     simulation.mail.clear()
     before = if is_answers {
-      simulation.record.responses.size
+      simulation.record.tries.responses.size
     } else {
-      simulation.record.tries.size
+      simulation.record.tries.made.size
     }
 
     if is_answers and simulation.now > 0 { simulation.servers[0].inbox.push_back(0) }
     simulation.tick()
-    after = if is_answers { simulation.record.responses.size } else { simulation.record.tries.size }
+    after = if is_answers {
+      simulation.record.tries.responses.size
+    } else {
+      simulation.record.tries.made.size
+    }
+
     sent += after - before
     for (time, letter) in simulation.mail {
       if (letter is :response(_)) != is_answers { continue }
@@ -360,7 +365,7 @@ test "a paused server keeps tries waiting, and a crash drops them" {
   has_crashed = each(false, true)
   if has_crashed { simulation.restart(0) }
   for _ in 0..5 { simulation.tick() }
-  expect simulation.record.responses.size == if has_crashed { 0 } else { 3 }
+  expect simulation.record.tries.responses.size == if has_crashed { 0 } else { 3 }
 }
 
 test "in a large cluster, the leader stays long enough for a client to find it" {
