@@ -104,6 +104,11 @@ pub fn Cluster.new(checkpoint_interval: Interval) -> Cluster {
   Cluster { checkpoint_interval, witness: Witness.new() }
 }
 
+// Whether the packet's writer is still waiting on it.
+pub fn Cluster.is_awaited(self, packet: Packet) -> Bool {
+  @writers.get(packet.writer)?.ticket == packet.ticket
+}
+
 // Starts a standby that knows nothing.
 pub fn Cluster.start(edit self) -> WriterId {
   id = @next_writer

@@ -1,5 +1,6 @@
 import random
-import ./store { unnamed }
+import ./store { Entry, Slot, unnamed }
+import ./stories { Note }
 import ./writer
 
 fn Journal.oldest_packet(self) -> PacketId {
@@ -19,7 +20,7 @@ pub fn start_leader(edit journal: Journal, name: Str) -> WriterId {
 }
 
 pub fn notes_on(journal: Journal, slot: Slot, id: WriterId) -> List<Note> {
-  journal.stories[(slot, id)].notes
+  journal.stories.by_write[(slot, id)].notes
 }
 
 test "a write that meets no fault isn't uncertain, even if it loses" {
@@ -29,7 +30,7 @@ test "a write that meets no fault isn't uncertain, even if it loses" {
   expect journal.order(ann, :append(unnamed(["logo"])))
   drain(edit journal)
   expect notes_on(journal, 1, ann) == [:read_rival, :rejected]
-  expect journal.stories.all((_, story) => not story.is_uncertain())
+  expect journal.stories.by_write.all((_, story) => not story.is_uncertain())
 }
 
 test "a write's story has each loss, and what its writer did about it" {
@@ -86,10 +87,10 @@ test "a copy of a create makes its write uncertain only if it recreates the name
   }
 
   expect notes_on(journal, 1, ann) == [:read_own, :acknowledged]
-  expect not journal.stories[(1, ann)].is_uncertain()
+  expect not journal.stories.by_write[(1, ann)].is_uncertain()
   drain(edit journal)
   expect notes_on(journal, 1, ann) == [:read_own, :acknowledged, :spare_copy]
-  expect journal.stories[(1, ann)].is_uncertain()
+  expect journal.stories.by_write[(1, ann)].is_uncertain()
 }
 
 test "a request isn't called lost if only a copy of it was" {
@@ -175,8 +176,9 @@ fn race_with_copies(seed: u64) -> (Journal, Recreations) {
     } else if roll < 25 {
       journal.time_out(id)
     } else {
-      movable =
-        journal.cluster.packets.filter((_, packet) => roll < 40 or journal.is_awaited(packet))
+      movable = journal.cluster.packets.filter(
+        (_, packet) => roll < 40 or journal.cluster.is_awaited(packet)
+      )
       chosen = rng.choice(movable.keys()) else continue
       if journal.cluster.packets[chosen].message is :request(:create(_, _)) and rng.below(3) > 0 {
         journal.duplicate(chosen)
@@ -193,8 +195,8 @@ test "each time that a cleared name is created again, the note says whether by i
   seed: u64,
 ) {
   (journal, model) = race_with_copies(seed)
-  expect model.told.all((key, _) => journal.stories[key].is_uncertain())
-  for key, story in journal.stories {
+  expect model.told.all((key, _) => journal.stories.by_write[key].is_uncertain())
+  for key, story in journal.stories.by_write {
     told = story.notes.filter(note => [spare_copy_text, recreated_text].has(note.text))
     expect told.map(note => "{note.text}") == (model.told.get(key) else [])
   }
@@ -205,7 +207,7 @@ test "in such races, batches and takeovers do that more than once, both winners 
   for seed in 0..20 {
     (journal, model) = race_with_copies(u64(seed))
     for key, told in model.told {
-      is_takeover = journal.stories[key].write.entry.content is :takeover
+      is_takeover = journal.stories.by_write[key].write.entry.content is :takeover
       if told.size >= 2 { seen.add((is_takeover, told[0])) }
     }
   }

@@ -124,7 +124,7 @@ fn Server.release(edit self, edit record: Journal) {
   for packet in replace(edit @delayed, []) {
     record.deliver(packet)
     reply = newest_packet(record)
-    if record.is_awaited(record.cluster.packets[reply]) {
+    if record.cluster.is_awaited(record.cluster.packets[reply]) {
       @packet = reply
     } else {
       record.deliver(reply)

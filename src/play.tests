@@ -1,8 +1,9 @@
 import random
-import ./journal { Note, notes_on }
+import ./journal { notes_on }
 import ./report
 import ./script { Action }
 import ./store { unnamed }
+import ./stories { Note }
 import ./writer
 
 // In these tests, semicolons separate a script's steps.
@@ -482,7 +483,7 @@ fn Watcher.send(edit self, name: Str, packet: PacketId, request: Request) {
   }
 
   if request is :create(:entry(slot), :entry(entry)) {
-    notes = @record.stories.get((slot, entry.author))?.notes else []
+    notes = @record.stories.by_write.get((slot, entry.author))?.notes else []
     @sendings.get_or_insert((slot, entry.author), []).push(count_events(notes))
   }
 
@@ -503,7 +504,7 @@ test "each fault and each waiting pause either strikes or is listed as never str
   script = many_pauses.script(seed)
   watcher = watch(script)
   run = play(script)
-  expect run.record.stories == watcher.record.stories
+  expect run.record.stories.by_write == watcher.record.stories.by_write
   expect run.record.cluster.next_packet == watcher.record.cluster.next_packet
 
   unstruck = script.steps
@@ -518,8 +519,8 @@ test "sent again is told once for each later sending of a write, just as it leav
   script = many_pauses.script(seed)
   watcher = watch(script)
   record = play(script).record
-  expect watcher.sendings.all((key, _) => record.stories.has(key))
-  for key, told in record.stories {
+  expect watcher.sendings.all((key, _) => record.stories.by_write.has(key))
+  for key, told in record.stories.by_write {
     var places = List<Size>()
     for at, note in told.notes {
       if note is :sent_again { places.push(count_events(told.notes[..at])) }

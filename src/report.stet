@@ -1,7 +1,7 @@
 // What the simulator prints when a run is over.
-import ./journal { Story }
 import ./run { Run }
 import ./store { Entry, Name, RequestName, Slot }
+import ./stories { Story }
 import ./tries { Try }
 import ./writer { Answer, Writer }
 
@@ -13,7 +13,7 @@ pub fn render(run: Run) -> Text {
 
   // The history that's printed comes from the store alone, as it would after a real failover.
   history = record.cluster.recover()
-  uncertain = record.stories
+  uncertain = record.stories.by_write
     .filter((_, story) => story.is_uncertain())
     .values()
     .sorted_by(story => (story.write.slot, story.write.entry.author))

@@ -1,5 +1,5 @@
-import ./journal { Note }
 import ./report
+import ./stories { Note }
 
 fn batch_count(run: Run) -> Int {
   run.record.cluster.recover().count(entry => entry.content is :batch(_))
@@ -30,7 +30,7 @@ test "whatever the faults, what the writers say agrees with what the store holds
 
     history = record.cluster.recover()
     expect history == record.cluster.witness.history
-    for _, story in record.stories {
+    for _, story in record.stories.by_write {
       is_in_history = history.get(story.write.slot) == story.write.entry
       told = story.notes.filter(note => note is :acknowledged | :rejected | :crashed)
       expect told == [:crashed] or told == [if is_in_history { :acknowledged } else { :rejected }]
@@ -43,7 +43,7 @@ test "whatever the faults, what the writers say agrees with what the store holds
     }
 
     // No entry is left out of the journal.
-    for slot, entry in history { expect record.stories.has((slot, entry.author)) }
+    for slot, entry in history { expect record.stories.by_write.has((slot, entry.author)) }
   }
 }
 
@@ -60,7 +60,7 @@ test "without faults, one leader keeps its place and the store stays small" {
   expect batches.size >= 50
   expect batches.all(entry => entry.author == batches[0].author)
   expect record.cluster.witness.store.objects.size <= 2 * default_interval + 2
-  expect record.stories.all((_, story) => not story.is_uncertain())
+  expect record.stories.by_write.all((_, story) => not story.is_uncertain())
 }
 
 test "a long run fails over, keeps writing, and meets every kind of doubt" {
@@ -69,7 +69,7 @@ test "a long run fails over, keeps writing, and meets every kind of doubt" {
   expect batch_count(run) >= 500
   expect record.cluster.recover().count(entry => entry.content is :takeover) >= 20
   for note in Note.all {
-    expect record.stories.any((_, story) => story.notes.has(note))
+    expect record.stories.by_write.any((_, story) => story.notes.has(note))
   }
 }
 
@@ -104,7 +104,7 @@ test "messages are lost, held and copied at the rates that were asked for" {
 
 test "a spare copy arrives of a batch that was sent once, and acknowledged" {
   record = simulate(Settings { ..calm, servers: 1, late: 10, ticks: 3000 }).record
-  expect record.stories.any((_, story) => story.notes == [:acknowledged, :spare_copy])
+  expect record.stories.by_write.any((_, story) => story.notes == [:acknowledged, :spare_copy])
 }
 
 test "servers pause and crash at the rates that were asked for" {
