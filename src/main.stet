@@ -24,12 +24,10 @@ fn play_file(file: cli.FileOrDash) -> Text {
   }
 
   text = bytes.utf8() else fail Failure { exit_code: 1, message: "the script isn't UTF-8" }
-  script = script.parse(text) catch e {
-    fail Failure { exit_code: 1, message: "line {e.line_number}: {e.problem.message}" }
-  }
 
-  played = play.play(script) catch e {
-    fail Failure { exit_code: 1, message: "line {e.line_number}: {e.server} {e.reason.message}" }
+  // The whole script is read before any of it is played.
+  played = play.play(script.parse(text)) catch mistake {
+    fail Failure { exit_code: 1, message: mistake.message() }
   }
 
   report.render(played)

@@ -2,23 +2,11 @@
 // script makes two servers overlap by pausing one of them.
 import ./cluster { PacketId }
 import ./journal { Journal }
+import ./mistake { Mistake, Problem }
 import ./run { Run }
 import ./script { Breakpoint, Fault, Script, Step, operation_of }
 import ./store { Request, WriterId }
 import ./writer { Order }
-
-// A step that the server can't take, given what has happened so far.
-pub data Refusal { line_number: Size, server: Text, reason: Reason }
-
-pub table Reason     | message: Str {
-  paused             | "is paused"
-  awake              | "isn't paused"
-  stopped            | "has stopped, and can only crash and start again"
-  not_leader         | "isn't a leader"
-  leader             | "is a leader"
-  not_replayed       | "hasn't replayed that many entries"
-  nothing_to_release | "has no delayed request"
-}
 
 type Server {
   name: Text,
@@ -40,8 +28,8 @@ pub fn play(script: Script) -> Run {
   for step in script.steps {
     name = step.server
     edit server = servers.get_or_insert_by(name, () => Server { name, id: record.start(name) })
-    server.act(step, edit record) catch reason {
-      fail Refusal { line_number: step.line_number, server: name, reason }
+    server.act(step, edit record) catch problem {
+      fail Mistake { line_number: step.line_number, server: name, problem }
     }
 
     server.run(edit record)
@@ -61,25 +49,25 @@ pub fn play(script: Script) -> Run {
 fn Server.act(edit self, step: Step, edit record: Journal) {
   match step.action {
     :order(order) => {
-      if @is_paused { fail Reason.paused }
+      if @is_paused { fail Problem.paused }
       if not record.order(@id, order) { fail @reason_to_refuse(order, record) }
       @pick_up_request(record)
     }
     :submit(submission) => {
-      if @is_paused { fail Reason.paused }
+      if @is_paused { fail Problem.paused }
       try_id = record.add_try(submission, @id)
       if not record.submit(try_id, @id) { panic("a server that's awake is busy") }
       @pick_up_request(record)
     }
     :fault(fault) => @faults.push_back((fault, step.line_number))
     :release => {
-      if @delayed.is_empty() { fail Reason.nothing_to_release }
+      if @delayed.is_empty() { fail Problem.nothing_to_release }
       @release(edit record)
     }
     :pause => @is_paused = true
     :pause_at(breakpoint) => @breakpoints.get_or_insert(breakpoint, []).push(step.line_number)
     :wake => {
-      if not @is_paused { fail Reason.awake }
+      if not @is_paused { fail Problem.awake }
       @is_paused = false
     }
     :crash => @crash(edit record)
@@ -96,7 +84,7 @@ fn Server.crash(edit self, edit record: Journal) {
   @is_paused = false
 }
 
-fn Server.reason_to_refuse(self, order: Order, record: Journal) -> Reason {
+fn Server.reason_to_refuse(self, order: Order, record: Journal) -> Problem {
   match record.cluster.writers[@id].role {
     :standby | :candidate => :not_leader
     :leader => if order is :clear(_) { :not_replayed } else { :leader }

@@ -286,12 +286,14 @@ test "an answer from memory asks nothing of the store" {
   expect record.cluster.next_packet == played(start).cluster.next_packet
 }
 
-fn reason_for(steps: Str) -> Reason? {
-  _ = played(steps) catch Refusal(refusal) { return refusal.reason }
+// Returns why a server can't take one of these steps, which all have to be readable.
+fn problem_in(steps: Str) -> Problem? {
+  script = parsed(steps)
+  _ = play(script) catch mistake { return mistake.problem }
   none
 }
 
-test reason_for {
+test problem_in {
   "write a x"                                      => :not_leader
   "take-over a; follow a"                          => :leader
   "take-over a; take-over b; write a x; write a y" => :stopped
@@ -388,7 +390,7 @@ fn Recipe.script(self, seed: u64) -> Script {
       .replace("OP", script.Operation.all[rng.below(4)].name)
       .replace("NAME", "r{at / 20 + rng.below(2)}")
       .replace("S", "s{rng.below(server_count)}")
-    if reason_for("{steps}; {step}") is none { steps.add("; {step}") }
+    if problem_in("{steps}; {step}") is none { steps.add("; {step}") }
   }
 
   parsed(steps)

@@ -1,4 +1,5 @@
 // Reads a script, which says line by line what each server is asked to do and what goes wrong.
+import ./mistake { Mistake, Problem }
 import ./store { Request, Slot, Submission, unnamed }
 import ./writer { Interval, Order, default_interval }
 
@@ -32,19 +33,6 @@ pub type Action =
 
 pub data Step { line_number: Size, server: Text, action: Action }
 pub data Script { checkpoint_interval: Interval = default_interval, steps: List<Step> = [] }
-
-pub table Problem | message: Str {
-  unknown_step    | "this isn't a step that a script can have"
-  bad_interval    | "checkpoint-every needs a whole number, of 1 or more"
-  late_interval   | "checkpoint-every has to come before the first step"
-  bad_name        | "a server's name can have only letters, digits, - and _"
-  bad_request     | "a request's name can have only letters, digits, - and _"
-  bad_edit        | "an edit can't have a control character"
-  bad_slot        | "clear needs a whole number, from 0 up to the number of entries replayed"
-  bad_operation   | "expected create, read, list or delete"
-}
-
-pub data Mistake { line_number: Size, problem: Problem }
 
 // The edits are all the words from `start`, as far as a `#` that stands by itself.
 spec fn are_edits_of(edits: [Text], words: [Str], start: Size) -> Bool {

@@ -62,7 +62,7 @@ test problem_in {
   "wake ann\ncheckpoint-every 2"          => :late_interval
 }
 
-expect parse("\n\ndance ann") fails Mistake { line_number: 3, problem: :unknown_step }
+expect parse("\n\ndance ann") fails Mistake { line_number: 3, server: none, problem: :unknown_step }
 
 const steps_without_edits: List<Text> = [
   "checkpoint-every 12",
