@@ -120,18 +120,18 @@ pub fn Cluster.start(edit self) -> WriterId {
 // The writer's memory is gone, but its requests may still arrive.
 pub fn Cluster.remove(edit self, id: WriterId) { @writers.swap_remove(id) }
 
-pub fn Cluster.order(edit self, id: WriterId, order: Order) -> Bool {
+// Fails with the writer's `Refusal`, if it won't take the order.
+pub fn Cluster.order(edit self, id: WriterId, order: Order) {
   require @writers.has(id)
-  claim if result {
+  claim if succeeds {
     @orders == old @orders + [Obeyed { writer: id, order, slot: (old @writers)[id].log.size }]
   } else {
     @orders == old @orders
   }
 
-  if not @writers[id].obey(order) { return false }
+  @writers[id].obey(order)
   @orders = proof_only(@orders + [Obeyed { writer: id, order, slot: @writers[id].log.size }])
   @send_request(id)
-  true
 }
 
 pub fn Cluster.time_out(edit self, id: WriterId) {
@@ -200,7 +200,7 @@ pub fn Cluster.recover(self) -> List<Entry> {
   claim terminates
 
   var reader = Writer.new(@next_writer, @checkpoint_interval), snapshot = copy @witness.store
-  _ = reader.obey(:follow)
+  reader.obey(:follow) catch _ { never }
   while reader.request() is some(request) {
     invariant identical(snapshot, @witness.store) and reader.role is :standby
     invariant is_sound(reader, @witness.history, @witness.covered)

@@ -158,8 +158,9 @@ fn take_any_step(edit cluster: Cluster, edit model: Model, edit rng: Rng, awake:
 }
 
 fn Cluster.order_watched(edit self, id: WriterId, order: Order, edit model: Model) -> Bool {
-  was_ready = @writers[id].is_idle_as(:leader)
-  is_obeyed = @order(id, order)
+  was_ready = @writers[id].role is :leader and @writers[id].task is :idle
+  var is_obeyed = true
+  @order(id, order) catch _ { is_obeyed = false }
   if was_ready and order is :append(batch) {
     is_used = batch.name is not none and @writers[id].log.any(entry => {
       entry.content is :batch(earlier) and earlier.name == batch.name
@@ -241,9 +242,9 @@ test "a long random run does clear, recreate and repeat names, and depose leader
 test "a request still arrives after its writer has gone" {
   var cluster = Cluster.new(4), model = Model {}
   ann = cluster.start()
-  expect cluster.order(ann, :take_over)
+  expect cluster.order(ann, :take_over) succeeds
   cluster.drain(edit model)
-  expect cluster.order(ann, :append(unnamed(["logo"])))
+  expect cluster.order(ann, :append(unnamed(["logo"]))) succeeds
   cluster.remove(ann)
   cluster.drain(edit model)
   expect cluster.recover().last() == store.entry_by(ann, :batch(unnamed(["logo"])))

@@ -60,25 +60,24 @@ pub fn Journal.remove(edit self, id: WriterId) {
   @cluster.remove(id)
 }
 
-pub fn Journal.order(edit self, id: WriterId, order: Order) -> Bool { @cluster.order(id, order) }
+pub fn Journal.order(edit self, id: WriterId, order: Order) { @cluster.order(id, order) }
 
 // Notes that a client has sent a try. It hasn't arrived yet.
 pub fn Journal.add_try(edit self, submission: Submission, id: WriterId) -> TryId {
   @tries.add(submission, id)
 }
 
-// Hands a try to a writer, which responds at once or when its write gets a verdict. Returns false,
-// and does nothing, if the try has to wait for a busy leader.
-pub fn Journal.submit(edit self, try_id: TryId, id: WriterId) -> Bool {
+// Hands a try to a writer, which responds at once or when its write gets a verdict. Fails with
+// `:busy`, and does nothing, if the try has to wait for a busy leader.
+pub fn Journal.submit(edit self, try_id: TryId, id: WriterId) {
   batch = @tries.made[try_id].submission.batch
   if @cluster.writers[id].answer_without_writing(batch) is some(answer) {
     @tries.respond(try_id, id, answer)
-    return true
+    return
   }
 
-  if not @cluster.order(id, :append(batch)) { return false }
+  @cluster.order(id, :append(batch))
   @tries.start_serving(try_id, id)
-  true
 }
 
 // A response reaches its client. Returns false, and does nothing, if its try already has an answer.

@@ -14,7 +14,7 @@ pub fn drain(edit journal: Journal) {
 
 pub fn start_leader(edit journal: Journal, name: Str) -> WriterId {
   id = journal.start(name)
-  expect journal.order(id, :take_over)
+  expect journal.order(id, :take_over) succeeds
   drain(edit journal)
   id
 }
@@ -27,7 +27,7 @@ test "a write that meets no fault isn't uncertain, even if it loses" {
   var journal = Journal.new(8)
   ann = start_leader(edit journal, "ann")
   _ = start_leader(edit journal, "bob")
-  expect journal.order(ann, :append(unnamed(["logo"])))
+  expect journal.order(ann, :append(unnamed(["logo"]))) succeeds
   drain(edit journal)
   expect notes_on(journal, 1, ann) == [:read_rival, :rejected]
   expect journal.stories.by_write.all((_, story) => not story.is_uncertain())
@@ -36,7 +36,7 @@ test "a write that meets no fault isn't uncertain, even if it loses" {
 test "a write's story has each loss, and what its writer did about it" {
   var journal = Journal.new(8)
   ann = start_leader(edit journal, "ann")
-  expect journal.order(ann, :append(unnamed(["logo"])))
+  expect journal.order(ann, :append(unnamed(["logo"]))) succeeds
   journal.lose(journal.oldest_packet())
   journal.time_out(ann)
   while journal.cluster.writers[ann].task is not :creating(_) {
@@ -56,7 +56,7 @@ test "a write under a cleared name is uncertain" {
   var journal = Journal.new(2)
   ann = start_leader(edit journal, "ann")
   _ = start_leader(edit journal, "bob")
-  expect journal.order(ann, :append(unnamed(["stale"])))
+  expect journal.order(ann, :append(unnamed(["stale"]))) succeeds
   drain(edit journal)
   expect notes_on(journal, 1, ann) == [:recreated, :used_checkpoint, :rejected]
 }
@@ -64,7 +64,7 @@ test "a write under a cleared name is uncertain" {
 test "a write whose writer crashes is uncertain" {
   var journal = Journal.new(8)
   ann = start_leader(edit journal, "ann")
-  expect journal.order(ann, :append(unnamed(["logo"])))
+  expect journal.order(ann, :append(unnamed(["logo"]))) succeeds
   journal.remove(ann)
   drain(edit journal)
   expect notes_on(journal, 1, ann) == [:crashed]
@@ -73,7 +73,7 @@ test "a write whose writer crashes is uncertain" {
 test "a copy of a create makes its write uncertain only if it recreates the name" {
   var journal = Journal.new(2)
   ann = start_leader(edit journal, "ann")
-  expect journal.order(ann, :append(unnamed(["logo"])))
+  expect journal.order(ann, :append(unnamed(["logo"]))) succeeds
   request = journal.oldest_packet()
   for _ in 0..2 { journal.duplicate(request) }
   [_, early_copy, late_copy] =
@@ -96,7 +96,7 @@ test "a copy of a create makes its write uncertain only if it recreates the name
 test "a request isn't called lost if only a copy of it was" {
   var journal = Journal.new(8)
   ann = start_leader(edit journal, "ann")
-  expect journal.order(ann, :append(unnamed(["logo"])))
+  expect journal.order(ann, :append(unnamed(["logo"]))) succeeds
   journal.duplicate(journal.oldest_packet())
   journal.lose(journal.oldest_packet())
   journal.time_out(ann)
@@ -111,7 +111,7 @@ test "the cause that's given for a missing reply is true, whatever became of the
 ) {
   var journal = Journal.new(8)
   ann = start_leader(edit journal, "ann")
-  expect journal.order(ann, :append(unnamed(["logo"])))
+  expect journal.order(ann, :append(unnamed(["logo"]))) succeeds
   for (mishap, choice) in mishaps {
     ids = journal.cluster.packets.keys()
     if ids.is_empty() { break }
@@ -172,7 +172,7 @@ fn race_with_copies(seed: u64) -> (Journal, Recreations) {
 
     roll = rng.below(100)
     if roll < 20 {
-      _ = journal.order(id, if roll < 2 { :take_over } else { :append(unnamed(["a"])) })
+      journal.order(id, if roll < 2 { :take_over } else { :append(unnamed(["a"])) }) catch _ {}
     } else if roll < 25 {
       journal.time_out(id)
     } else {
@@ -224,12 +224,12 @@ test "a try is answered when its write is decided, and another waits until then"
   ann = start_leader(edit journal, "ann")
   first = journal.add_try(Submission("r1", ["logo"]), ann)
   second = journal.add_try(Submission("r1", ["logo"]), ann)
-  expect journal.submit(first, ann)
-  expect not journal.submit(second, ann)
+  expect journal.submit(first, ann) succeeds
+  expect journal.submit(second, ann) fails :busy
   expect journal.answers() == []
 
   drain(edit journal)
-  expect journal.submit(second, ann)
+  expect journal.submit(second, ann) succeeds
   expect journal.answers() == [:acknowledged(1), :already(1)]
   expect journal.tries.responses.map(response => response.try_id) == [first, second]
   expect journal.cluster.packets.is_empty()
@@ -240,7 +240,7 @@ test "a try keeps the first answer that reaches its client, and the writer that 
   ann = journal.start("ann")
   bob = start_leader(edit journal, "bob")
   copied = journal.add_try(Submission("r1", ["logo"]), ann)
-  for id in [ann, bob] { expect journal.submit(copied, id) }
+  for id in [ann, bob] { expect journal.submit(copied, id) succeeds }
   drain(edit journal)
   expect journal.answers() == [:not_leader, :acknowledged(1)]
   expect journal.tries.made[copied].answer is none
@@ -253,7 +253,7 @@ test "a try keeps the first answer that reaches its client, and the writer that 
 test "a try whose writer crashes gets no answer, though its batch lands" {
   var journal = Journal.new(8)
   ann = start_leader(edit journal, "ann")
-  expect journal.submit(journal.add_try(Submission("r1", ["logo"]), ann), ann)
+  expect journal.submit(journal.add_try(Submission("r1", ["logo"]), ann), ann) succeeds
   journal.remove(ann)
   drain(edit journal)
   expect journal.answers() == [] and store.name_of(journal.cluster.recover()[1])?.value == "r1"

@@ -17,6 +17,7 @@ pub table Problem    | message: Str {
   not_leader         | "isn't a leader"
   leader             | "is a leader"
   not_replayed       | "hasn't replayed that many entries"
+  name_used          | "has replayed a batch with that name"
   nothing_to_release | "has no delayed request"
 }
 

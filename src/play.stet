@@ -6,7 +6,7 @@ import ./mistake { Mistake, Problem }
 import ./run { Run }
 import ./script { Breakpoint, Fault, Script, Step, operation_of }
 import ./store { Request, WriterId }
-import ./writer { Order }
+import ./writer { Refusal }
 
 type Server {
   name: Text,
@@ -50,13 +50,13 @@ fn Server.act(edit self, step: Step, edit record: Journal) {
   match step.action {
     :order(order) => {
       if @is_paused { fail Problem.paused }
-      if not record.order(@id, order) { fail @reason_to_refuse(order, record) }
+      record.order(@id, order) catch refusal { fail problem_for(refusal) }
       @pick_up_request(record)
     }
     :submit(submission) => {
       if @is_paused { fail Problem.paused }
       try_id = record.add_try(submission, @id)
-      if not record.submit(try_id, @id) { panic("a server that's awake is busy") }
+      record.submit(try_id, @id) catch refusal { fail problem_for(refusal) }
       @pick_up_request(record)
     }
     :fault(fault) => @faults.push_back((fault, step.line_number))
@@ -84,11 +84,14 @@ fn Server.crash(edit self, edit record: Journal) {
   @is_paused = false
 }
 
-fn Server.reason_to_refuse(self, order: Order, record: Journal) -> Problem {
-  match record.cluster.writers[@id].role {
-    :standby | :candidate => :not_leader
-    :leader => if order is :clear(_) { :not_replayed } else { :leader }
-    :deposed | :stopped => :stopped
+fn problem_for(refusal: Refusal) -> Problem {
+  match refusal {
+    :stood_down => :stopped
+    :not_leader => :not_leader
+    :not_standby => :leader
+    :not_replayed => :not_replayed
+    :name_used => :name_used  // A parsed script never gets this, since its `write` has no name.
+    :busy => panic("a server that's awake is busy")
   }
 }
 

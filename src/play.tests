@@ -2,7 +2,7 @@ import random
 import ./journal { notes_on }
 import ./report
 import ./script { Action }
-import ./store { unnamed }
+import ./store { named, unnamed }
 import ./stories { Note }
 import ./writer
 
@@ -172,7 +172,7 @@ test "each pause strikes the next request of its kind, whatever else is waiting"
   request_count = record.cluster.writers[0].ticket - first_ticket
   expected = Set.of(points).keys().filter_map(point => {
     operation = match point {
-      :before(named) | :after(named) => named
+      :before(asked) | :after(asked) => asked
     }
 
     match operation {
@@ -304,6 +304,17 @@ test problem_in {
   "submit a r x"                                   => none
   "wake a"                                         => :awake
   "release a"                                      => :nothing_to_release
+}
+
+test "an order to write a name that's used is refused for that reason" {
+  var script = parsed("take-over a; submit a r x")
+  script.steps.push(Step {
+    line_number: 3,
+    server: "a",
+    action: :order(:append(named("r", ["y"]))),
+  })
+
+  expect play(script) fails Mistake { line_number: 3, server: some("a"), problem: :name_used }
 }
 
 type Name = a | b | c

@@ -22,12 +22,12 @@ test "each fate that an uncertain write can have" {
   var record = Journal.new(3)
   ann = start_leader(edit record, "ann")
   bob = start_leader(edit record, "bob")
-  expect record.order(bob, :append(unnamed(["logo", "menu"])))
+  expect record.order(bob, :append(unnamed(["logo", "menu"]))) succeeds
   record.time_out(bob)
   drain(edit record)
-  expect record.order(ann, :append(unnamed(["stale"])))
+  expect record.order(ann, :append(unnamed(["stale"]))) succeeds
   drain(edit record)
-  expect record.order(bob, :append(unnamed(["font"])))
+  expect record.order(bob, :append(unnamed(["font"]))) succeeds
   record.lose(record.cluster.packets.keys()[0])
   record.remove(bob)
 
@@ -54,7 +54,7 @@ test "each fate that an uncertain write can have" {
 test "a batch's name is printed wherever the batch is" {
   var record = Journal.new(8)
   ann = start_leader(edit record, "ann")
-  expect record.order(ann, :append(named("r1", ["logo", "menu"])))
+  expect record.order(ann, :append(named("r1", ["logo", "menu"]))) succeeds
   record.remove(ann)
   drain(edit record)
   expect report_of(record).contains("""

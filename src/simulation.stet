@@ -7,7 +7,7 @@ import ./journal { Journal }
 import ./run { Driver, Run }
 import ./store { WriterId, unnamed }
 import ./tries { ResponseId, TryId }
-import ./writer { Interval, default_interval }
+import ./writer { Interval, Order, default_interval }
 
 pub type ServerCount = Int where it >= 1
 pub type ClientCount = Int where 0 <= it <= 100
@@ -105,7 +105,7 @@ fn Simulation.new(settings: Settings) -> Simulation {
     simulation.clients.push(Client.new(number, settings.servers, first_server))
   }
 
-  _ = simulation.record.order(simulation.servers[0].id, :take_over)
+  simulation.servers[0].order(:take_over, edit simulation.record)
   simulation
 }
 
@@ -258,21 +258,28 @@ fn Server.work(edit self, edit record: Journal, edit rng: Rng, now: Int, has_cli
   if record.cluster.writers[@id].task is not :idle {
     if now - @sent_at >= reply_timeout { record.time_out(@id) }
   } else if record.cluster.writers[@id].role is :leader {
-    if not has_clients { _ = record.order(@id, :append(unnamed(any_edits(edit rng)))) }
+    if not has_clients { @order(:append(unnamed(any_edits(edit rng))), edit record) }
   } else if @finds_no_leader() {
-    _ = record.order(@id, :take_over)
+    @order(:take_over, edit record)
   } else if @followed_at is none or @followed_at is some(time) and now - time >= follow_period {
     @followed_at = now
-    _ = record.order(@id, :follow)
+    @order(:follow, edit record)
   }
 
   @serve(edit record)
   @watch(record, now)
 }
 
+fn Server.order(self, order: Order, edit record: Journal) {
+  record.order(@id, order) catch _ { panic("an idle writer refused an order that fits its role") }
+}
+
 // Takes tries in the order that they arrived, so that a busy leader starves no client.
 fn Server.serve(edit self, edit record: Journal) {
-  while @inbox.first() is some(try_id) and record.submit(try_id, @id) { @inbox.pop_front() }
+  while @inbox.first() is some(try_id) {
+    record.submit(try_id, @id) catch _ { return }  // The leader is busy.
+    @inbox.pop_front()
+  }
 }
 
 // Restarts the timers, if the writer has sent a request or replayed an entry.

@@ -185,7 +185,7 @@ test "a standby doesn't take its own pause for a quiet log" {
     simulation.tick()
   }
 
-  expect simulation.record.cluster.writers[1].is_idle_as(:standby)
+  expect simulation.role_of(1) == :standby and simulation.record.cluster.writers[1].task is :idle
   simulation.pause(1, simulation.now + 200)
   for _ in 0..300 { simulation.tick() }
   expect simulation.role_of(1) == :standby

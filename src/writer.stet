@@ -101,8 +101,6 @@ pub fn Writer.new(id: WriterId, checkpoint_interval: Interval) -> Writer {
   Writer { id, checkpoint_interval }
 }
 
-pub fn Writer.is_idle_as(self, role: Role) -> Bool { @role == role and @task is :idle }
-
 pub fn Writer.request(self) -> Request? {
   claim if result is some(request) { asks(self, request) } else { @task is :idle }
   claim every history: List<Entry>, covered: Size {
@@ -157,33 +155,50 @@ pub type Order =
   | append(Frozen<Batch>)  // write a batch of edits
   | clear(Slot)            // delete every entry and checkpoint that's numbered below this slot
 
-// Returns false, and does nothing, if the writer is busy or doesn't have the role for this order,
-// if it has replayed a batch with the same name, or if it hasn't replayed all that it would clear.
-pub fn Writer.obey(edit self, order: Order) -> Bool {
+// Why a writer won't take an order.
+pub type Refusal =
+  | stood_down
+  | busy
+  | not_standby   // Only a standby follows or takes over.
+  | not_leader    // Only a leader appends or clears.
+  | name_used     // It has replayed a batch with the same name.
+  | not_replayed  // It hasn't replayed all that it would clear.
+
+fn Writer.refusal(self, order: Order) -> Refusal? {
+  if @role is :deposed | :stopped { return :stood_down }
+  if @task is not :idle { return :busy }
+  match order {
+    :follow | :take_over if @role is not :standby => :not_standby
+    :append(_) | :clear(_) if @role is not :leader => :not_leader
+    :append(batch) if @answer_without_writing(batch) is not none => :name_used
+    :clear(end) if end > @log.size => :not_replayed
+    else => none
+  }
+}
+
+// Starts on an order, or fails with a `Refusal` and does nothing.
+pub fn Writer.obey(edit self, order: Order) {
   // An idle leader takes any batch whose name is free, and proposes exactly that. Nobody else takes
   // one.
   claim if order is :append(batch) {
-    result == (old @role is :leader and old @task is :idle and is_name_free(batch, old @log))
-      and if result {
+    succeeds == (old @role is :leader and old @task is :idle and is_name_free(batch, old @log))
+      and if succeeds {
         @pending is some(write) and write.entry.content is :batch(sent) and sent == batch
       }
   }
 
   // An idle leader takes any order to clear what it has replayed. Nobody else takes one.
   claim if order is :clear(end) {
-    result == (old @role is :leader and old @task is :idle and end <= old @log.size)
-      and if result { is_clearing_before(self, end) }
+    succeeds == (old @role is :leader and old @task is :idle and end <= old @log.size)
+      and if succeeds { is_clearing_before(self, end) }
   }
 
-  claim if result { @ticket > old @ticket } else { self == old self }
+  claim if succeeds { @ticket > old @ticket } else { self == old self }
   claim every history: List<Entry>, covered: Size {
     if is_sound(old self, history, covered) { is_sound(self, history, covered) }
   }
 
-  role: Role = if order is :append(_) | :clear(_) { :leader } else { :standby }
-  if not @is_idle_as(role) { return false }
-  if order is :clear(end) and end > @log.size { return false }
-  if order is :append(batch) and @answer_without_writing(batch) is not none { return false }
+  if @refusal(order) is some(refusal) { fail refusal }
   match order {
     :follow => @begin(:reading)
     :take_over => {
@@ -193,8 +208,6 @@ pub fn Writer.obey(edit self, order: Order) -> Bool {
     :append(batch) => @propose(:batch(batch))
     :clear(end) => @begin(:surveying(end))
   }
-
-  true
 }
 
 // Gives up waiting for the current reply. The request may have taken effect, or may yet.

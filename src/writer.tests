@@ -33,7 +33,7 @@ fn Writer.finish(edit self, edit shared: Store) -> List<Verdict> {
 }
 
 fn Writer.carry_out(edit self, order: Order, edit shared: Store) -> List<Verdict> {
-  expect @obey(order)
+  expect @obey(order) succeeds
   @finish(edit shared)
 }
 
@@ -59,7 +59,7 @@ fn new_leader(id: WriterId, edit shared: Store) -> Writer {
 // Returns a candidate that has found the end of the log, and is about to claim the next slot.
 fn new_candidate(id: WriterId, edit shared: Store) -> Writer {
   var writer = Writer.new(id, interval)
-  expect writer.obey(:take_over)
+  expect writer.obey(:take_over) succeeds
   while writer.pending is none { _ = writer.exchange(edit shared) }
   writer
 }
@@ -76,11 +76,11 @@ test "a leader's batches are acknowledged in order, and a standby replays them" 
 
 test "only an idle leader takes a batch" {
   var shared = Store.new(), standby = Writer.new(1, interval)
-  expect not standby.obey(:append(unnamed(["logo"])))
+  expect standby.obey(:append(unnamed(["logo"]))) fails :not_leader
   var ann = new_leader(0, edit shared)
-  expect not ann.obey(:take_over)
-  expect ann.obey(:append(unnamed(["logo"])))
-  expect not ann.obey(:append(unnamed(["menu"])))
+  expect ann.obey(:take_over) fails :not_standby
+  expect ann.obey(:append(unnamed(["logo"]))) succeeds
+  expect ann.obey(:append(unnamed(["menu"]))) fails :busy
 }
 
 test "a leader that finds a newer takeover stops for good" {
@@ -89,7 +89,7 @@ test "a leader that finds a newer takeover stops for good" {
   _ = new_leader(1, edit shared)
   expect ann.carry_out(:append(unnamed(["logo"])), edit shared) == [rejected(1, batch(0, "logo"))]
   expect ann.role == :stopped
-  expect not ann.obey(each(:follow, :take_over, :append(unnamed(["logo"]))))
+  expect ann.obey(each(:follow, :take_over, :append(unnamed(["logo"])))) fails :stood_down
 }
 
 test "of two candidates for one slot, the loser stops" {
@@ -119,7 +119,7 @@ test "a candidate that loses to a batch stops at a rival's takeover after it" {
 test "after a lost reply, the writer reads the object and finds that it won" {
   var shared = Store.new()
   var ann = new_leader(0, edit shared)
-  expect ann.obey(:append(unnamed(["logo"])))
+  expect ann.obey(:append(unnamed(["logo"]))) succeeds
   ann.lose_reply(edit shared)
   expect ann.request() == :read(:entry(1))
   expect ann.finish(edit shared) == [accepted(1, batch(0, "logo"))]
@@ -129,7 +129,7 @@ test "after a lost reply, the writer reads the object and finds that it lost" {
   var shared = Store.new()
   var ann = new_leader(0, edit shared)
   _ = new_leader(1, edit shared)
-  expect ann.obey(:append(unnamed(["logo"])))
+  expect ann.obey(:append(unnamed(["logo"]))) succeeds
   ann.lose_reply(edit shared)
   expect ann.finish(edit shared) == [rejected(1, batch(0, "logo"))]
 }
@@ -137,7 +137,7 @@ test "after a lost reply, the writer reads the object and finds that it lost" {
 test "after a lost reply, the writer goes on asking for the object until it gets an answer" {
   var shared = Store.new()
   var ann = new_leader(0, edit shared)
-  expect ann.obey(:append(unnamed(["logo"])))
+  expect ann.obey(:append(unnamed(["logo"]))) succeeds
   for _ in 0..3 {
     ann.lose_reply(edit shared)
     expect ann.request() == :read(:entry(1))
@@ -149,7 +149,7 @@ test "after a lost reply, the writer goes on asking for the object until it gets
 test "a write that loses to its own late first try is accepted once" {
   var shared = Store.new()
   var ann = new_leader(0, edit shared)
-  expect ann.obey(:append(unnamed(["logo"])))
+  expect ann.obey(:append(unnamed(["logo"]))) succeeds
   first_ticket = ann.ticket
   first_try = ann.request() else panic("the writer is idle")
   ann.time_out()
@@ -177,7 +177,7 @@ test "a new writer starts from the newest checkpoint" {
   var shared = Store.new(), bob = Writer.new(1, interval)
   var ann = new_leader(0, edit shared)
   ann.append_each(["a", "b", "c", "d"], edit shared)
-  expect bob.obey(:take_over)
+  expect bob.obey(:take_over) succeeds
   _ = bob.exchange(edit shared)
   expect bob.request() == :read(:checkpoint(4))
   expect bob.finish(edit shared) == [accepted(5, takeover(1))]
@@ -187,7 +187,7 @@ test "a new writer starts from the newest checkpoint" {
 test "a batch that a successor checkpoints before its check is still acknowledged" {
   var shared = Store.new()
   var ann = new_leader(0, edit shared)
-  expect ann.obey(:append(unnamed(["logo"])))
+  expect ann.obey(:append(unnamed(["logo"]))) succeeds
   expect ann.exchange(edit shared) is none
   var bob = new_leader(1, edit shared)
   bob.append_each(["a", "b"], edit shared)
@@ -199,7 +199,7 @@ test "a leader that finds a takeover in a checkpoint stops, even with no write p
   var shared = Store.new()
   var ann = new_leader(0, edit shared)
   ann.append_each(["a", "b"], edit shared)
-  expect ann.obey(:append(unnamed(["c"])))
+  expect ann.obey(:append(unnamed(["c"]))) succeeds
   while ann.task is not :publishing { _ = ann.exchange(edit shared) }
   _ = new_leader(1, edit shared)
   expect ann.finish(edit shared) == []
@@ -236,7 +236,7 @@ test "nothing is cleared while the checkpoint is lost on its way" {
   var shared = Store.new()
   var ann = new_leader(0, edit shared)
   ann.append_each(["a", "b"], edit shared)
-  expect ann.obey(:append(unnamed(["c"])))
+  expect ann.obey(:append(unnamed(["c"]))) succeeds
   while ann.task is not :publishing { _ = ann.exchange(edit shared) }
   ann.time_out()
   _ = ann.exchange(edit shared)
@@ -270,7 +270,7 @@ test "an order to clear lists once, and deletes the entries before its slot, low
   var shared = Store.new()
   var ann = leader_with_entries(20, edit shared)
   end = each(0..=20)
-  expect ann.obey(:clear(end))
+  expect ann.obey(:clear(end)) succeeds
   expect ann.requests_to_finish(edit shared) == [Request.list] + deletes(min(end, 8), end)
 }
 
@@ -279,7 +279,7 @@ test "an order to clear past the newest checkpoint publishes one first, and dele
   var ann = leader_with_entries(23, edit shared)
   end = each(21..=23)
   publish = Request.create(:checkpoint(23), :checkpoint(Frozen.of(ann.log)))
-  expect ann.obey(:clear(end))
+  expect ann.obey(:clear(end)) succeeds
   expect ann.requests_to_finish(edit shared)
     == [Request.list, publish, :list] + deletes(20, end) + [Request.delete(:checkpoint(20))]
 }
@@ -312,7 +312,7 @@ test "whatever the store holds, a clear leaves just what's numbered from its slo
 
   end = each(0..=count)
   names = shared.objects.keys() + if covered < end { [Name.checkpoint(count)] } else { [] }
-  expect ann.obey(:clear(end))
+  expect ann.obey(:clear(end)) succeeds
   deleted = ann.requests_to_finish(edit shared)
     .filter_map(request => if request is :delete(name) { name } else { none })
   expect Set.of(shared.objects.keys()) == Set.of(names.filter(name => number_of(name) >= end))
@@ -326,7 +326,7 @@ test "whatever the store holds, a clear leaves just what's numbered from its slo
 test "an order to clear deletes nothing while its checkpoint is lost on its way" {
   var shared = Store.new()
   var ann = leader_with_entries(3, edit shared)
-  expect ann.obey(:clear(2))
+  expect ann.obey(:clear(2)) succeeds
   for _ in 0..3 {
     _ = ann.exchange(edit shared)
     expect ann.request() is some(:create(:checkpoint(3), _))
@@ -342,16 +342,16 @@ test "only an idle leader takes an order to clear, and only of what it has repla
   var shared = Store.new(), standby = Writer.new(1, interval)
   var ann = leader_with_entries(3, edit shared)
   _ = standby.carry_out(:follow, edit shared)
-  expect not standby.obey(:clear(0))
-  expect not ann.obey(:clear(4))
-  expect ann.obey(:clear(3))
-  expect not ann.obey(each(:clear(3), :append(unnamed(["logo"]))))
+  expect standby.obey(:clear(0)) fails :not_leader
+  expect ann.obey(:clear(4)) fails :not_replayed
+  expect ann.obey(:clear(3)) succeeds
+  expect ann.obey(each(:clear(3), :append(unnamed(["logo"])))) fails :busy
 }
 
 test "a batch under a cleared name is rejected, whether or not its reply is lost" {
   var shared = Store.new()
   var ann = new_leader(0, edit shared), bob = succeed_and_clear(edit shared)
-  expect ann.obey(:append(unnamed(["stale"])))
+  expect ann.obey(:append(unnamed(["stale"]))) succeeds
   if each(false, true) { ann.lose_reply(edit shared) }
   expect ann.finish(edit shared) == [rejected(1, batch(0, "stale"))]
   expect ann.role == :stopped and ann.log == bob.log
@@ -368,7 +368,7 @@ test "a standby that reads a recreated batch doesn't replay it" {
   bob = succeed_and_clear(edit shared)
   _ = ann.carry_out(:append(unnamed(["stale"])), edit shared)
 
-  expect cy.obey(:follow)
+  expect cy.obey(:follow) succeeds
   _ = cy.exchange(edit shared)
   expect cy.unconfirmed == [batch(0, "stale")]
   _ = cy.finish(edit shared)
@@ -397,7 +397,7 @@ test "a candidate that reads a rival's takeover in its slot stops, even if that 
 test "a batch that won is acknowledged, even if a rival has since recreated its name" {
   var shared = Store.new()
   var ann = new_leader(0, edit shared), cy = new_candidate(2, edit shared)
-  expect ann.obey(:append(unnamed(["logo"])))
+  expect ann.obey(:append(unnamed(["logo"]))) succeeds
   ann.lose_reply(edit shared)
   _ = succeed_and_clear(edit shared)
   expect cy.finish(edit shared) == [rejected(1, takeover(2))]
@@ -409,7 +409,7 @@ test "a writer whose checkpoint is cleared before it can load it loads the next"
   var shared = Store.new(), cy = Writer.new(2, interval)
   var ann = new_leader(0, edit shared)
   ann.append_each(["a", "b", "c"], edit shared)
-  expect cy.obey(:follow)
+  expect cy.obey(:follow) succeeds
   while cy.task is not :loading(4) { _ = cy.exchange(edit shared) }
   ann.append_each(["d", "e", "f", "g"], edit shared)
   _ = cy.finish(edit shared)
@@ -432,7 +432,7 @@ test "a leader knows each name that it has replayed, from an entry or from a che
         == :conflicts(1)
     }
 
-    expect not leader.obey(:append(each(request, named("r1", ["tint"]))))
+    expect leader.obey(:append(each(request, named("r1", ["tint"])))) fails :name_used
     expect leader.answer_without_writing(named("R1", ["zoom", "crop"])) is none
   }
 }
@@ -452,7 +452,7 @@ test "a batch under a cleared name leaves its name free, even for a writer that 
   _ = succeed_and_clear(edit shared)
   _ = ann.carry_out(:append(named("r1", ["stale"])), edit shared)
 
-  expect cy.obey(:follow)
+  expect cy.obey(:follow) succeeds
   _ = cy.exchange(edit shared)
   expect store.name_of(cy.unconfirmed[0])?.value == "r1"
   _ = cy.finish(edit shared)
