@@ -17,6 +17,9 @@ pub type Message = request(Request) | reply(Reply)
 // A message from a writer to the store, or back.
 pub data Packet { writer: WriterId, ticket: Size, message: Message }
 
+// What came of delivering a packet. `next` is the store's reply, or the writer's next request.
+pub data Delivery { next: PacketId? = none, verdict: Verdict? = none }
+
 pub type Cluster {
   checkpoint_interval: Interval,
   pub readonly witness: Witness,
@@ -120,8 +123,8 @@ pub fn Cluster.start(edit self) -> WriterId {
 // The writer's memory is gone, but its requests may still arrive.
 pub fn Cluster.remove(edit self, id: WriterId) { @writers.swap_remove(id) }
 
-// Fails with the writer's `Refusal`, if it won't take the order.
-pub fn Cluster.order(edit self, id: WriterId, order: Order) {
+// Returns the writer's first request for the order, or fails with its `Refusal`.
+pub fn Cluster.order(edit self, id: WriterId, order: Order) -> PacketId {
   require @writers.has(id)
   claim if succeeds {
     @orders == old @orders + [Obeyed { writer: id, order, slot: (old @writers)[id].log.size }]
@@ -131,10 +134,11 @@ pub fn Cluster.order(edit self, id: WriterId, order: Order) {
 
   @writers[id].obey(order)
   @orders = proof_only(@orders + [Obeyed { writer: id, order, slot: @writers[id].log.size }])
-  @send_request(id)
+  @send_request(id) else never
 }
 
-pub fn Cluster.time_out(edit self, id: WriterId) {
+// Returns the request that the writer makes instead, unless it's idle.
+pub fn Cluster.time_out(edit self, id: WriterId) -> PacketId? {
   require @writers.has(id)
 
   @writers[id].time_out()
@@ -146,18 +150,18 @@ pub fn Cluster.lose(edit self, id: PacketId) { @packets.swap_remove(id) }
 pub fn Cluster.duplicate(edit self, id: PacketId) {
   require @packets.has(id)
 
-  @send(@packets[id])
+  _ = @send(@packets[id])
 }
 
-// Returns the verdict that the packet led a writer to, if any.
-pub fn Cluster.deliver(edit self, id: PacketId) -> Verdict? {
+pub fn Cluster.deliver(edit self, id: PacketId) -> Delivery {
   require @packets.has(id)
-  claim @verdicts == if result is some(verdict) { old @verdicts + [verdict] } else { old @verdicts }
+  claim @verdicts
+    == if result.verdict is some(verdict) { old @verdicts + [verdict] } else { old @verdicts }
 
   // A write stays pending until a packet for its writer brings the verdict on it.
   claim every other: WriterId {
     if (old self).pending_of(other) is some(write) {
-      if other == (old @packets)[id].writer and result is some(verdict) {
+      if other == (old @packets)[id].writer and result.verdict is some(verdict) {
         verdict.write == write
       } else {
         @pending_of(other) == write
@@ -178,17 +182,17 @@ pub fn Cluster.deliver(edit self, id: PacketId) -> Verdict? {
   match packet.message {
     :request(request) => {
       reply = @witness.serve(request)
-      @send(Packet { writer: packet.writer, ticket: packet.ticket, message: :reply(reply) })
-      none
+      next = @send(Packet { writer: packet.writer, ticket: packet.ticket, message: :reply(reply) })
+      Delivery { next }
     }
     :reply(reply) => {
-      edit receiver = try @writers.get(packet.writer)
+      edit receiver = @writers.get(packet.writer) else return Delivery {}
       ticket = receiver.ticket
       verdict = receiver.receive(packet.ticket, reply)
       has_moved_on = receiver.ticket != ticket
       if verdict is some(told) { @verdicts.push(told) }
-      if has_moved_on { @send_request(packet.writer) }
-      verdict
+      next = if has_moved_on { @send_request(packet.writer) } else { none }
+      Delivery { next, verdict }
     }
   }
 }
@@ -230,18 +234,19 @@ pub fn Cluster.recover(self) -> List<Entry> {
   reader.log
 }
 
-fn Cluster.send_request(edit self, id: WriterId) {
+fn Cluster.send_request(edit self, id: WriterId) -> PacketId? {
   require @writers.has(id)
 
   sender = @writers[id]
-  if sender.request() is some(request) {
-    @send(Packet { writer: id, ticket: sender.ticket, message: :request(request) })
-  }
+  request = try sender.request()
+  @send(Packet { writer: id, ticket: sender.ticket, message: :request(request) })
 }
 
-fn Cluster.send(edit self, take packet: Packet) {
+fn Cluster.send(edit self, take packet: Packet) -> PacketId {
   proved require @may_carry(packet)
 
-  @packets[@next_packet] = packet
+  id = @next_packet
+  @packets[id] = packet
   @next_packet += 1
+  id
 }

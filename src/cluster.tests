@@ -143,7 +143,7 @@ fn take_any_step(edit cluster: Cluster, edit model: Model, edit rng: Rng, awake:
 
     _ = cluster.order_watched(id, order, edit model)
   } else if roll < 28 {
-    cluster.time_out(id)
+    _ = cluster.time_out(id)
     model.watch_request(cluster, id)
   } else {
     movable = cluster.packets.filter((_, packet) => roll == 99 or awake.has(packet.writer))
@@ -160,7 +160,7 @@ fn take_any_step(edit cluster: Cluster, edit model: Model, edit rng: Rng, awake:
 fn Cluster.order_watched(edit self, id: WriterId, order: Order, edit model: Model) -> Bool {
   was_ready = @writers[id].role is :leader and @writers[id].task is :idle
   var is_obeyed = true
-  @order(id, order) catch _ { is_obeyed = false }
+  _ = @order(id, order) catch _ { is_obeyed = false }
   if was_ready and order is :append(batch) {
     is_used = batch.name is not none and @writers[id].log.any(entry => {
       entry.content is :batch(earlier) and earlier.name == batch.name
@@ -209,7 +209,7 @@ fn run_at_random(seed: u64, interval: Interval, rounds: Size) -> Model {
     }
   }
 
-  for id in cluster.writers.keys() { cluster.time_out(id) }
+  for id in cluster.writers.keys() { _ = cluster.time_out(id) }
   cluster.drain(edit model)
   expect cluster.writers.all((_, each_writer) => each_writer.pending is none)
 

@@ -60,24 +60,28 @@ pub fn Journal.remove(edit self, id: WriterId) {
   @cluster.remove(id)
 }
 
-pub fn Journal.order(edit self, id: WriterId, order: Order) { @cluster.order(id, order) }
+// Returns the writer's first request for the order, or fails with its `Refusal`.
+pub fn Journal.order(edit self, id: WriterId, order: Order) -> PacketId {
+  @cluster.order(id, order)
+}
 
 // Notes that a client has sent a try. It hasn't arrived yet.
 pub fn Journal.add_try(edit self, submission: Submission, id: WriterId) -> TryId {
   @tries.add(submission, id)
 }
 
-// Hands a try to a writer, which responds at once or when its write gets a verdict. Fails with
-// `:busy`, and does nothing, if the try has to wait for a busy leader.
-pub fn Journal.submit(edit self, try_id: TryId, id: WriterId) {
+// Hands a try to a writer, which responds at once, or else when its write gets a verdict. Returns
+// that write's request, if any. Fails with `:busy`, and does nothing, if the try has to wait.
+pub fn Journal.submit(edit self, try_id: TryId, id: WriterId) -> PacketId? {
   batch = @tries.made[try_id].submission.batch
   if @cluster.writers[id].answer_without_writing(batch) is some(answer) {
     @tries.respond(try_id, id, answer)
-    return
+    return none
   }
 
-  @cluster.order(id, :append(batch))
+  request = @cluster.order(id, :append(batch))
   @tries.start_serving(try_id, id)
+  request
 }
 
 // A response reaches its client. Returns false, and does nothing, if its try already has an answer.
@@ -86,7 +90,8 @@ pub fn Journal.hear(edit self, id: ResponseId) -> Bool { @tries.hear(id) }
 // Call this when the writer's request leaves its server, before anything happens to it.
 pub fn Journal.send(edit self, id: WriterId) { @stories.see_departure(id) }
 
-pub fn Journal.time_out(edit self, id: WriterId) {
+// Returns the request that the writer makes instead, unless it's idle.
+pub fn Journal.time_out(edit self, id: WriterId) -> PacketId? {
   @stories.see_time_out(id, @cluster)
   @cluster.time_out(id)
 }
@@ -101,18 +106,22 @@ pub fn Journal.duplicate(edit self, id: PacketId) {
   @cluster.duplicate(id)
 }
 
-pub fn Journal.deliver(edit self, id: PacketId) {
+// Returns the packet that this one leads to: the store's reply, or the writer's next request.
+pub fn Journal.deliver(edit self, id: PacketId) -> PacketId? {
   @stories.see_arrival(id, @cluster)
   packet = @cluster.packets[id]
   is_checkpoint = packet.message is :reply(:found(:checkpoint(_)))
   sender = packet.writer
   was_checking = @cluster.writers.get(sender)?.task is some(:checking)
-  outcome = @cluster.deliver(id)
+  delivery = @cluster.deliver(id)
   if was_checking and @cluster.writers[sender].task is :creating(write) {
     @stories.see_repeat(write)
   }
 
-  verdict = outcome else return
-  @tries.finish_serving(sender, verdict)
-  @stories.see_verdict(verdict, is_checkpoint)
+  if delivery.verdict is some(verdict) {
+    @tries.finish_serving(sender, verdict)
+    @stories.see_verdict(verdict, is_checkpoint)
+  }
+
+  delivery.next
 }

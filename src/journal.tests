@@ -9,7 +9,7 @@ fn Journal.oldest_packet(self) -> PacketId {
 
 // Delivers every packet, oldest first, until the network is empty.
 pub fn drain(edit journal: Journal) {
-  while not journal.cluster.packets.is_empty() { journal.deliver(journal.oldest_packet()) }
+  while not journal.cluster.packets.is_empty() { _ = journal.deliver(journal.oldest_packet()) }
 }
 
 pub fn start_leader(edit journal: Journal, name: Str) -> WriterId {
@@ -38,15 +38,15 @@ test "a write's story has each loss, and what its writer did about it" {
   ann = start_leader(edit journal, "ann")
   expect journal.order(ann, :append(unnamed(["logo"]))) succeeds
   journal.lose(journal.oldest_packet())
-  journal.time_out(ann)
+  _ = journal.time_out(ann)
   while journal.cluster.writers[ann].task is not :creating(_) {
-    journal.deliver(journal.oldest_packet())
+    _ = journal.deliver(journal.oldest_packet())
   }
 
   journal.send(ann)
-  journal.deliver(journal.oldest_packet())
+  _ = journal.deliver(journal.oldest_packet())
   journal.lose(journal.oldest_packet())
-  journal.time_out(ann)
+  _ = journal.time_out(ann)
   drain(edit journal)
   expect notes_on(journal, 1, ann)
     == [:request_lost, :read_nothing, :sent_again, :reply_lost, :read_own, :acknowledged]
@@ -80,10 +80,10 @@ test "a copy of a create makes its write uncertain only if it recreates the name
     journal.cluster.packets.keys().sorted() else panic("a copy is missing")
 
   // The reply to the copy, which says that the name exists, overtakes the one to the original.
-  journal.deliver(request)
-  journal.deliver(early_copy)
+  _ = journal.deliver(request)
+  _ = journal.deliver(early_copy)
   while journal.cluster.packets.keys().max() is some(newest) and newest != late_copy {
-    journal.deliver(newest)
+    _ = journal.deliver(newest)
   }
 
   expect notes_on(journal, 1, ann) == [:read_own, :acknowledged]
@@ -99,7 +99,7 @@ test "a request isn't called lost if only a copy of it was" {
   expect journal.order(ann, :append(unnamed(["logo"]))) succeeds
   journal.duplicate(journal.oldest_packet())
   journal.lose(journal.oldest_packet())
-  journal.time_out(ann)
+  _ = journal.time_out(ann)
   drain(edit journal)
   expect notes_on(journal, 1, ann) == [:timed_out, :read_own, :acknowledged]
 }
@@ -119,7 +119,7 @@ test "the cause that's given for a missing reply is true, whatever became of the
     match mishap {
       :lose => journal.lose(id)
       :duplicate => journal.duplicate(id)
-      :serve => if journal.cluster.packets[id].message is :request(_) { journal.deliver(id) }
+      :serve => if journal.cluster.packets[id].message is :request(_) { _ = journal.deliver(id) }
     }
   }
 
@@ -132,7 +132,7 @@ test "the cause that's given for a missing reply is true, whatever became of the
     :request_lost
   }
 
-  journal.time_out(ann)
+  _ = journal.time_out(ann)
   expect notes_on(journal, 1, ann) == [cause]
 }
 
@@ -156,7 +156,7 @@ fn Journal.deliver_watched(edit self, id: PacketId, edit model: Recreations) {
     }
   }
 
-  @deliver(id)
+  _ = @deliver(id)
 }
 
 // Three writers race, with many timeouts and late copies.
@@ -172,9 +172,9 @@ fn race_with_copies(seed: u64) -> (Journal, Recreations) {
 
     roll = rng.below(100)
     if roll < 20 {
-      journal.order(id, if roll < 2 { :take_over } else { :append(unnamed(["a"])) }) catch _ {}
+      _ = journal.order(id, if roll < 2 { :take_over } else { :append(unnamed(["a"])) }) catch _ {}
     } else if roll < 25 {
-      journal.time_out(id)
+      _ = journal.time_out(id)
     } else {
       movable = journal.cluster.packets.filter(
         (_, packet) => roll < 40 or journal.cluster.is_awaited(packet)

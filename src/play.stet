@@ -4,7 +4,7 @@ import ./cluster { PacketId }
 import ./journal { Journal }
 import ./mistake { Mistake, Problem }
 import ./run { Run }
-import ./script { Breakpoint, Fault, Script, Step, operation_of }
+import ./script { Action, Breakpoint, Fault, Script, Step, operation_of }
 import ./store { Request, WriterId }
 import ./writer { Refusal }
 
@@ -28,7 +28,12 @@ pub fn play(script: Script) -> Run {
   for step in script.steps {
     name = step.server
     edit server = servers.get_or_insert_by(name, () => Server { name, id: record.start(name) })
-    server.act(step, edit record) catch problem {
+    server.act(step, edit record) catch e {
+      problem = match e {
+        Problem(found) => found
+        Refusal(refusal) => problem_for(refusal)
+      }
+
       fail Mistake { line_number: step.line_number, server: name, problem }
     }
 
@@ -46,31 +51,38 @@ pub fn play(script: Script) -> Run {
   Run { record, driver: :script(never_struck.sorted()) }
 }
 
+fn problem_for(refusal: Refusal) -> Problem {
+  match refusal {
+    :stood_down => :stopped
+    :not_leader => :not_leader
+    :not_standby => :leader
+    :not_replayed => :not_replayed
+    :name_used => :name_used  // A parsed script never gets this, since its `write` has no name.
+    :busy => panic("a server that's awake is busy")
+  }
+}
+
+// Fails with a `Problem` if the server can't take the step, or a `Refusal` if its writer won't.
 fn Server.act(edit self, step: Step, edit record: Journal) {
+  if @problem_with(step.action) is some(problem) { fail problem }
   match step.action {
-    :order(order) => {
-      if @is_paused { fail Problem.paused }
-      record.order(@id, order) catch refusal { fail problem_for(refusal) }
-      @pick_up_request(record)
-    }
-    :submit(submission) => {
-      if @is_paused { fail Problem.paused }
-      try_id = record.add_try(submission, @id)
-      record.submit(try_id, @id) catch refusal { fail problem_for(refusal) }
-      @pick_up_request(record)
-    }
+    :order(order) => @packet = record.order(@id, order)
+    :submit(submission) => @packet = record.submit(record.add_try(submission, @id), @id)
     :fault(fault) => @faults.push_back((fault, step.line_number))
-    :release => {
-      if @delayed.is_empty() { fail Problem.nothing_to_release }
-      @release(edit record)
-    }
+    :release => @release(edit record)
     :pause => @is_paused = true
     :pause_at(breakpoint) => @breakpoints.get_or_insert(breakpoint, []).push(step.line_number)
-    :wake => {
-      if not @is_paused { fail Problem.awake }
-      @is_paused = false
-    }
+    :wake => @is_paused = false
     :crash => @crash(edit record)
+  }
+}
+
+fn Server.problem_with(self, action: Action) -> Problem? {
+  match action {
+    :order(_) | :submit(_) if @is_paused => :paused
+    :wake if not @is_paused => :awake
+    :release if @delayed.is_empty() => :nothing_to_release
+    else => none
   }
 }
 
@@ -82,17 +94,6 @@ fn Server.crash(edit self, edit record: Journal) {
   @life += 1
   @id = record.start(journal.writer_name(@name, @life))
   @is_paused = false
-}
-
-fn problem_for(refusal: Refusal) -> Problem {
-  match refusal {
-    :stood_down => :stopped
-    :not_leader => :not_leader
-    :not_standby => :leader
-    :not_replayed => :not_replayed
-    :name_used => :name_used  // A parsed script never gets this, since its `write` has no name.
-    :busy => panic("a server that's awake is busy")
-  }
 }
 
 fn Server.finish(edit self, edit record: Journal) {
@@ -113,12 +114,11 @@ fn Server.drop_waiting(edit self) {
 // other replies, since their writer gave up on them long ago.
 fn Server.release(edit self, edit record: Journal) {
   for packet in replace(edit @delayed, []) {
-    record.deliver(packet)
-    reply = newest_packet(record)
+    reply = reply_to(packet, edit record)
     if record.cluster.is_awaited(record.cluster.packets[reply]) {
       @packet = reply
     } else {
-      record.deliver(reply)
+      _ = record.deliver(reply)
     }
   }
 }
@@ -128,8 +128,7 @@ fn Server.run(edit self, edit record: Journal) {
     if @packet is some(id) and record.cluster.packets[id].message is :request(request) {
       @send(id, request, edit record)
     } else {
-      if @packet is some(reply) { record.deliver(reply) } else { record.time_out(@id) }
-      @pick_up_request(record)
+      @packet = if @packet is some(reply) { record.deliver(reply) } else { record.time_out(@id) }
     }
   }
 }
@@ -144,8 +143,7 @@ fn Server.send(edit self, id: PacketId, request: Request, edit record: Journal) 
     some(:lose_request) => record.lose(id)
     some(:delay_request) => @delayed.push(id)
     some(:lose_reply) | none => {
-      record.deliver(id)
-      reply = newest_packet(record)
+      reply = reply_to(id, edit record)
       if fault is none { @packet = reply } else { record.lose(reply) }
     }
   }
@@ -159,10 +157,6 @@ fn Server.pauses_at(edit self, point: Breakpoint) -> Bool {
   true
 }
 
-// Call this when the writer has taken a step. Unless it's now idle, it has just made a request.
-fn Server.pick_up_request(edit self, record: Journal) {
-  @packet = if record.cluster.writers[@id].task is :idle { none } else { newest_packet(record) }
+fn reply_to(request: PacketId, edit record: Journal) -> PacketId {
+  record.deliver(request) else panic("the store replies to every request")
 }
-
-// Returns the request that has just been made, or the reply to the one that has just been served.
-fn newest_packet(record: Journal) -> PacketId { record.cluster.next_packet - 1 }

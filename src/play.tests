@@ -481,8 +481,8 @@ fn Watcher.run(edit self, name: Str) {
       @send(name, next, request)
       _ = @pauses_at(name, :after(operation_of(request)))
     } else {
-      if packet is some(reply) { @record.deliver(reply) } else { @record.time_out(id) }
-      @servers[name].pick_up_request(@record)
+      next = if packet is some(reply) { @record.deliver(reply) } else { @record.time_out(id) }
+      @servers[name].packet = next
     }
   }
 }

@@ -23,7 +23,7 @@ test "each fate that an uncertain write can have" {
   ann = start_leader(edit record, "ann")
   bob = start_leader(edit record, "bob")
   expect record.order(bob, :append(unnamed(["logo", "menu"]))) succeeds
-  record.time_out(bob)
+  _ = record.time_out(bob)
   drain(edit record)
   expect record.order(ann, :append(unnamed(["stale"]))) succeeds
   drain(edit record)

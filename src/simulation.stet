@@ -225,7 +225,7 @@ fn Simulation.deliver_arrivals(edit self) {
 // If the packet leads its writer to make a request, that leaves at once.
 fn Simulation.deliver(edit self, id: PacketId) {
   receiver = @record.cluster.packets[id].writer
-  @record.deliver(id)
+  _ = @record.deliver(id)
   @record.send(receiver)
 }
 
@@ -256,7 +256,7 @@ fn Simulation.restart(edit self, index: Size) {
 fn Server.work(edit self, edit record: Journal, edit rng: Rng, now: Int, has_clients: Bool) {
   @watch(record, now)
   if record.cluster.writers[@id].task is not :idle {
-    if now - @sent_at >= reply_timeout { record.time_out(@id) }
+    if now - @sent_at >= reply_timeout { _ = record.time_out(@id) }
   } else if record.cluster.writers[@id].role is :leader {
     if not has_clients { @order(:append(unnamed(any_edits(edit rng))), edit record) }
   } else if @finds_no_leader() {
@@ -271,13 +271,15 @@ fn Server.work(edit self, edit record: Journal, edit rng: Rng, now: Int, has_cli
 }
 
 fn Server.order(self, order: Order, edit record: Journal) {
-  record.order(@id, order) catch _ { panic("an idle writer refused an order that fits its role") }
+  _ = record.order(@id, order) catch _ {
+    panic("an idle writer refused an order that fits its role")
+  }
 }
 
 // Takes tries in the order that they arrived, so that a busy leader starves no client.
 fn Server.serve(edit self, edit record: Journal) {
   while @inbox.first() is some(try_id) {
-    record.submit(try_id, @id) catch _ { return }  // The leader is busy.
+    _ = record.submit(try_id, @id) catch _ { return }  // The leader is busy.
     @inbox.pop_front()
   }
 }
@@ -319,7 +321,7 @@ fn Simulation.finish(edit self) {
 
     waiting = @servers.filter(server => @record.cluster.writers[server.id].task is not :idle)
     if waiting.is_empty() { return }
-    for server in waiting { @record.time_out(server.id) }
+    for server in waiting { _ = @record.time_out(server.id) }
   }
 }
 
