@@ -18,7 +18,7 @@ pub type Message = request(Request) | reply(Reply)
 pub data Packet { writer: WriterId, ticket: Size, message: Message }
 
 // What came of delivering a packet. `next` is the store's reply, or the writer's next request.
-pub data Delivery { next: PacketId? = none, verdict: Verdict? = none }
+pub data Delivery { packet: Packet, next: PacketId? = none, verdict: Verdict? = none }
 
 pub type Cluster {
   checkpoint_interval: Interval,
@@ -183,16 +183,16 @@ pub fn Cluster.deliver(edit self, id: PacketId) -> Delivery {
     :request(request) => {
       reply = @witness.serve(request)
       next = @send(Packet { writer: packet.writer, ticket: packet.ticket, message: :reply(reply) })
-      Delivery { next }
+      Delivery { packet, next }
     }
     :reply(reply) => {
-      edit receiver = @writers.get(packet.writer) else return Delivery {}
+      edit receiver = @writers.get(packet.writer) else return Delivery { packet }
       ticket = receiver.ticket
       verdict = receiver.receive(packet.ticket, reply)
       has_moved_on = receiver.ticket != ticket
       if verdict is some(told) { @verdicts.push(told) }
       next = if has_moved_on { @send_request(packet.writer) } else { none }
-      Delivery { next, verdict }
+      Delivery { packet, next, verdict }
     }
   }
 }

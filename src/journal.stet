@@ -1,8 +1,8 @@
-// Drives a cluster, and notes what happens to each write and each try of a request on the way. It
-// only watches: nothing that a writer decides depends on it.
+// Drives a cluster, and shows each step to the stories of its writes and the tries of its requests.
+// Those only watch: nothing that a writer decides depends on them.
 import ./cluster { Cluster, PacketId }
 import ./store { Submission, WriterId }
-import ./stories { Stories, is_true_of }
+import ./stories { Departure, Stories, is_true_of }
 import ./tries { ResponseId, Tries, TryId, is_true_answer }
 import ./writer { Interval, Order }
 
@@ -87,41 +87,31 @@ pub fn Journal.submit(edit self, try_id: TryId, id: WriterId) -> PacketId? {
 // A response reaches its client. Returns false, and does nothing, if its try already has an answer.
 pub fn Journal.hear(edit self, id: ResponseId) -> Bool { @tries.hear(id) }
 
-// Call this when the writer's request leaves its server, before anything happens to it.
-pub fn Journal.send(edit self, id: WriterId) { @stories.see_departure(id) }
-
 // Returns the request that the writer makes instead, unless it's idle.
 pub fn Journal.time_out(edit self, id: WriterId) -> PacketId? {
   @stories.see_time_out(id, @cluster)
   @cluster.time_out(id)
 }
 
+// The request is in the network, and stays there until it's delivered or lost.
+pub fn Journal.delay(edit self, id: PacketId) { @stories.see_packet(id, :delayed, @cluster) }
+
 pub fn Journal.lose(edit self, id: PacketId) {
-  @stories.see_loss(id, @cluster)
+  @stories.see_packet(id, :lost, @cluster)
   @cluster.lose(id)
 }
 
 pub fn Journal.duplicate(edit self, id: PacketId) {
-  @stories.see_copy(id, @cluster)
+  @stories.see_packet(id, :copied, @cluster)
   @cluster.duplicate(id)
 }
 
 // Returns the packet that this one leads to: the store's reply, or the writer's next request.
-pub fn Journal.deliver(edit self, id: PacketId) -> PacketId? {
-  @stories.see_arrival(id, @cluster)
-  packet = @cluster.packets[id]
-  is_checkpoint = packet.message is :reply(:found(:checkpoint(_)))
-  sender = packet.writer
-  was_checking = @cluster.writers.get(sender)?.task is some(:checking)
+// `departure` says when that request leaves its server.
+pub fn Journal.deliver(edit self, id: PacketId, departure: Departure = :at_once) -> PacketId? {
+  @stories.see_packet(id, :arrived, @cluster)
   delivery = @cluster.deliver(id)
-  if was_checking and @cluster.writers[sender].task is :creating(write) {
-    @stories.see_repeat(write)
-  }
-
-  if delivery.verdict is some(verdict) {
-    @tries.finish_serving(sender, verdict)
-    @stories.see_verdict(verdict, is_checkpoint)
-  }
-
+  @stories.see_delivery(delivery, departure, @cluster)
+  if delivery.verdict is some(verdict) { @tries.finish_serving(delivery.packet.writer, verdict) }
   delivery.next
 }

@@ -43,13 +43,35 @@ test "a write's story has each loss, and what its writer did about it" {
     _ = journal.deliver(journal.oldest_packet())
   }
 
-  journal.send(ann)
   _ = journal.deliver(journal.oldest_packet())
   journal.lose(journal.oldest_packet())
   _ = journal.time_out(ann)
   drain(edit journal)
   expect notes_on(journal, 1, ann)
     == [:request_lost, :read_nothing, :sent_again, :reply_lost, :read_own, :acknowledged]
+}
+
+test "a held repeat is told as sent again when the network does anything with it, and only once" {
+  var journal = Journal.new(8)
+  ann = start_leader(edit journal, "ann")
+  journal.lose(journal.order(ann, :append(unnamed(["logo"]))))
+  _ = journal.time_out(ann)
+  while journal.cluster.writers[ann].task is not :creating(_) {
+    _ = journal.deliver(journal.oldest_packet(), departure: :held)
+  }
+
+  expect notes_on(journal, 1, ann) == [:request_lost, :read_nothing]
+  repeat = journal.oldest_packet()
+  match each(stories.Event.all) {
+    :delayed => journal.delay(repeat)
+    :lost => journal.lose(repeat)
+    :copied => journal.duplicate(repeat)
+    :arrived => _ = journal.deliver(repeat)
+  }
+
+  expect notes_on(journal, 1, ann) == [:request_lost, :read_nothing, :sent_again]
+  drain(edit journal)
+  expect notes_on(journal, 1, ann).count(note => note is :sent_again) == 1
 }
 
 test "a write under a cleared name is uncertain" {

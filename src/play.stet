@@ -89,8 +89,8 @@ fn Server.problem_with(self, action: Action) -> Problem? {
 // Only its delayed requests outlive it.
 fn Server.crash(edit self, edit record: Journal) {
   @drop_waiting()
+  record.remove(@id)  // This comes first, or losing a held request would count as sending it.
   if @packet.take() is some(packet) { record.lose(packet) }
-  record.remove(@id)
   @life += 1
   @id = record.start(journal.writer_name(@name, @life))
   @is_paused = false
@@ -125,10 +125,13 @@ fn Server.release(edit self, edit record: Journal) {
 
 fn Server.run(edit self, edit record: Journal) {
   while not @is_paused and record.cluster.writers[@id].task is not :idle {
-    if @packet is some(id) and record.cluster.packets[id].message is :request(request) {
-      @send(id, request, edit record)
-    } else {
-      @packet = if @packet is some(reply) { record.deliver(reply) } else { record.time_out(@id) }
+    match @packet {
+      none => @packet = record.time_out(@id)
+      some(id) => match record.cluster.packets[id].message {
+        :request(request) => @send(id, request, edit record)
+        // The request that this leads to is held, since the server may pause before it sends that.
+        :reply(_) => @packet = record.deliver(id, departure: :held)
+      }
     }
   }
 }
@@ -136,12 +139,14 @@ fn Server.run(edit self, edit record: Journal) {
 fn Server.send(edit self, id: PacketId, request: Request, edit record: Journal) {
   operation = operation_of(request)
   if @pauses_at(:before(operation)) { return }
-  record.send(@id)
   fault = if operation is :create { @faults.pop_front()?.0 } else { none }
   @packet = none
   match fault {
     some(:lose_request) => record.lose(id)
-    some(:delay_request) => @delayed.push(id)
+    some(:delay_request) => {
+      record.delay(id)
+      @delayed.push(id)
+    }
     some(:lose_reply) | none => {
       reply = reply_to(id, edit record)
       if fault is none { @packet = reply } else { record.lose(reply) }

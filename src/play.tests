@@ -481,8 +481,10 @@ fn Watcher.run(edit self, name: Str) {
       @send(name, next, request)
       _ = @pauses_at(name, :after(operation_of(request)))
     } else {
-      next = if packet is some(reply) { @record.deliver(reply) } else { @record.time_out(id) }
-      @servers[name].packet = next
+      @servers[name].packet = match packet {
+        some(reply) => @record.deliver(reply, departure: :held)
+        none => @record.time_out(id)
+      }
     }
   }
 }

@@ -218,15 +218,8 @@ fn Simulation.deliver_arrivals(edit self) {
   @rng.shuffle(edit due)
   for id in due {
     @arrivals.swap_remove(id)
-    @deliver(id)
+    _ = @record.deliver(id)
   }
-}
-
-// If the packet leads its writer to make a request, that leaves at once.
-fn Simulation.deliver(edit self, id: PacketId) {
-  receiver = @record.cluster.packets[id].writer
-  _ = @record.deliver(id)
-  @record.send(receiver)
 }
 
 fn Simulation.run_server(edit self, index: Size) {
@@ -316,7 +309,7 @@ fn Simulation.finish_requests(edit self) {
 fn Simulation.finish(edit self) {
   loop {
     while not @record.cluster.packets.is_empty() {
-      for id in @record.cluster.packets.keys().sorted() { @deliver(id) }
+      for id in @record.cluster.packets.keys().sorted() { _ = @record.deliver(id) }
     }
 
     waiting = @servers.filter(server => @record.cluster.writers[server.id].task is not :idle)

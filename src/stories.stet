@@ -1,6 +1,6 @@
 // The story of each write, which is a list of notes on what happened to it. The journal shows each
 // step to `Stories` just before the cluster takes it.
-import ./cluster { Cluster, Packet, PacketId }
+import ./cluster { Cluster, Delivery, Packet, PacketId }
 import ./store { Entry, Reply, Slot, WriterId }
 import ./writer { Verdict, Write }
 
@@ -35,14 +35,24 @@ pub spec fn is_true_of(note: Note, write: Write, history: [Entry]) -> Bool {
   }
 }
 
-// What the network has done so far with one sending of a write.
-data Trip {
-  underway: Size = 1,  // how many copies of the request or its reply are still in the network
+// When a request that a writer has just made leaves its server.
+pub type Departure =
+  | at_once
+  | held  // not until the network does something with it, since the server may pause or crash first
+
+// What the network does with a packet.
+pub type Event = delayed | lost | copied | arrived
+
+// One sending of a write, from when its writer makes the request until it stops waiting.
+data Sending {
+  // It repeats the write, but hasn't left its server, so "sent again" has yet to be told.
+  is_held: Bool = false,
+  underway: Size = 1,  // how many copies of the request or its reply may yet arrive
   is_served: Bool = false,
 }
 
 // Says why no reply has come. Nothing counts as lost while a copy may yet arrive.
-fn Trip.cause(self) -> Note {
+fn Sending.cause(self) -> Note {
   if @underway > 0 { :timed_out } else if @is_served { :reply_lost } else { :request_lost }
 }
 
@@ -50,56 +60,63 @@ fn Trip.cause(self) -> Note {
 pub type Stories {
   // A writer makes at most one write for a slot, however often it sends it.
   pub readonly by_write: Map<(Slot, WriterId), Story> = Map(),
-  // The trip of the write that each writer is waiting on, once something has happened to it.
-  trips: Map<WriterId, Trip> = Map(),
-  // The write that each writer has decided to send again, until that request leaves its server.
-  repeats: Map<WriterId, Write> = Map(),
+  // The sending that each writer is waiting on, once it differs from a new one.
+  sendings: Map<WriterId, Sending> = Map(),
 }
 
 pub fn Stories.new() -> Stories { Stories {} }
 
 pub fn Stories.see_crash(edit self, id: WriterId, cluster: Cluster) {
   if cluster.writers[id].pending is some(write) { @note(write, :crashed) }
-  @trips.swap_remove(id)
-  @repeats.swap_remove(id)
-}
-
-pub fn Stories.see_repeat(edit self, write: Write) { @repeats[write.entry.author] = write }
-
-pub fn Stories.see_departure(edit self, id: WriterId) {
-  if @repeats.swap_remove(id) is some(write) { @note(write, :sent_again) }
+  @sendings.swap_remove(id)
 }
 
 pub fn Stories.see_time_out(edit self, id: WriterId, cluster: Cluster) {
   :creating(write) = cluster.writers[id].task else return
-  trip = @trips.swap_remove(id) else Trip {}
-  @note(write, trip.cause())
+  sending = @sendings.swap_remove(id) else Sending {}
+  @note(write, sending.cause())
 }
 
-pub fn Stories.see_loss(edit self, id: PacketId, cluster: Cluster) {
-  sender = writer_waiting_on(id, cluster) else return
-  @trips.get_or_insert(sender, Trip {}).underway -= 1
-}
-
-pub fn Stories.see_copy(edit self, id: PacketId, cluster: Cluster) {
-  sender = writer_waiting_on(id, cluster) else return
-  @trips.get_or_insert(sender, Trip {}).underway += 1
-}
-
-pub fn Stories.see_arrival(edit self, id: PacketId, cluster: Cluster) {
+pub fn Stories.see_packet(edit self, id: PacketId, event: Event, cluster: Cluster) {
   packet = cluster.packets[id]
-  if writer_waiting_on(id, cluster) is some(sender) {
-    match packet.message {
-      :request(_) => @trips.get_or_insert(sender, Trip {}).is_served = true
-      :reply(_) => _ = @trips.swap_remove(sender)
-    }
+  if cluster.is_awaited(packet) and cluster.writers[packet.writer].task is :creating(write) {
+    @track_sending(write, packet, event)
   }
 
-  if note_for(packet, cluster) is some((write, note)) { @note(write, note) }
+  if event is :arrived and note_for(packet, cluster) is some((write, note)) { @note(write, note) }
 }
 
-pub fn Stories.see_verdict(edit self, verdict: Verdict, is_by_checkpoint: Bool) {
-  if is_by_checkpoint { @note(verdict.write, :used_checkpoint) }
+// Unlike the others, this is given the cluster as it is after the step.
+pub fn Stories.see_delivery(edit self, delivery: Delivery, departure: Departure, cluster: Cluster) {
+  if delivery.verdict is some(verdict) { @tell_verdict(verdict, delivery.packet) }
+  write = repeated_write(delivery, cluster) else return
+  match departure {
+    :at_once => @note(write, :sent_again)
+    :held => @sendings[delivery.packet.writer] = Sending { is_held: true }
+  }
+}
+
+// The packet is the request or the reply of the sending that its writer is waiting on.
+fn Stories.track_sending(edit self, write: Write, packet: Packet, event: Event) {
+  if event is :arrived and packet.message is :reply(_) {
+    @sendings.swap_remove(packet.writer)
+    return
+  }
+
+  edit sending = @sendings.get_or_insert(packet.writer, Sending {})
+  match event {
+    :delayed => {}
+    :lost => sending.underway -= 1
+    :copied => sending.underway += 1
+    :arrived => sending.is_served = true
+  }
+
+  was_held = replace(edit sending.is_held, false)
+  if was_held { @note(write, :sent_again) }
+}
+
+fn Stories.tell_verdict(edit self, verdict: Verdict, cause: Packet) {
+  if cause.message is :reply(:found(:checkpoint(_))) { @note(verdict.write, :used_checkpoint) }
   @note(verdict.write, if verdict.is_accepted { :acknowledged } else { :rejected })
 }
 
@@ -109,11 +126,10 @@ fn Stories.note(edit self, write: Write, note: Note) {
   story.notes.push(note)
 }
 
-// Returns the packet's writer, if the packet is a write or its reply, and hasn't been given up on.
-fn writer_waiting_on(id: PacketId, cluster: Cluster) -> WriterId? {
-  packet = cluster.packets[id]
-  is_waiting = cluster.is_awaited(packet) and cluster.writers[packet.writer].task is :creating(_)
-  if is_waiting { packet.writer } else { none }
+// Only a listing leads a writer to send a write again, and it never leads straight to a new one.
+fn repeated_write(delivery: Delivery, cluster: Cluster) -> Write? {
+  if delivery.next is none or delivery.packet.message is not :reply(:names(_)) { return none }
+  if cluster.writers[delivery.packet.writer].task is :creating(write) { write } else { none }
 }
 
 // Returns what delivering this packet is about to do to a write, apart from deciding it.
