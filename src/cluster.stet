@@ -210,7 +210,7 @@ pub fn Cluster.recover(self) -> List<Entry> {
     invariant is_sound(reader, @witness.history, @witness.covered)
     invariant if reader.task is :idle { reader.log.size == @witness.history.size }
     invariant if reader.task is :loading(size) { size == @witness.covered }
-    invariant if reader.task is :checking {
+    invariant if reader.task is :checking(_) {
       reader.log.size < @witness.covered or reader.next_slot() == @witness.history.size
     }
 
@@ -219,7 +219,7 @@ pub fn Cluster.recover(self) -> List<Entry> {
       @witness.history.size - reader.log.size,
       match reader.task {
         :reading => 3
-        :checking => 2
+        :checking(_) => 2
         :loading(_) => 1
         else => 0
       },

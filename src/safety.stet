@@ -178,13 +178,14 @@ pub spec fn fits_task(node: Writer) -> Bool {
   is_settled = node.pending is none and node.unconfirmed.size == 0
   match node.task {
     :idle => is_settled and node.role is not :candidate | :deposed
-    :publishing | :surveying(_) | :covering(_) | :clearing(_) => is_settled and node.role is :leader
+    :publishing(_) | :checking(:clear_order(_)) | :clearing(_) =>
+      is_settled and node.role is :leader
     :creating(write) => node.pending == write
       and write.slot == node.log.size + node.unconfirmed.size
       and not has_stood_down(node)
     :loading(size) =>
       size > node.log.size and node.unconfirmed.size == 0 and node.role is not :stopped
-    :reading | :checking => node.role is not :stopped
+    :reading | :checking(:routine) => node.role is not :stopped
   }
 }
 
@@ -209,7 +210,7 @@ pub spec fn is_sound(node: Writer, history: [Entry], covered: Int) -> Bool {
 pub spec fn is_clearing_before(node: Writer, end: Slot) -> Bool {
   match node.task {
     :idle => true
-    :surveying(ordered) | :covering(ordered) => ordered == end
+    :checking(:clear_order(ordered)) | :publishing(:clear_order(ordered)) => ordered == end
     :clearing(name) => {
       is_numbered_below(name, end) and every later in node.garbage { is_numbered_below(later, end) }
     }
@@ -224,9 +225,9 @@ pub spec fn asks(node: Writer, request: Request) -> Bool {
       slot == write.slot and entry == write.entry
     }
     (:reading, :read(:entry(slot))) => slot == next
-    (:checking | :surveying(_), :list) => true
+    (:checking(_), :list) => true
     (:loading(wanted), :read(:checkpoint(size))) => size == wanted
-    (:publishing | :covering(_), :create(:checkpoint(size), :checkpoint(entries))) => {
+    (:publishing(_), :create(:checkpoint(size), :checkpoint(entries))) => {
       size == node.log.size and entries.value == node.log
     }
     (:clearing(wanted), :delete(name)) => name == wanted
@@ -237,10 +238,10 @@ pub spec fn asks(node: Writer, request: Request) -> Bool {
 // The reply is of a kind that the writer's current request can get.
 pub spec fn answers(node: Writer, reply: Reply) -> Bool {
   match (node.task, reply) {
-    (:creating(_) | :publishing | :covering(_), :created | :exists) => true
+    (:creating(_) | :publishing(_), :created | :exists) => true
     (:reading, :found(:entry(_))) | (:reading | :loading(_), :missing) => true
     (:loading(_), :found(:checkpoint(entries))) => entries.value.size > node.log.size
-    (:checking | :surveying(_), :names(_)) | (:clearing(_), :deleted) => true
+    (:checking(_), :names(_)) | (:clearing(_), :deleted) => true
     else => false
   }
 }
@@ -261,11 +262,11 @@ pub spec fn may_believe(node: Writer, reply: Reply, history: [Entry], covered: I
   match (node.task, reply) {
     (:creating(write), :created) => may_be_seen(write.entry, next, history, covered)
     (:reading, :found(:entry(entry))) => may_be_seen(entry, next, history, covered)
-    (:checking, :names(names)) => may_believe_listing(node, names, history, covered)
+    (:checking(:routine), :names(names)) => may_believe_listing(node, names, history, covered)
     (:loading(size), :found(:checkpoint(entries))) => is_checkpoint_of(entries.value, size, history)
     (:creating(_), :exists) | (:reading, :missing) | (:loading(_), :missing) => true
-    (:surveying(_), :names(names)) => has_no_checkpoint_past(names, covered)
-    (:publishing | :covering(_), :created | :exists) | (:clearing(_), :deleted) => true
+    (:checking(:clear_order(_)), :names(names)) => has_no_checkpoint_past(names, covered)
+    (:publishing(_), :created | :exists) | (:clearing(_), :deleted) => true
     else => false
   }
 }

@@ -38,16 +38,19 @@ pub data Verdict { write: Write, is_accepted: Bool }
 // What a client is told about one try of a named request.
 pub type Answer = not_leader | already(Slot) | conflicts(Slot) | acknowledged(Slot) | rejected
 
+// Why a writer is listing the store, or publishing a checkpoint.
+pub type Purpose =
+  | routine            // to confirm what it has seen, and for a leader's usual clearing after that
+  | clear_order(Slot)  // for an order to clear what's numbered below this slot
+
 // What a writer is waiting for.
 pub type Task =
   | idle
   | creating(Write)
-  | reading          // the next slot
-  | checking         // the list of names, for a checkpoint that covers what's unconfirmed
-  | loading(Size)    // that checkpoint
-  | publishing       // a checkpoint of its own
-  | surveying(Slot)  // the list of names, on an order to clear the entries before this slot
-  | covering(Slot)   // a checkpoint of its own, since none covers all of those entries
+  | reading              // the next slot
+  | checking(Purpose)    // the list of names, to find the newest checkpoint
+  | loading(Size)        // that checkpoint
+  | publishing(Purpose)  // a checkpoint of its own
   | clearing(Name)
 
 pub type Writer {
@@ -123,9 +126,9 @@ pub fn Writer.request(self) -> Request? {
     :idle => none
     :creating(write) => :create(:entry(write.slot), :entry(write.entry))
     :reading => :read(:entry(@next_slot()))
-    :checking | :surveying(_) => :list
+    :checking(_) => :list
     :loading(size) => :read(:checkpoint(size))
-    :publishing | :covering(_) => :create(:checkpoint(@log.size), :checkpoint(Frozen.of(@log)))
+    :publishing(_) => :create(:checkpoint(@log.size), :checkpoint(Frozen.of(@log)))
     :clearing(name) => :delete(name)
   }
 }
@@ -203,10 +206,12 @@ pub fn Writer.obey(edit self, order: Order) {
     :follow => @begin(:reading)
     :take_over => {
       @role = :candidate
-      @begin(:checking)  // A standby may be far behind, so it looks for a checkpoint first.
+
+      // A standby may be far behind, so it looks for a checkpoint first.
+      @begin(:checking(:routine))
     }
     :append(batch) => @propose(:batch(batch))
-    :clear(end) => @begin(:surveying(end))
+    :clear(end) => @begin(:checking(:clear_order(end)))
   }
 }
 
@@ -229,9 +234,8 @@ pub fn Writer.time_out(edit self) {
   match @task {
     :idle => {}
     :creating(_) => @begin(:reading)
-    :publishing => @begin(:checking)
-    :covering(end) => @begin(:surveying(end))
-    :reading | :checking | :loading(_) | :surveying(_) | :clearing(_) => @begin(@task)
+    :publishing(purpose) => @begin(:checking(purpose))
+    :reading | :checking(_) | :loading(_) | :clearing(_) => @begin(@task)
   }
 }
 
@@ -279,13 +283,14 @@ pub fn Writer.receive(edit self, ticket: Size, reply: Reply) -> Verdict? {
     (:creating(_), :exists) => @begin(:reading)
     (:reading, :found(:entry(entry))) => @see(entry)
     (:reading, :missing) => @reach_end()
-    (:checking, :names(names)) => return @check(names)
+    (:checking(:routine), :names(names)) => return @check(names)
+    // An order to clear loads no checkpoint, even one that's past this leader's log.
+    (:checking(purpose), :names(names)) =>
+      @publish_or_clear(purpose, names, newest_checkpoint(names))
     (:loading(_), :found(:checkpoint(entries))) => return @load(entries.value)
-    (:loading(_), :missing) => @begin(:checking)  // A newer one has replaced it.
+    (:loading(_), :missing) => @begin(:checking(:routine))  // A newer one has replaced it.
     // Two checkpoints of one size are the same, so it doesn't matter who won.
-    (:publishing, :created | :exists) => @begin(:checking)
-    (:surveying(end), :names(names)) => @clear_before(end, names)
-    (:covering(end), :created | :exists) => @begin(:surveying(end))
+    (:publishing(purpose), :created | :exists) => @begin(:checking(purpose))
     (:clearing(_), :deleted) => @clear_next()
     else => never
   }
@@ -319,20 +324,24 @@ fn Writer.see(edit self, take entry: Entry) {
   @heed([entry], @next_slot())
   @unconfirmed.push(entry)
   has_seen_outcome = @pending is some(write) and write.slot < @next_slot()
-  @begin(if has_seen_outcome { :checking } else { :reading })
+  @begin(if has_seen_outcome { :checking(:routine) } else { :reading })
 }
 
 // A missing entry is either the end of the log, or has been cleared. A candidate claims the slot at
 // once and checks afterward, since a busy leader would beat it to every slot if it checked first.
 fn Writer.reach_end(edit self) {
-  if @role is :candidate and @pending is none { @propose(:takeover) } else { @begin(:checking) }
+  if @role is :candidate and @pending is none {
+    @propose(:takeover)
+  } else {
+    @begin(:checking(:routine))
+  }
 }
 
 fn Writer.check(edit self, names: [Name]) -> Verdict? {
   claim every history: List<Entry>, covered: Size {
     if is_fenced(history)
         and is_sound(old self, history, covered)
-        and old @task is :checking
+        and old @task is :checking(:routine)
         and safety.may_believe_listing(old self, names, history, covered) {
       is_sound(self, history, covered) and if result is some(verdict) { is_true(verdict, history) }
     }
@@ -354,33 +363,29 @@ fn Writer.check(edit self, names: [Name]) -> Verdict? {
     match @role {
       :standby | :deposed | :stopped => @begin(:idle)
       :candidate => @begin(:reading)
-      :leader => @tidy(names, checkpoint)
+      :leader => @publish_or_clear(:routine, names, checkpoint)
     }
   }
 
   verdict
 }
 
-// A leader clears only what a listed checkpoint covers, so its own has to be in the store first.
-// That includes whatever has been recreated, or left behind by an earlier leader.
-fn Writer.tidy(edit self, names: [Name], checkpoint: Size) {
-  if @log.size - checkpoint >= @checkpoint_interval {
-    @begin(:publishing)
-  } else {
-    @garbage = names.filter(name => is_covered(name, checkpoint))
-    @garbage.truncate(clears_per_batch)
-    @clear_next()
+// A leader clears only what a listed checkpoint covers, or it could delete an entry's only copy. So
+// when it needs a new checkpoint, it publishes that and then lists again. `checkpoint` is the
+// newest among the names.
+fn Writer.publish_or_clear(edit self, purpose: Purpose, names: [Name], checkpoint: Size) {
+  needs_checkpoint = match purpose {
+    :routine => @log.size - checkpoint >= @checkpoint_interval
+    :clear_order(end) => checkpoint < end
   }
-}
 
-// An order to clear waits for a listed checkpoint too, or it could delete an entry's only copy.
-fn Writer.clear_before(edit self, end: Slot, names: [Name]) {
-  if newest_checkpoint(names) < end {
-    @begin(:covering(end))
-  } else {
-    @garbage = names_to_clear(end, names)
-    @clear_next()
+  if needs_checkpoint { return @begin(:publishing(purpose)) }
+  @garbage = match purpose {
+    :routine => garbage_for_routine(checkpoint, names)
+    :clear_order(end) => garbage_for_order(end, names)
   }
+
+  @clear_next()
 }
 
 fn Writer.clear_next(edit self) {
@@ -477,15 +482,22 @@ fn newest_checkpoint(names: [Name]) -> Size {
   newest
 }
 
+// This includes whatever has been recreated, or left behind by an earlier leader.
+fn garbage_for_routine(checkpoint: Size, names: [Name]) -> List<Name> {
+  var covered = names.filter(name => is_below(name, checkpoint))
+  covered.truncate(clears_per_batch)
+  covered
+}
+
 // Entries go before checkpoints, each lowest first. The list is in reverse, since garbage is
 // cleared from its end.
-fn names_to_clear(end: Slot, names: [Name]) -> List<Name> {
+fn garbage_for_order(end: Slot, names: [Name]) -> List<Name> {
   claim every name in result { is_numbered_below(name, end) }
   claim every name in names {
     if is_numbered_below(name, end) { result.has(name) }
   }
 
-  in_order = names.filter(name => is_covered(name, end)).sorted_by(name => match name {
+  in_order = names.filter(name => is_below(name, end)).sorted_by(name => match name {
     :entry(slot) => (0, slot)
     :checkpoint(size) => (1, size)
   })
@@ -493,9 +505,9 @@ fn names_to_clear(end: Slot, names: [Name]) -> List<Name> {
   in_order.reversed()
 }
 
-fn is_covered(name: Name, checkpoint: Size) -> Bool {
+fn is_below(name: Name, limit: Size) -> Bool {
   match name {
-    :entry(slot) => slot < checkpoint
-    :checkpoint(size) => size < checkpoint
+    :entry(slot) => slot < limit
+    :checkpoint(size) => size < limit
   }
 }

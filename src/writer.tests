@@ -200,7 +200,7 @@ test "a leader that finds a takeover in a checkpoint stops, even with no write p
   var ann = new_leader(0, edit shared)
   ann.append_each(["a", "b"], edit shared)
   expect ann.obey(:append(unnamed(["c"]))) succeeds
-  while ann.task is not :publishing { _ = ann.exchange(edit shared) }
+  while ann.task is not :publishing(:routine) { _ = ann.exchange(edit shared) }
   _ = new_leader(1, edit shared)
   expect ann.finish(edit shared) == []
   expect ann.role == :stopped
@@ -237,10 +237,10 @@ test "nothing is cleared while the checkpoint is lost on its way" {
   var ann = new_leader(0, edit shared)
   ann.append_each(["a", "b"], edit shared)
   expect ann.obey(:append(unnamed(["c"]))) succeeds
-  while ann.task is not :publishing { _ = ann.exchange(edit shared) }
+  while ann.task is not :publishing(:routine) { _ = ann.exchange(edit shared) }
   ann.time_out()
   _ = ann.exchange(edit shared)
-  expect ann.task == :publishing and shared.objects.size == 4
+  expect ann.task == :publishing(:routine) and shared.objects.size == 4
 }
 
 // Returns a leader with this many entries, which publishes a checkpoint after every 20.
