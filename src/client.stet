@@ -8,8 +8,8 @@ import ./writer { Answer }
 // These are in ticks. A client doesn't wait longer and longer, since after a failover that would
 // serve last those who have waited most. It gives up on a try before the standbys give up on the
 // leader, so that one lost message seldom leads to a takeover.
-const min_patience = 45
-const max_patience = 50
+const min_try_timeout = 45
+const max_try_timeout = 50
 const rest_between_rounds = 10
 
 // A request that isn't yet known to have landed.
@@ -55,7 +55,7 @@ pub fn Client.work(edit self, edit rng: Rng, now: Int, send: fn(Submission, Size
   try_id = send(request.submission, @server)
   request.tries[try_id] = @server
   request.latest_try = try_id
-  request.retry_at = now + rng.between(min_patience, max_patience)
+  request.retry_at = now + rng.between(min_try_timeout, max_try_timeout)
 }
 
 // An answer can be late, and so be to an earlier try, or even to an earlier request.

@@ -4,7 +4,7 @@
 must only panic explicitly
 
 import ./safety {
-  Obeyed, asks, follows_orders, has_stood_down, is_harmless, is_ordered, is_same_try, is_sound,
+  Obeyed, asks, follows_orders, has_stood_down, is_harmless, is_ordered, is_same_write, is_sound,
   is_true, may_believe, shows_newer_takeover,
 }
 import ./store { Entry, Reply, Request, WriterId }
@@ -42,7 +42,7 @@ pub type Cluster {
   // A verdict is on a write that was ordered, and no write gets a second one.
   claim every verdict in @verdicts { is_ordered(verdict.write.entry, verdict.write.slot, @orders) }
   claim every later, verdict in @verdicts {
-    every earlier in 0..later { not is_same_try(@verdicts[earlier].write, verdict.write) }
+    every earlier in 0..later { not is_same_write(@verdicts[earlier].write, verdict.write) }
   }
   claim every method { (old @verdicts).is_prefix_of(@verdicts) }
   // Whatever a writer has replayed is a beginning of the history.

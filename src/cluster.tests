@@ -7,7 +7,7 @@ import ./writer { Role }
 type Model {
   first_created: Map<Slot, Entry> = Map(),
   // The slot that each writer last asked the store for.
-  tried: Map<WriterId, Slot> = Map(),
+  latest_slot: Map<WriterId, Slot> = Map(),
   // The writers that have been handed a rival's takeover from that slot or a later one, each with
   // the role that it had then.
   deposed: Map<WriterId, Role> = Map(),
@@ -37,7 +37,7 @@ fn Model.watch(edit self, cluster: Cluster, packet: Packet) {
     :reply(:found(object)) => {
       receiver = cluster.writers.get(packet.writer) else return
       if receiver.ticket != packet.ticket or @deposed.has(packet.writer) { return }
-      tried = @tried.get(packet.writer) else return
+      latest_slot = @latest_slot.get(packet.writer) else return
       found: List<(Slot, Entry)> = match (receiver.request(), object) {
         (some(:read(:entry(slot))), :entry(entry)) => [(slot, entry)]
         (_, :checkpoint(entries)) =>
@@ -46,7 +46,7 @@ fn Model.watch(edit self, cluster: Cluster, packet: Packet) {
       }
 
       is_newer = found.any(((slot, entry)) => {
-        slot >= tried and entry.content is :takeover and entry.author != packet.writer
+        slot >= latest_slot and entry.content is :takeover and entry.author != packet.writer
       })
 
       if is_newer { @deposed[packet.writer] = receiver.role }
@@ -58,7 +58,7 @@ fn Model.watch(edit self, cluster: Cluster, packet: Packet) {
 // Looks at what a writer is asking of the store, after each step that could change that.
 fn Model.watch_request(edit self, cluster: Cluster, id: WriterId) {
   request = cluster.writers.get(id)?.request()
-  if request is some(:create(:entry(slot), _)) { @tried[id] = slot }
+  if request is some(:create(:entry(slot), _)) { @latest_slot[id] = slot }
   if @deposed.has(id) { expect request is not some(:create(_, _) | :delete(_)) }
   if @clearing.get(id) is some(end) {
     match request {

@@ -87,7 +87,7 @@ test "a fault strikes a checkpoint's create too" {
   expect notes_on(record, 1, 0) == [:acknowledged]
 }
 
-test "a leader whose checkpoint loses to its own late first try writes nothing more" {
+test "a leader whose checkpoint loses to its own late first sending writes nothing more" {
   text = report_on(
     "checkpoint-every 2; take-over a; pause-after a create; write a x; "
       + "delay-request a; pause-after a list; wake a; pause-after a list; wake a; release a; wake a"

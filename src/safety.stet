@@ -129,18 +129,18 @@ pub spec fn fits_role(node: Writer) -> Bool {
   fits_pending = if node.pending is some(write) {
     write.entry.author == node.id
       and write.slot >= node.log.size
-      and node.tried == write.slot
+      and node.latest_slot == write.slot
       and (node.role is :candidate | :deposed
         or (node.role is :leader and write.slot == node.log.size))
   }
 
   fits_pending
-    and (if node.role is :standby { node.tried is none })
+    and (if node.role is :standby { node.latest_slot is none })
     and if node.role is :leader {
       node.log.size > 0
         and node.log[node.log.size - 1].author == node.id
-        and node.tried is some(tried)
-        and tried <= node.log.size
+        and node.latest_slot is some(latest_slot)
+        and latest_slot <= node.log.size
     }
 }
 
@@ -150,8 +150,8 @@ pub spec fn has_stood_down(node: Writer) -> Bool { node.role is :deposed | :stop
 pub spec fn is_newer_takeover(entry: Entry, slot: Int, node: Writer) -> Bool {
   entry.content is :takeover
     and entry.author != node.id
-    and node.tried is some(tried)
-    and slot >= tried
+    and node.latest_slot is some(latest_slot)
+    and slot >= latest_slot
 }
 
 // Whether the reply to a writer's current request has one, by itself or in a checkpoint.
@@ -283,7 +283,7 @@ pub spec fn is_true(verdict: Verdict, history: [Entry]) -> Bool {
     and verdict.is_accepted == (history[verdict.write.slot] == verdict.write.entry)
 }
 
-pub spec fn is_same_try(a: Write, b: Write) -> Bool {
+pub spec fn is_same_write(a: Write, b: Write) -> Bool {
   a.slot == b.slot and a.entry.author == b.entry.author
 }
 

@@ -35,10 +35,10 @@ test "whatever the faults, what the writers say agrees with what the store holds
       told = story.notes.filter(note => note is :acknowledged | :rejected | :crashed)
       expect told == [:crashed] or told == [if is_in_history { :acknowledged } else { :rejected }]
 
-      // If a write reached the store, then one of its tries wasn't lost on the way there.
+      // If a write reached the store, then one of its sendings wasn't lost on the way there.
       if is_in_history or story.notes.has(:recreated) {
-        tries = 1 + story.notes.count(note => note is :sent_again)
-        expect story.notes.count(note => note is :request_lost) < tries
+        sendings = 1 + story.notes.count(note => note is :sent_again)
+        expect story.notes.count(note => note is :request_lost) < sendings
       }
     }
 

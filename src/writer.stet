@@ -29,7 +29,7 @@ pub type Role =
   | deposed  // It has read a newer takeover, and now only reads, to learn the fate of its write.
   | stopped  // It never sends anything again.
 
-// An attempt to put an entry in a slot.
+// An attempt to put an entry in a slot. Each create that its writer sends for it is a *sending*.
 pub data Write { slot: Slot, entry: Entry }
 
 // What a writer tells its client. An accepted batch is acknowledged.
@@ -69,7 +69,7 @@ pub type Writer {
   // The write that has been sent, and has no verdict yet.
   pub readonly pending: Write? = none,
   // The slot of its latest write. A rival's takeover is newer if it's in that slot or a later one.
-  pub readonly tried: Slot? = none,
+  pub readonly latest_slot: Slot? = none,
   // The names that it has yet to clear.
   pub readonly garbage: List<Name> = [],
 }
@@ -93,10 +93,10 @@ pub type Writer {
       if is_clearing_before(old self, end) { is_clearing_before(self, end) }
     }
   }
-  // `tried` is the slot of its latest write.
+  // `latest_slot` is the slot of its latest write.
   claim every pub method {
     if fits_role(old self) {
-      @tried == if @pending is some(write) { write.slot } else { old @tried }
+      @latest_slot == if @pending is some(write) { write.slot } else { old @latest_slot }
     }
   }
 
@@ -279,7 +279,7 @@ pub fn Writer.receive(edit self, ticket: Size, reply: Reply) -> Verdict? {
   if ticket != @ticket { return none }
   match (@task, reply) {
     (:creating(write), :created) => @see(write.entry)
-    // The name may have been taken by an earlier try of this same write.
+    // The name may have been taken by an earlier sending of this same write.
     (:creating(_), :exists) => @begin(:reading)
     (:reading, :found(:entry(entry))) => @see(entry)
     (:reading, :missing) => @reach_end()
@@ -308,15 +308,15 @@ fn Writer.begin(edit self, take task: Task) {
 fn Writer.propose(edit self, take content: Content) {
   write = Write { slot: @next_slot(), entry: store.entry_by(@id, content) }
   @pending = write
-  @tried = write.slot
+  @latest_slot = write.slot
   @begin(:creating(write))
 }
 
 // Stands down at a newer takeover. This can come before the check for a checkpoint, since it's
 // always safe to stop writing.
 fn Writer.heed(edit self, entries: [Entry], first_slot: Slot) {
-  tried = @tried else return
-  newer = entries[(tried - first_slot).clamp(0, entries.size)..]
+  latest_slot = @latest_slot else return
+  newer = entries[(latest_slot - first_slot).clamp(0, entries.size)..]
   if @role is :candidate | :leader and has_rival_takeover(newer, @id) { @role = :deposed }
 }
 
@@ -356,7 +356,7 @@ fn Writer.check(edit self, names: [Name]) -> Verdict? {
 
   verdict = @replay(replace(edit @unconfirmed, []))
   if @pending is some(write) {
-    // An earlier try may still be on its way, so the only safe thing is the same write again.
+    // An earlier sending may still be on its way, so the only safe thing is the same write again.
     may_send_again = write.slot == @log.size and @role is not :deposed
     @begin(if may_send_again { :creating(write) } else { :reading })
   } else {
@@ -437,7 +437,7 @@ fn Writer.replay(edit self, entries: [Entry]) -> Verdict? {
   prove if @role is :leader and fits_role(old self) and is_fenced(@log) and has_heeded(self) {
     @log[@log.size - 1].author == @id
   } by {
-    own_slot = if old @role is :leader { old @log.size - 1 } else { @tried else 0 }
+    own_slot = if old @role is :leader { old @log.size - 1 } else { @latest_slot else 0 }
     safety.only_a_takeover_changes_the_author(@log, own_slot, @log.size - 1)
   }
 

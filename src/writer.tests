@@ -100,7 +100,7 @@ test "of two candidates for one slot, the loser stops" {
   expect ann.role == :stopped and bob.role == :leader
 }
 
-test "a candidate that loses to a batch tries the next slot" {
+test "a candidate that loses to a batch goes on to the next slot" {
   var shared = Store.new()
   var ann = new_leader(0, edit shared), bob = new_candidate(1, edit shared)
   _ = ann.carry_out(:append(unnamed(["logo"])), edit shared)
@@ -146,16 +146,16 @@ test "after a lost reply, the writer goes on asking for the object until it gets
   expect ann.finish(edit shared) == [accepted(1, batch(0, "logo"))]
 }
 
-test "a write that loses to its own late first try is accepted once" {
+test "a write that loses to its own late first sending is accepted once" {
   var shared = Store.new()
   var ann = new_leader(0, edit shared)
   expect ann.obey(:append(unnamed(["logo"]))) succeeds
   first_ticket = ann.ticket
-  first_try = ann.request() else panic("the writer is idle")
+  first_sending = ann.request() else panic("the writer is idle")
   ann.time_out()
   while ann.task is not :creating(_) { expect ann.exchange(edit shared) is none }
 
-  expect ann.receive(first_ticket, shared.serve(first_try)) is none
+  expect ann.receive(first_ticket, shared.serve(first_sending)) is none
   expect ann.finish(edit shared) == [accepted(1, batch(0, "logo"))]
   expect ann.log == [takeover(0), batch(0, "logo")]
 }
