@@ -48,7 +48,6 @@ type Server {
   life: Size,
   id: WriterId,
   patience: Int,
-  wakes_at: Int? = none,
   ticket: Size = 0,
   sent_at: Int = 0,  // when that ticket's request was sent
   followed_at: Int? = none,
@@ -56,6 +55,9 @@ type Server {
   grew_at: Int,  // when its log reached that size
   inbox: Deque<TryId> = Deque(),
 }
+
+// What a server does in one tick. It retires when its writer has stopped, and starts a new one.
+type Turn = sleep | wake | retire | crash | pause | work
 
 // A message from a client to the server with this index, or back.
 type Letter = request(TryId, Size) | response(ResponseId)
@@ -71,7 +73,8 @@ type Simulation {
   rng: Rng,
   record: Journal,
   servers: List<Server> = [],
-  paused: Set<WriterId> = Set(),
+  // When the server of each paused writer wakes.
+  wakes_at: Map<WriterId, Int> = Map(),
   arrivals: Map<PacketId, Int> = Map(),
   clients: List<Client> = [],
   // The index of the client that made each try.
@@ -211,7 +214,7 @@ fn Simulation.run_client(edit self, index: Size) {
 fn Simulation.deliver_arrivals(edit self) {
   var due = @arrivals
     .filter((id, time) => {
-      time <= @now and not @paused.has(@record.cluster.packets[id].writer)
+      time <= @now and not @wakes_at.has(@record.cluster.packets[id].writer)
     })
     .keys()
 
@@ -224,21 +227,29 @@ fn Simulation.deliver_arrivals(edit self) {
 
 fn Simulation.run_server(edit self, index: Size) {
   id = @servers[index].id
-  if @servers[index].wakes_at is some(time) {
-    if time > @now { return }
-    @servers[index].wakes_at = none
-    @paused.swap_remove(id)
-  } else if @record.cluster.writers[id].role is :stopped {
-    @servers[index].serve(edit @record)  // It turns away whoever was waiting.
-    @restart(index)
-  } else if @happens(@settings.crashes, 1000) {
-    @restart(index)
-  } else if @happens(@settings.pauses, 1000) {
-    @servers[index].wakes_at = @after_long_wait()
-    @paused.add(id)
-  } else {
-    @servers[index].work(edit @record, edit @rng, @now, has_clients: @settings.clients > 0)
+  match @choose_turn(id) {
+    :sleep => {}
+    :wake => _ = @wakes_at.swap_remove(id)
+    :retire => {
+      @servers[index].serve(edit @record)  // It turns away whoever was waiting.
+      @restart(index)
+    }
+    :crash => @restart(index)
+    :pause => @wakes_at[id] = @after_long_wait()
+    :work => @servers[index].work(edit @record, edit @rng, @now, has_clients: @settings.clients > 0)
   }
+}
+
+// A seed's run depends on which draws are made here, and on their order.
+fn Simulation.choose_turn(edit self, id: WriterId) -> Turn {
+  if @wakes_at.get(id) is some(time) {
+    return if time > @now { :sleep } else { :wake }
+  }
+
+  if @record.cluster.writers[id].role is :stopped { return :retire }
+  if @happens(@settings.crashes, 1000) { return :crash }
+  if @happens(@settings.pauses, 1000) { return :pause }
+  :work
 }
 
 fn Simulation.restart(edit self, index: Size) {
@@ -298,7 +309,7 @@ fn any_edits(edit rng: Rng) -> List<Text> {
 // The faults end, and the clock runs on until every client has heard that its request landed.
 fn Simulation.finish_requests(edit self) {
   @settings = Settings { ..@settings, loss: 0, late: 0, pauses: 0, crashes: 0 }
-  for edit server in @servers { server.wakes_at = server.wakes_at.map(_ => @now) }
+  for id in @wakes_at.keys() { @wakes_at[id] = @now }
   for id in @arrivals.keys() { @arrivals[id] = min(@arrivals[id], @now + 1) }
   for edit posted in @mail { posted.0 = min(posted.0, @now + 1) }
 

@@ -111,8 +111,8 @@ test "servers pause and crash at the rates that were asked for" {
   var simulation = Simulation.new(Settings { ..calm, servers: 2000, pauses: 250, crashes: 200 })
   simulation.tick()
   expect is_near(simulation.servers.count(server => server.life == 2), 400)
-  expect is_near(simulation.paused.size, 400)
-  expect simulation.servers.all(server => server.wakes_at is none | some(20..=300))
+  expect is_near(simulation.wakes_at.size, 400)
+  expect simulation.wakes_at.all((_, time) => time is 20..=300)
 }
 
 test "a packet arrives on time, unless it's waiting for a paused server, which does nothing" {
@@ -121,7 +121,8 @@ test "a packet arrives on time, unless it's waiting for a paused server, which d
   for now in 0..1000 {
     before = copy simulation
     simulation.tick()
-    sleepers = before.servers.filter(server => server.wakes_at is some(time) and time >= now)
+    sleepers =
+      before.servers.filter(server => before.wakes_at.get(server.id) is some(time) and time >= now)
     for server in sleepers {
       expect simulation.record.cluster.writers[server.id]
         == before.record.cluster.writers[server.id]
@@ -147,8 +148,7 @@ fn Simulation.role_of(self, index: Size) -> writer.Role {
 }
 
 fn Simulation.pause(edit self, index: Size, wakes_at: Int) {
-  @servers[index].wakes_at = wakes_at
-  @paused.add(@servers[index].id)
+  @wakes_at[@servers[index].id] = wakes_at
 }
 
 test "the first server takes over at once, and a standby does when the log has gone quiet" {
