@@ -73,8 +73,8 @@ type Simulation {
   rng: Rng,
   record: Journal,
   servers: List<Server> = [],
-  // When the server of each paused writer wakes.
-  wakes_at: Map<WriterId, Int> = Map(),
+  // When each writer wakes, if it's paused, by its id. It's a list since every tick looks at it.
+  wakes_at: List<Int?> = [],
   arrivals: Map<PacketId, Int> = Map(),
   clients: List<Client> = [],
   // The index of the client that made each try.
@@ -124,6 +124,7 @@ fn Simulation.tick(edit self) {
 
 fn Simulation.boot(edit self, name: Str, life: Size) -> Server {
   id = @record.start(journal.writer_name(name, life))
+  @wakes_at.push(none)
   patience = @rng.between(min_patience, max_patience) + extra_patience(@settings)
   Server { name, life, id, patience, grew_at: @now }
 }
@@ -214,7 +215,7 @@ fn Simulation.run_client(edit self, index: Size) {
 fn Simulation.deliver_arrivals(edit self) {
   var due = @arrivals
     .filter((id, time) => {
-      time <= @now and not @wakes_at.has(@record.cluster.packets[id].writer)
+      time <= @now and @wakes_at[@record.cluster.packets[id].writer] is none
     })
     .keys()
 
@@ -229,7 +230,7 @@ fn Simulation.run_server(edit self, index: Size) {
   id = @servers[index].id
   match @choose_turn(id) {
     :sleep => {}
-    :wake => _ = @wakes_at.swap_remove(id)
+    :wake => @wakes_at[id] = none
     :retire => {
       @servers[index].serve(edit @record)  // It turns away whoever was waiting.
       @restart(index)
@@ -242,7 +243,7 @@ fn Simulation.run_server(edit self, index: Size) {
 
 // A seed's run depends on which draws are made here, and on their order.
 fn Simulation.choose_turn(edit self, id: WriterId) -> Turn {
-  if @wakes_at.get(id) is some(time) {
+  if @wakes_at[id] is some(time) {
     return if time > @now { :sleep } else { :wake }
   }
 
@@ -309,7 +310,7 @@ fn any_edits(edit rng: Rng) -> List<Text> {
 // The faults end, and the clock runs on until every client has heard that its request landed.
 fn Simulation.finish_requests(edit self) {
   @settings = Settings { ..@settings, loss: 0, late: 0, pauses: 0, crashes: 0 }
-  for id in @wakes_at.keys() { @wakes_at[id] = @now }
+  @wakes_at = @wakes_at.map(time => time.map(_ => @now))
   for id in @arrivals.keys() { @arrivals[id] = min(@arrivals[id], @now + 1) }
   for edit posted in @mail { posted.0 = min(posted.0, @now + 1) }
 

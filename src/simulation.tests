@@ -111,8 +111,8 @@ test "servers pause and crash at the rates that were asked for" {
   var simulation = Simulation.new(Settings { ..calm, servers: 2000, pauses: 250, crashes: 200 })
   simulation.tick()
   expect is_near(simulation.servers.count(server => server.life == 2), 400)
-  expect is_near(simulation.wakes_at.size, 400)
-  expect simulation.wakes_at.all((_, time) => time is 20..=300)
+  expect is_near(simulation.wakes_at.count(time => time is not none), 400)
+  expect simulation.wakes_at.all(time => time is none | some(20..=300))
 }
 
 test "a packet arrives on time, unless it's waiting for a paused server, which does nothing" {
@@ -122,7 +122,7 @@ test "a packet arrives on time, unless it's waiting for a paused server, which d
     before = copy simulation
     simulation.tick()
     sleepers =
-      before.servers.filter(server => before.wakes_at.get(server.id) is some(time) and time >= now)
+      before.servers.filter(server => before.wakes_at[server.id] is some(time) and time >= now)
     for server in sleepers {
       expect simulation.record.cluster.writers[server.id]
         == before.record.cluster.writers[server.id]
