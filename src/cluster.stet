@@ -155,6 +155,7 @@ pub fn Cluster.duplicate(edit self, id: PacketId) {
 
 pub fn Cluster.deliver(edit self, id: PacketId) -> Delivery {
   require @packets.has(id)
+  claim result.packet == (old @packets)[id]
   claim @verdicts
     == if result.verdict is some(verdict) { old @verdicts + [verdict] } else { old @verdicts }
 

@@ -1,6 +1,7 @@
 // The story of each write, which is a list of notes on what happened to it. The journal shows each
 // step to `Stories` just before the cluster takes it.
 import ./cluster { Cluster, Delivery, Packet, PacketId }
+import ./safety { is_true }
 import ./store { Entry, Reply, Slot, WriterId }
 import ./writer { Verdict, Write }
 
@@ -64,6 +65,12 @@ pub type Stories {
   sendings: Map<WriterId, Sending> = Map(),
 }
 
+spec fn Stories.agree_with(self, history: [Entry]) -> Bool {
+  every _, story in @by_write {
+    every note in story.notes { is_true_of(note, story.write, history) }
+  }
+}
+
 pub fn Stories.new() -> Stories { Stories {} }
 
 pub fn Stories.see_crash(edit self, id: WriterId, cluster: Cluster) {
@@ -78,6 +85,8 @@ pub fn Stories.see_time_out(edit self, id: WriterId, cluster: Cluster) {
 }
 
 pub fn Stories.see_packet(edit self, id: PacketId, event: Event, cluster: Cluster) {
+  claim if (old self).agree_with(cluster.witness.history) { @agree_with(cluster.witness.history) }
+
   packet = cluster.packets[id]
   if cluster.is_awaited(packet) and cluster.writers[packet.writer].task is :creating(write) {
     @track_sending(write, packet, event)
@@ -88,6 +97,9 @@ pub fn Stories.see_packet(edit self, id: PacketId, event: Event, cluster: Cluste
 
 // Unlike the others, this is given the cluster as it is after the step.
 pub fn Stories.see_delivery(edit self, delivery: Delivery, departure: Departure, cluster: Cluster) {
+  proved require if delivery.verdict is some(verdict) { is_true(verdict, cluster.witness.history) }
+  claim if (old self).agree_with(cluster.witness.history) { @agree_with(cluster.witness.history) }
+
   if delivery.verdict is some(verdict) { @tell_verdict(verdict, delivery.packet) }
   write = repeated_write(delivery, cluster) else return
   match departure {
@@ -121,6 +133,10 @@ fn Stories.tell_verdict(edit self, verdict: Verdict, cause: Packet) {
 }
 
 fn Stories.note(edit self, write: Write, note: Note) {
+  claim every history: List<Entry> {
+    if (old self).agree_with(history) and is_true_of(note, write, history) { @agree_with(history) }
+  }
+
   edit story = @by_write.get_or_insert_by((write.slot, write.entry.author), () => Story { write })
   if story.write != write { panic("a writer made two writes for one slot") }
   story.notes.push(note)
